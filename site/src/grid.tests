@@ -1,0 +1,16 @@
+test "every cell that can hold rock is found at its own center, and no other is" {
+  for cell in 0..cell_count {
+    expect cell_at(center(cell)) == (if is_inside(cell) { some(cell) } else { none })
+  }
+}
+
+test "the lowest rock stands at a height of zero" {
+  expect cell_at(vec2(10.5, 0.01)) is some(cell) and is_on_ground(cell)
+  expect cell_at(vec2(10.5, -0.01)) is none
+}
+
+test "a round brush is cut off by the ground, and misses the grid from far away" {
+  expect cells_near(vec2(10.5, 5.5), 1).size == 5
+  expect cells_near(vec2(10.5, 0.5), 1).size == 4
+  expect cells_near(vec2(-50, 900), 8).is_empty()
+}

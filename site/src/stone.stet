@@ -1,0 +1,34 @@
+// The kinds of stone, and how tightly each one holds its grains.
+import ./grid { Layer }
+
+// The cliff is a fin, seen from the side. Each cell is a stack of grains that runs back from the
+// viewer, so rock thins into an alcove before it opens into a window.
+pub const full_depth = 16
+pub type Depth = Int where 0 <= it <= full_depth
+pub type Grains = Layer<Depth>
+
+// `hardness` resists the weather, `stiffness` draws load, and `weight` is that of one grain.
+pub table Stone | hardness: u16 | stiffness: F64 | weight: F64 {
+  sandstone     | 60            | 1.0            | 1.0
+  caprock       | 2400          | 1.0            | 1.5
+  seam          | 2             | 0.3            | 1.0
+  crack         | 1             | 0.03           | 1.0
+}
+
+// The load on each of a cell's grains, as a number of sandstone grains' weights.
+pub const most_squeeze = 1000
+pub type Squeeze = Int where 0 <= it <= most_squeeze
+
+// A grain that's squeezed this much holds twice as well as one that carries nothing.
+const doubling_squeeze = 30
+
+// How much weather it takes to loosen a grain.
+pub fn grip(stone: Stone, squeeze: Squeeze) -> Int {
+  claim result > 0
+
+  Int(stone.hardness) * (doubling_squeeze * doubling_squeeze + squeeze * squeeze)
+}
+
+pub proof fn more_load_grips_tighter(stone: Stone, lighter: Squeeze, heavier: Squeeze) {
+  claim if lighter < heavier { grip(stone, lighter) < grip(stone, heavier) }
+}
