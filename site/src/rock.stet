@@ -1,0 +1,58 @@
+// The rock that's still standing, and the rock that has fallen and not yet crumbled into sand.
+import ./block { Block }
+import ./footing { drop_unconnected, is_connected }
+import ./grid { Cell, Layer, cell_count }
+import ./stone { Depth, Grains, Squeeze, Stone }
+import ./wear { Dose, Wear }
+
+// Rock never grows back, so what has fallen can stay listed under the cell that it came from,
+// wherever it has tumbled to.
+pub type Rock {
+  pub readonly standing: Grains,
+  pub readonly fallen: Grains,
+  pub readonly stones: Layer<Stone>,
+  pub readonly wear: Wear,
+}
+  // Nothing stands without a connection to the ground.
+  claim every cell in 0..cell_count { @standing[cell] == 0 or is_connected(@standing, cell) }
+  claim every cell in 0..cell_count { @standing[cell] == 0 or @fallen[cell] == 0 }
+
+pub spec fn Rock.total(self) -> Int { @standing.sum() + @fallen.sum() }
+
+// Whatever was drawn in midair starts out as fallen.
+pub fn Rock.new(block: Block) -> Rock {
+  claim result.total() == block.grains.sum()
+
+  var standing: Grains = copy block.grains, fallen: Grains = grid.layer<Depth>(0)
+  drop_unconnected(edit standing, edit fallen)
+  Rock { standing, fallen, stones: block.stones, wear: grid.layer(0) }
+}
+
+// Returns the cells that have each lost a grain to the weather.
+pub fn Rock.weather(edit self, squeezes: Layer<Squeeze>, doses: Layer<Dose>) -> List<Cell> {
+  claim @total() + result.size == old @total()
+
+  loosened = wear.loosen(edit @standing, edit @wear, @stones, squeezes, doses)
+  drop_unconnected(edit @standing, edit @fallen)
+  loosened
+}
+
+// These cells fall, and so does whatever they were holding up.
+pub fn Rock.break_off(edit self, cells: [Cell]) {
+  claim @total() == old @total()
+  claim every cell in cells { @standing[cell] == 0 }
+
+  for cell in cells {
+    @fallen[cell] += @standing[cell]
+    @standing[cell] = 0
+  }
+
+  drop_unconnected(edit @standing, edit @fallen)
+}
+
+// Takes away the fallen rock that came from this cell, and returns how many grains it had.
+pub fn Rock.crumble(edit self, cell: Cell) -> Depth {
+  claim @total() + result == old @total()
+
+  replace(edit @fallen[cell], 0)
+}

@@ -1,0 +1,21 @@
+// Helpers for making small blocks in tests.
+import ./block { Block }
+import ./grid { Cell }
+
+// x is a column, and y counts up from 0 for rock that's on the ground.
+pub fn cell(x: Int, y: Int) -> Cell { (y + 1) * grid.width + x }
+
+pub fn rectangle(left: Int, bottom: Int, width: Int, height: Int) -> List<Cell> {
+  List.filled_by(width * height, k => cell(left + k % width, bottom + k / width))
+}
+
+pub fn sandstone(cells: [Cell]) -> Block {
+  var drawn = Block {}
+  drawn.lay(cells, :sandstone)
+  drawn
+}
+
+// Two legs, in columns 100 to 107 and 152 to 159, under a lintel that starts 30 cells up.
+pub fn gateway() -> Block {
+  sandstone(rectangle(100, 0, 8, 30) + rectangle(152, 0, 8, 30) + rectangle(100, 30, 60, 10))
+}
