@@ -28,6 +28,9 @@ pub fn Rock.new(block: Block) -> Rock {
   Rock { standing, fallen, stones: block.stones, wear: grid.layer(0) }
 }
 
+// The weight of what's standing in a cell, where a grain of sandstone weighs 1.
+pub fn Rock.weight(self, cell: Cell) -> F64 { F64(@standing[cell]) * @stones[cell].weight }
+
 // Returns the cells that have each lost a grain to the weather.
 pub fn Rock.weather(edit self, squeezes: Layer<Squeeze>, doses: Layer<Dose>) -> List<Cell> {
   claim @total() + result.size == old @total()

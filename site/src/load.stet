@@ -1,0 +1,118 @@
+// How the rock's weight finds its way to the ground.
+//
+// Rock sags a little under its weight, and more where it's far from any support. Each cell passes
+// all that it carries to the neighbors that sag less, and gives the most to the stiffest. So load
+// steers around cracks and hollows, and crowds into whatever is left beside them.
+import shading { Vec2, vec2 }
+import ./grid { Cell, Layer, cell_count, neighbors, width }
+import ./rock { Rock }
+import ./sag { Joints }
+import ./stone { Squeeze, most_squeeze }
+
+// `sag` is only an estimate, which each update improves. It decides how a cell shares out its load,
+// and never how much there is, so all of the weight reaches the ground even while it's out of date.
+pub type Load {
+  sag: Layer<F64> = grid.layer(0.0),
+  received: Layer<F64> = grid.layer(0.0),
+  passed_down: Layer<F64> = grid.layer(0.0),
+  passed_right: Layer<F64> = grid.layer(0.0),
+  pub readonly squeezes: Layer<Squeeze> = grid.layer<Squeeze>(0),
+}
+
+pub fn Load.new(rock: Rock) -> Load {
+  var load = Load {}
+  load.update(rock, passes: 8)
+  load
+}
+
+pub fn Load.update(edit self, rock: Rock, passes: Int = 1) {
+  joints = joints_of(rock)
+  weights = List.filled_by(cell_count, cell => rock.weight(cell))
+  for _ in 0..passes { sag.improve(edit @sag, weights, joints) }
+  @pass_weight_on(rock, joints)
+  for cell, grains in rock.standing { @squeezes[cell] = @squeeze(cell, grains) }
+}
+
+// The weight that a cell passes on, and which way it goes.
+pub fn Load.flow(self, cell: Cell) -> Vec2 {
+  vec2(F32(@passed_right[cell]), F32(-@passed_down[cell]))
+}
+
+// Weight that passes sideways mostly shears the grains, and doesn't press them together. That's why
+// a flat roof flakes away until it's an arch.
+const sideways_share = 0.35
+
+fn Load.squeeze(self, cell: Cell, grains: stone.Depth) -> Squeeze {
+  if grains == 0 { return 0 }
+  (down, across) = (max(@passed_down[cell], 0), @passed_right[cell] * sideways_share)
+  ((down * down + across * across).sqrt() / F64(grains)).to_int_clamped(0, most_squeeze)
+}
+
+fn joints_of(rock: Rock) -> Joints {
+  var stiffness = grid.layer(F64(stone.full_depth))
+  for cell in width..cell_count {
+    stiffness[cell] = F64(rock.standing[cell]) * rock.stones[cell].stiffness
+  }
+
+  var joints = Joints.new(width, grid.height)
+  for cell in 0..cell_count - width {
+    if stiffness[cell] == 0 { continue }
+    joints.right[cell] = in_series(stiffness[cell], stiffness[cell + 1])
+    joints.above[cell] = in_series(stiffness[cell], stiffness[cell + width])
+  }
+
+  joints
+}
+
+fn in_series(a: F64, b: F64) -> F64 { 2 * a * b / (a + b) }
+
+// These are in the same order as the cell's neighbors.
+inline fn joints_around(joints: Joints, cell: Cell) -> [F64; 4] {
+  [joints.above[cell - width], joints.right[cell - 1], joints.right[cell], joints.above[cell]]
+}
+
+// Lists the standing cells from the least sag to the most, except that none comes before it has a
+// neighbor in the list or is on the ground.
+fn Load.order_of_support(self, rock: Rock) -> List<Cell> {
+  var order = List<Cell>()
+  var is_found = grid.layer(false)
+  var waiting = Heap.of(List<Cell>(), (a, b) => a < b)
+  for cell in width..2 * width {
+    if rock.standing[cell] == 0 { continue }
+    is_found[cell] = true
+    waiting.push(cell, (a, b) => @sag[a] < @sag[b])
+  }
+
+  while waiting.pop((a, b) => @sag[a] < @sag[b]) is some(cell) {
+    order.push(cell)
+    for next in neighbors(cell) {
+      if is_found[next] or rock.standing[next] == 0 { continue }
+      is_found[next] = true
+      waiting.push(next, (a, b) => @sag[a] < @sag[b])
+    }
+  }
+
+  order
+}
+
+// Every supporter takes at least a little, so a cell always has somewhere to put its load.
+const least_slope = 1e-6
+
+// Works down from the cells that support nothing, so each has all of its load before its turn.
+fn Load.pass_weight_on(edit self, rock: Rock, joints: Joints) {
+  @received.fill(0)
+  var has_passed = grid.layer(false)
+  for cell in reverse @order_of_support(rock) {
+    var shares = joints_around(joints, cell)
+    for side, next in neighbors(cell) {
+      shares[side] *= if has_passed[next] { 0 } else { max(@sag[cell] - @sag[next], least_slope) }
+    }
+
+    per_share =
+      (@received[cell] + rock.weight(cell)) / (shares[0] + shares[1] + shares[2] + shares[3])
+    for side, next in neighbors(cell) { @received[next] += shares[side] * per_share }
+    @passed_down[cell] = (shares[0] - shares[3]) * per_share
+    @passed_right[cell] = (shares[2] - shares[1]) * per_share
+    has_passed[cell] = true
+  }
+}

@@ -1,0 +1,49 @@
+import ./sketch { cell, gateway, rectangle, sandstone }
+
+test "each cell of a pillar carries itself and all that's above it" {
+  load = Load.new(Rock.new(sandstone(rectangle(9, 0, 1, 20))))
+  expect [0, 10, 19].all(y => 19 - y <= load.squeezes[cell(9, y)] <= 20 - y)
+}
+
+test "the legs of a gateway share its weight, and the middle of its roof is slack" {
+  load = Load.new(Rock.new(gateway()))
+
+  // Each leg is 8 wide, and at this height holds 20 rows of itself and half of 600 cells.
+  expect [cell(103, 10), cell(156, 10)].all(leg => 52 <= load.squeezes[leg] <= 63)
+  expect load.squeezes[cell(130, 30)] < 3
+  expect load.flow(cell(115, 33)).x < 0 and load.flow(cell(145, 33)).x > 0
+}
+
+test "what's left beside a notch is squeezed harder" {
+  var rock = Rock.new(sandstone(rectangle(9, 0, 8, 40)))
+  var load = Load.new(rock)
+  before = load.squeezes[cell(15, 10)]
+  rock.break_off(rectangle(9, 10, 6, 1))
+  load.update(rock)
+  expect load.squeezes[cell(15, 10)] > 3 * before
+}
+
+test "load steers around a crack, and leaves the rock beneath it slack" {
+  var drawn = sandstone(rectangle(9, 0, 40, 40))
+  drawn.vein(rectangle(19, 20, 20, 2), :crack)
+  load = Load.new(Rock.new(drawn))
+  expect 3 * load.squeezes[cell(29, 19)] < load.squeezes[cell(16, 19)]
+}
+
+type Near = Int where 0 <= it < 12
+
+test "all of the weight reaches the ground, whatever the shape" (
+  holes: List<(Near, Near)>,
+  veins: List<(Near, Near, stone.Stone)>,
+) {
+  var drawn = sandstone(rectangle(9, 0, 12, 12))
+  for (x, y) in holes { drawn.erase([cell(9 + x, y)]) }
+  for (x, y, kind) in veins { drawn.vein([cell(9 + x, y)], kind) }
+  rock = Rock.new(drawn)
+
+  // With no passes, there's no estimate of the sag at all.
+  var load = Load {}
+  load.update(rock, passes: each(0, 1))
+  weight = rectangle(9, 0, 12, 12).sum(place => rock.weight(place))
+  expect load.received[..width].sum().is_near(weight, 1e-6)
+}

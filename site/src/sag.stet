@@ -1,0 +1,97 @@
+// Works out how far each cell sags under the rock's weight, by the multigrid method.
+//
+// Nudging each cell toward its neighbors soon smooths out small errors, but takes thousands of
+// sweeps to carry news from one leg of an arch to the other. So what's left is solved on a coarser
+// copy of the rock, and what's left of that on a coarser one still.
+
+// How stiffly each cell is joined to the one on its right, and to the one above it. Row 0 is the
+// ground, which never sags, and the rest of the border is joined to nothing.
+pub data Joints { width: Int, height: Int, right: List<F64>, above: List<F64> }
+
+pub fn Joints.new(width: Int, height: Int) -> Joints {
+  Joints {
+    width,
+    height,
+    right: List.filled(width * height, 0.0),
+    above: List.filled(width * height, 0.0),
+  }
+}
+
+// Brings an estimate of the sag several times nearer to the truth.
+pub fn improve(edit sag: [F64], weights: [F64], take joints: Joints) {
+  var levels: List<Joints> = [joints]
+  while levels[levels.size - 1].height > coarsest_height {
+    levels.push(levels[levels.size - 1].coarser())
+  }
+
+  improve_on(edit sag, weights, levels)
+}
+
+const coarsest_height = 4
+
+// A coarse copy is stiffer than the rock, so its answer is too small. At 2 this would diverge.
+const overshoot = 1.6
+
+fn improve_on(edit sag: [F64], weights: [F64], levels: [Joints]) {
+  fine = levels[0]
+  fine.relax(edit sag, weights)
+  coarse = levels.get(1) else return
+
+  var unbalanced = List.filled(coarse.right.size, 0.0), extra_sag = copy unbalanced
+  fine.each_joined(coarse, (cell, parent) => {
+    unbalanced[parent] += weights[cell] + fine.pull(sag, cell) - fine.stiffness(cell) * sag[cell]
+  })
+
+  for _ in 0..2 { improve_on(edit extra_sag, unbalanced, levels[1..]) }
+  fine.each_joined(coarse, (cell, parent) => { sag[cell] += extra_sag[parent] * overshoot })
+  for _ in 0..2 { fine.relax(edit sag, weights) }
+}
+
+// Sets each cell to the sag at which its neighbors just hold it up. Taking the cells as the two
+// colors of a checkerboard keeps the answer from leaning the way that the sweep runs.
+fn Joints.relax(self, edit sag: [F64], weights: [F64]) {
+  for color in 0..2 {
+    for y in 1..@height - 1 {
+      for cell in y * @width + 1 + (y + color) % 2..(y + 1) * @width - 1 by 2 {
+        stiffness = @stiffness(cell)
+        if stiffness > 0 { sag[cell] = (weights[cell] + @pull(sag, cell)) / stiffness }
+      }
+    }
+  }
+}
+
+inline fn Joints.stiffness(self, cell: Int) -> F64 {
+  @above[cell - @width] + @right[cell - 1] + @right[cell] + @above[cell]
+}
+
+inline fn Joints.pull(self, sag: [F64], cell: Int) -> F64 {
+  @above[cell - @width] * sag[cell - @width]
+    + @right[cell - 1] * sag[cell - 1]
+    + @right[cell] * sag[cell + 1]
+    + @above[cell] * sag[cell + @width]
+}
+
+// Each coarse cell is the parent of a square of four fine ones. The ground stays a row of its own.
+inline fn Joints.parent_of(self, x: Int, y: Int) -> Int { (y + 1) / 2 * @width + (x + 1) / 2 }
+
+fn Joints.coarser(self) -> Joints {
+  var coarse = Joints.new((@width - 1) / 2 + 2, (@height - 1) / 2 + 2)
+  for y in 0..@height - 1 {
+    for x in 1..@width - 1 {
+      (cell, parent) = (y * @width + x, coarse.parent_of(x, y))
+      if x % 2 == 0 { coarse.right[parent] += @right[cell] }
+      if y % 2 == 0 { coarse.above[parent] += @above[cell] }
+    }
+  }
+
+  coarse
+}
+
+// Visits each cell that's joined to anything, along with its parent in the coarser copy.
+inline fn Joints.each_joined(self, coarse: Joints, visit: fn(Int, Int)) {
+  for y in 1..@height - 1 {
+    for x in 1..@width - 1 {
+      if @stiffness(y * @width + x) > 0 { visit(y * @width + x, coarse.parent_of(x, y)) }
+    }
+  }
+}
