@@ -1,0 +1,16 @@
+test "a gust blows where it's made and the way that it's aimed, and then dies away" {
+  var wind = Wind()
+  wind.blow(vec2(100, 40), vec2(-80, 0))
+  wind.step(0.02, 0)
+  expect wind.at(vec2(100, 40)).x < -60 and wind.at(vec2(100, 40)).y == 0
+  expect wind.at(vec2(100, 80)) == Vec2.zero() and wind.at(vec2(140, 40)) == Vec2.zero()
+
+  wind.step(1, 0)
+  expect wind.at(vec2(90, 40)) == Vec2.zero()
+}
+
+test "the breeze blows from the left everywhere, even far outside the net" (x: i16, y: i16) {
+  var wind = Wind()
+  wind.step(0.02, 10)
+  expect 4.9 <= wind.at(vec2(F32(x), F32(y))).x <= 19.1
+}
