@@ -37,7 +37,8 @@ fn improve_on(edit sag: [F64], weights: [F64], levels: [Joints]) {
   fine.relax(edit sag, weights)
   coarse = levels.get(1) else return
 
-  var unbalanced = List.filled(coarse.right.size, 0.0), extra_sag = copy unbalanced
+  var unbalanced = List.filled(coarse.right.size, 0.0)
+  var extra_sag = List.filled(coarse.right.size, 0.0)
   fine.each_joined(coarse, (cell, parent) => {
     unbalanced[parent] += weights[cell] + fine.pull(sag, cell) - fine.stiffness(cell) * sag[cell]
   })

@@ -1,4 +1,5 @@
 // The kinds of stone, and how tightly each one holds its grains.
+import shading { Vec2, sin }
 import ./grid { Layer }
 
 // The cliff is a fin, seen from the side. Each cell is a stack of grains that runs back from the
@@ -13,6 +14,12 @@ pub table Stone | hardness: u16 | stiffness: F64 | weight: F64 {
   caprock       | 2400          | 1.0            | 1.5
   seam          | 2             | 0.3            | 1.0
   crack         | 1             | 0.03           | 1.0
+}
+
+// The beds of the rock aren't quite level. This gives the height of the one that runs through a
+// point.
+pub fn bed_at(at: Vec2) -> F32 {
+  at.y + sin(at.x * 0.021 + 1) * 2.5 + sin(at.x * 0.057 + at.y * 0.04)
 }
 
 // The load on each of a cell's grains, as a number of sandstone grains' weights.

@@ -3,7 +3,8 @@ import ./grid { Cell, Layer }
 import ./stone { Grains, Squeeze, Stone, grip }
 
 // An amount of weather, in the same units as a grain's grip.
-pub type Dose = Int where 0 <= it <= 1_000_000_000
+pub const most_dose = 1_000_000_000
+pub type Dose = Int where 0 <= it <= most_dose
 
 // How much weather each cell's outermost grain has taken since it was uncovered.
 pub type Wear = Layer<Int>

@@ -1,0 +1,46 @@
+// How much weather reaches each cell. Nothing here depends on the load.
+import shading { noise, vec2 }
+import ./grid { Cell, Layer, cell_count, width }
+import ./heaps { Heaps }
+import ./stone { Grains }
+import ./wear { Dose }
+import ./wind { Wind }
+
+// The doses in one round of an ordinary breeze: on a flat face, and for each grain by which a cell
+// stands out from a neighbor.
+const face_dose: F32 = 450
+const edge_dose: F32 = 6500
+const ordinary_speed: F32 = 14
+
+// Some beds of the rock are more porous, and let more of the weather in. They wear back into
+// grooves, and leave ledges between them.
+const porosity: List<F32> = List.filled_by(cell_count, cell => {
+  at = grid.center(cell)
+  0.55 + noise(vec2(at.x * 0.02, stone.bed_at(at) * 0.17)) * 0.6 + noise(at * 0.11) * 0.3
+})
+
+pub fn doses(rock: Grains, sand: Heaps, wind: Wind) -> Layer<Dose> {
+  var taken = grid.layer<Dose>(0)
+  for cell, grains in rock {
+    if grains == 0 { continue }
+    at = grid.center(cell)
+    if at.y < sand.height_at(at.x) { continue }
+    force = wind.at(at).length() / ordinary_speed
+
+    // A light wind only frets the edges, but a strong one can bore straight into the face.
+    dose = force * (face_dose * (1 + force) + edge_dose * F32(prominence(rock, cell)))
+    taken[cell] = (dose * porosity[cell]).to_int_clamped(0, wear.most_dose)
+  }
+
+  taken
+}
+
+// How far a cell stands out from its neighbors, in grains. The ground covers the side that's on it.
+fn prominence(rock: Grains, cell: Cell) -> Int {
+  var sum = 0
+  for next in grid.neighbors(cell) {
+    if next >= width { sum += max(rock[cell] - rock[next], 0) }
+  }
+
+  sum
+}

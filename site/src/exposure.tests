@@ -1,0 +1,24 @@
+import ./sketch { cell, rectangle, sandstone }
+
+fn doses_in_gust(sand: Heaps) -> Layer<Dose> {
+  var wind = Wind()
+  wind.blow(vec2(100, 5), vec2(60, 0))
+  wind.step(0, 0)
+  doses(sandstone(rectangle(98, 0, 60, 10)).grains, sand, wind)
+}
+
+test "an edge takes more weather than the face, and rock that's out of the wind takes none" {
+  taken = doses_in_gust(Heaps())
+  expect taken[cell(98, 5)] > 5 * taken[cell(100, 5)] > 0
+  expect taken[cell(150, 9)] == 0
+}
+
+test "a heap shelters the rock that it buries" {
+  var sand = Heaps()
+  for _ in 0..3 * heaps.grains_per_cell {
+    sand.add(heaps.column_at(100.5) else panic("off the ground"))
+  }
+
+  taken = doses_in_gust(sand)
+  expect taken[cell(100, 2)] == 0 and taken[cell(100, 3)] > 0
+}

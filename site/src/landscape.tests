@@ -1,0 +1,41 @@
+import shading { vec2 }
+import ./sketch { cell, gateway, rectangle, sandstone }
+
+fn weather_for(edit land: Landscape, rounds: Int, breeze: F32) {
+  var wind = Wind()
+  for _ in 0..rounds {
+    wind.step(0.1, breeze)
+    land.weather(wind)
+    land.step(0.1, wind)
+  }
+}
+
+test "nothing wears away in still air" {
+  var land = Landscape(gateway())
+  weather_for(edit land, 10, 0)
+  expect land.tally() == Tally { standing: 1080 * 16, loose: 0, departed: 0 }
+}
+
+test "wind turns rock into loose sand and carries some off, and every grain is counted" {
+  var land = Landscape(gateway())
+  weather_for(edit land, 150, 40)
+  Tally { standing, loose, departed } = land.tally()
+  expect loose > 100 and departed > 100 and standing + loose + departed == 1080 * 16
+}
+
+test "a pillar that carries a cap outlasts a bare one beside it" {
+  var drawn = sandstone(rectangle(60, 0, 8, 20) + rectangle(100, 0, 8, 20))
+  drawn.lay(rectangle(89, 20, 30, 15), :caprock)
+  var land = Landscape(drawn)
+  weather_for(edit land, 60, 25)
+  bare = rectangle(60, 0, 8, 20).sum(place => land.rock.standing[place])
+  loaded = rectangle(100, 0, 8, 20).sum(place => land.rock.standing[place])
+  expect loaded > 2 * bare
+}
+
+test "one notch through a leg brings a gateway down" {
+  var land = Landscape(gateway())
+  land.chisel(grid.cells_near(vec2(104, 10), 5))
+  weather_for(edit land, 3, 0)
+  expect land.rock.standing[cell(130, 35)] == 0 and land.tally().loose > 600 * 16
+}
