@@ -3,7 +3,7 @@ import ./grid { Cell, Layer, width }
 import ./rock { Rock }
 import ./stone { Squeeze }
 
-pub const crushing_squeeze = 600
+pub const crushing_squeeze = 360
 
 // The cells that can't bear what they're carrying.
 pub fn failing_cells(rock: Rock, squeezes: Layer<Squeeze>) -> List<Cell> {

@@ -8,8 +8,8 @@ import ./wind { Wind }
 
 // The doses in one round of an ordinary breeze: on a flat face, and for each grain by which a cell
 // stands out from a neighbor.
-const face_dose: F32 = 450
-const edge_dose: F32 = 6500
+const face_dose: F32 = 220
+const edge_dose: F32 = 3200
 const ordinary_speed: F32 = 14
 
 // Some beds of the rock are more porous, and let more of the weather in. They wear back into

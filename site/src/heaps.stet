@@ -6,10 +6,10 @@ pub const column_count = 352
 pub type Column = Int where 0 <= it < column_count
 
 // Sand spreads out in front of the rock too, so it takes many grains to raise a heap by one cell.
-pub const grains_per_cell = 30
+pub const grains_per_cell = 60
 
 // Sand slides once a column has this many more grains than the next, a slope of about 30 degrees.
-const steepest_step = 17
+const steepest_step = 34
 
 pub type Heaps { pub readonly columns: List<Int> = List.filled(column_count, 0) }
   where columns.size == column_count

@@ -3,9 +3,9 @@ test "a tower of sand slumps into a heap that's no steeper than sand can lie" {
   for _ in 0..3000 { heaps.add(100) }
   for _ in 0..600 { heaps.slide(false) }
   expect heaps.total() == 3000
-  expect 200 < heaps.columns[100] < 240 and heaps.columns[80] == 0
+  expect 300 < heaps.columns[100] < 335 and heaps.columns[80] == 0
   for column in 1..column_count {
-    expect (heaps.columns[column] - heaps.columns[column - 1]).abs() <= 17
+    expect (heaps.columns[column] - heaps.columns[column - 1]).abs() <= 34
   }
 }
 

@@ -1,5 +1,4 @@
 // A block of stone, and all that the weather has made of it.
-import shading { Vec2 }
 import ./block { Block }
 import ./collapse
 import ./exposure

@@ -40,7 +40,7 @@ pub fn Load.flow(self, cell: Cell) -> Vec2 {
 
 // Weight that passes sideways mostly shears the grains, and doesn't press them together. That's why
 // a flat roof flakes away until it's an arch.
-const sideways_share = 0.35
+const sideways_share = 0.45
 
 fn Load.squeeze(self, cell: Cell, grains: stone.Depth) -> Squeeze {
   if grains == 0 { return 0 }

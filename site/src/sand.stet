@@ -50,13 +50,13 @@ pub fn Sand.step(edit self, seconds: F32, wind: Wind, rock: Grains) {
   for edit grain in @flying { grain.fly(seconds, wind, rock) }
   @settle()
   @ticks = @ticks +% 1
-  @heaps.slide(@ticks % 16 == 0)
+  @heaps.slide(@ticks % 32 == 0)
   for column in 0..heaps.column_count { @scour(column, seconds, wind) }
 }
 
 // A grain that lands on a ledge rolls down it and outward, until it drops past the front.
 fn Grain.fly(edit self, seconds: F32, wind: Wind, rock: Grains) {
-  drag = 0.25 + @fineness * @fineness * @fineness * @fineness * 7
+  drag = 0.25 + @fineness * @fineness * @fineness * @fineness * 14
   @velocity += ((wind.at(@at) - @velocity) * drag - vec2(0, gravity)) * seconds
   @age += seconds
   if grid.cell_at(@at + @velocity * seconds) is some(cell) and F32(rock[cell]) > @depth + 1 {
@@ -100,7 +100,7 @@ fn Sand.scour(edit self, column: Column, seconds: F32, wind: Wind) {
   x = heaps.middle_of(column)
   top = vec2(x, @heaps.height_at(x) + 0.6)
   blowing = wind.at(top)
-  rate = (blowing.length() - lifting_speed) * (0.2 + top.y * 0.12)
+  rate = (blowing.length() - lifting_speed) * (0.3 + top.y * 0.15)
   if roll(edit @dice) < rate * seconds and @heaps.take_from(column) {
     hop = vec2(blowing.x * 1.3, 6 + blowing.length() * roll(edit @dice) * 0.8)
     @release(top, hop, stone.full_depth)

@@ -13,9 +13,9 @@ fn poured(count: Int, at: Vec2) -> Sand {
 }
 
 test "in still air, sand falls into a heap beneath the place that it came from" {
-  var sand = poured(900, vec2(100, 20))
+  var sand = poured(1800, vec2(100, 20))
   run(edit sand, 5, 0)
-  expect sand.flying.is_empty() and sand.heaps.total() == 900
+  expect sand.flying.is_empty() and sand.heaps.total() == 1800
   expect sand.heaps.height_at(100) > 1.5 and sand.heaps.height_at(130) == 0
 }
 

@@ -11,8 +11,8 @@ pub type Grains = Layer<Depth>
 // `hardness` resists the weather, `stiffness` draws load, and `weight` is that of one grain.
 pub table Stone | hardness: u16 | stiffness: F64 | weight: F64 {
   sandstone     | 60            | 1.0            | 1.0
-  caprock       | 2400          | 1.0            | 1.5
-  seam          | 2             | 0.3            | 1.0
+  caprock       | 2600          | 1.0            | 1.5
+  seam          | 3             | 0.3            | 1.0
   crack         | 1             | 0.03           | 1.0
 }
 
@@ -26,14 +26,14 @@ pub fn bed_at(at: Vec2) -> F32 {
 pub const most_squeeze = 1000
 pub type Squeeze = Int where 0 <= it <= most_squeeze
 
-// A grain that's squeezed this much holds twice as well as one that carries nothing.
-const doubling_squeeze = 30
+// The grip of a grain that carries nothing. It has doubled by a squeeze of about 30.
+const loose_grip = 900
 
 // How much weather it takes to loosen a grain.
 pub fn grip(stone: Stone, squeeze: Squeeze) -> Int {
   claim result > 0
 
-  Int(stone.hardness) * (doubling_squeeze * doubling_squeeze + squeeze * squeeze)
+  Int(stone.hardness) * (loose_grip + squeeze * squeeze * squeeze / 32 + squeeze)
 }
 
 pub proof fn more_load_grips_tighter(stone: Stone, lighter: Squeeze, heavier: Squeeze) {

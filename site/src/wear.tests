@@ -9,7 +9,7 @@ fn order_of_loss(kinds: [Stone], loads: [Squeeze]) -> List<Cell> {
 
   var order = List<Cell>()
   for _ in 0..12 {
-    order += loosen(edit grains, edit wear, stones, squeezes, grid.layer<Dose>(25_000))
+    order += loosen(edit grains, edit wear, stones, squeezes, grid.layer<Dose>(30_000))
   }
 
   order
