@@ -20,3 +20,33 @@ pub fn Block.vein(edit self, cells: [Cell], kind: Stone) {
 pub fn Block.erase(edit self, cells: [Cell]) {
   for cell in cells { @grains[cell] = 0 }
 }
+
+// Thins the stone toward its outline, so that it looks like a rock and not like a cut-out.
+pub fn Block.round_off(edit self) {
+  var solid = @grains.map(grains => F64(min(grains, 1)))
+  for stride in [1, grid.width, 1, grid.width] { solid = blurred(solid, stride) }
+  for cell, share in solid {
+    most = (max(share - 0.48, 0) / 0.52).sqrt() * full_depth
+    @grains[cell] = min(@grains[cell], most.round().to_int_clamped(0, full_depth))
+  }
+}
+
+// Averages each cell with the four on either side, which are `stride` apart. The lowest row of rock
+// stands in for the ground.
+fn blurred(values: [F64], stride: Int) -> List<F64> {
+  List.filled_by(grid.cell_count, cell => {
+    var sum = 0.0
+    for k in -4..=4 {
+      other = cell + k * stride
+      sum += values[
+        if other < grid.width {
+          grid.width + cell % grid.width
+        } else {
+          min(other, grid.cell_count - 1)
+        }
+      ]
+    }
+
+    sum / 9
+  })
+}

@@ -25,6 +25,7 @@ pub fn Design.block(self, seed: u16) -> Block {
     drawn.grains[cell] = (@thickness_at(spot) * full_depth).round().to_int_clamped(0, full_depth)
   }
 
+  drawn.round_off()
   drawn
 }
 
