@@ -39,6 +39,7 @@ fn is_sky(color: TestColor) -> Bool { color.b > color.r + 15 }
 fn is_red_rock(color: TestColor) -> Bool { color.r > color.g + 35 and color.r > 2 * color.b }
 
 test "the page opens on a red cliff with a window in it, between the sky and the sand" {
+  set_time_limit(2m)
   tab = open_world()
   look(tab)
   expect is_sky(color_at(tab, 250, 125)) and is_sky(color_at(tab, 10, 70))
@@ -47,6 +48,34 @@ test "the page opens on a red cliff with a window in it, between the sky and the
 
   floor = color_at(tab, 128, -8)
   expect floor.r > floor.g > floor.b
+}
+
+// Frames are what cost the time, and the world keeps its pace at this rate.
+fn let_pass(tab: BrowserTab, time: Duration) {
+  tab.set_frame_rate(15)
+  wait(time)
+  tab.set_frame_rate(60)
+}
+
+// How many of the points along a level line are far redder than the sky.
+fn specks_along(tab: BrowserTab, y: F64) -> Int {
+  List.filled_by(40, k => k).count(k => {
+    color = color_at(tab, 114 + F64(k) * 0.5, y)
+    color.r > color.b + 25
+  })
+}
+
+test "the breeze widens the window, and its sand falls through it into a heap" {
+  set_time_limit(3m)
+  tab = open_world()
+  look(tab)
+  expect is_red_rock(color_at(tab, 124, 46)) and specks_along(tab, 24) == 0
+
+  let_pass(tab, 20s)
+  look(tab)
+  expect color_at(tab, 124, 46).b > 140
+  expect specks_along(tab, 24) + specks_along(tab, 28) > 0
+  expect color_at(tab, 135, 3).r > 180
 }
 
 test "a browser with no GPU is told so" {

@@ -26,7 +26,7 @@ pub fn Block.round_off(edit self) {
   var solid = @grains.map(grains => F64(min(grains, 1)))
   for stride in [1, grid.width, 1, grid.width] { solid = blurred(solid, stride) }
   for cell, share in solid {
-    most = (max(share - 0.48, 0) / 0.52).sqrt() * full_depth
+    most = (1 - min((1 - share) / 0.5, 1).pow(1.6)) * full_depth
     @grains[cell] = min(@grains[cell], most.round().to_int_clamped(0, full_depth))
   }
 }

@@ -82,9 +82,9 @@ pub fn floor_at(at: Vec2, light: Daylight, sunlit: F32) -> Rgb {
   swell = rough_noise(ground * 0.03) - rough_noise(ground * 0.03 + vec2(0.12, 0.08))
   ripple =
     sin(ground.x * 0.7 + ground.y * 0.9 + noise(ground * 0.12) * 9) * smoothstep(1.1, 0.4, distance)
-  normal = vec3(swell * 3 + ripple * 0.13, 0.8, 0.42 + swell).normalize_or_zero()
+  normal = vec3(swell * 1.3 + ripple * 0.1, 0.8, 0.45 + swell * 0.5).normalize_or_zero()
   scrub = smoothstep(0.8, 0.86, noise(ground * vec2(0.4, 0.3)))
     * smoothstep(0.45, 0.7, noise(ground * 0.04))
   color = sand_color.mix(rgb(0.1, 0.09, 0.04), scrub * smoothstep(1.1, 1.6, distance) * 0.8)
-  haze(light).mix(color * light.on(normal, sunlit) * 0.62, exp(-max(distance - 1, 0) * 0.2))
+  haze(light).mix(color * light.on(normal, sunlit) * 0.68, exp(-max(distance - 1, 0) * 0.2))
 }

@@ -6,6 +6,7 @@ import ./daylight { develop }
 import ./desert
 import ./grid
 import ./relief { Relief }
+import ./sand_look
 import ./surface { Surface }
 import ./world { World }
 
@@ -60,6 +61,9 @@ pub fn draw(canvas: HTMLCanvasElement, world: World, rock: Surface) {
       if coverage == 0 { return transparent }
       (sample.color(at) * relief.light_at(at, light)).with_alpha(coverage)
     })
+
+    sand_look.draw_heaps(edit pass, world.land.sand.heaps, light, pixel_size)
+    sand_look.draw_grains(edit pass, world.land.sand.flying, light, pixel_size)
   })
 
   frame.render_to_screen(black, (edit pass) => pass.fill(pixel => {

@@ -46,7 +46,7 @@ pub fn Surface.sample(self, point: Vec2) -> Sample {
 
 fn Surface.cell_sample(self, cell: Int) -> Sample {
   (depth, kind) = (@depths.items()[cell], Int(@stones.items()[cell]))
-  solid = smoothstep(0, 1.5, depth)
+  solid = smoothstep(-0.4, 2.6, depth) * shading.step(0.01, depth)
   Sample {
     depth,
     solid,
