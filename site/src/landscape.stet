@@ -5,13 +5,16 @@ import ./exposure
 import ./grid { Cell }
 import ./load { Load }
 import ./rock { Rock }
+import ./rubble { Rubble }
 import ./sand { Sand }
+import ./stone
 import ./wind { Wind }
 
 // `original` is the number of grains that the block was drawn with.
 pub type Landscape {
   pub readonly rock: Rock,
   pub readonly sand: Sand,
+  pub readonly rubble: Rubble,
   pub readonly load: Load,
   pub readonly original: Int,
 }
@@ -22,8 +25,16 @@ pub type Landscape {
 pub fn Landscape.new(block: Block) -> Landscape {
   claim result.original == block.grains.sum()
 
-  stone = Rock(block)
-  Landscape { rock: stone, sand: Sand(), load: Load(stone), original: block.grains.sum() }
+  whole = Rock(block)
+  var pieces = Rubble()
+  pieces.gather(whole.fallen)
+  Landscape {
+    rock: whole,
+    sand: Sand(),
+    rubble: pieces,
+    load: Load(whole),
+    original: block.grains.sum(),
+  }
 }
 
 // Where the grains are now. Fallen rock counts as loose.
@@ -44,11 +55,12 @@ pub fn Landscape.tally(self) -> Tally {
 pub fn Landscape.weather(edit self, wind: Wind) {
   @load.update(@rock)
   failing = collapse.failing_cells(@rock, @load.squeezes)
-  if not failing.is_empty() {
-    @rock.break_off(failing)
-    return
-  }
+  if failing.is_empty() { @loosen(wind) } else { @rock.break_off(failing) }
+  @rubble.gather(@rock.fallen)
+  @crumble()
+}
 
+fn Landscape.loosen(edit self, wind: Wind) {
   doses = exposure.doses(@rock.standing, @sand.heaps, wind)
   for cell in @rock.weather(@load.squeezes, doses) {
     at = grid.center(cell)
@@ -56,9 +68,21 @@ pub fn Landscape.weather(edit self, wind: Wind) {
   }
 }
 
+fn Landscape.crumble(edit self) {
+  for crumb in @rubble.break_up() {
+    for _ in 0..@rock.crumble(crumb.cell) {
+      @sand.release(crumb.at, crumb.velocity, stone.full_depth)
+    }
+  }
+}
+
 // Moves whatever is loose.
 pub fn Landscape.step(edit self, seconds: F32, wind: Wind) {
   @sand.step(seconds, wind, @rock.standing)
+  @rubble.step(seconds, @rock.standing, @sand.heaps)
 }
 
-pub fn Landscape.chisel(edit self, cells: [Cell]) { @rock.break_off(cells) }
+pub fn Landscape.chisel(edit self, cells: [Cell]) {
+  @rock.break_off(cells)
+  @rubble.gather(@rock.fallen)
+}

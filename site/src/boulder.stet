@@ -1,0 +1,139 @@
+// A piece of fallen rock, which moves as a rigid body.
+import shading { Vec2, direction, random, vec2 }
+import ./grid { Cell }
+import ./heaps { Heaps }
+import ./sand { gravity }
+import ./stone { Grains }
+
+// How a piece has moved: the point of the block that was at `home` is now at `at`.
+pub data Pose { home: Vec2, at: Vec2, angle: F32 = 0 }
+
+pub fn Pose.to_world(self, point: Vec2) -> Vec2 { @at + (point - @home).rotate(direction(@angle)) }
+
+pub fn Pose.to_block(self, point: Vec2) -> Vec2 { @home + (point - @at).rotate(direction(-@angle)) }
+
+pub data Motion { pose: Pose, velocity: Vec2 = Vec2.zero(), spin: F32 = 0 }
+
+// The motion of one point of the piece, as if that were a piece by itself.
+pub fn Motion.of_point(self, point: Vec2) -> Motion {
+  at = @pose.to_world(point)
+  velocity = @velocity + (at - @pose.at).perpendicular() * @spin
+  Motion { pose: Pose { home: point, at, angle: @pose.angle }, velocity, spin: @spin }
+}
+
+// `cells` are where it stood in the block, from its middle outward. `rim` has the points that can
+// touch things, measured from its center. `damage` adds up the blows that it has taken.
+pub type Boulder {
+  pub readonly id: Int,
+  pub readonly cells: List<Cell>,
+  pub readonly motion: Motion,
+  pub readonly radius: F32,
+  pub readonly has_landed: Bool = false,
+  rim: List<Vec2>,
+  inertia: F32,
+  damage: F32 = 0,
+}
+
+// A piece that's larger than this catches on standing rock, and breaks. Smaller ones tumble past in
+// front of it, so everything reaches the sand in the end.
+const largest_lasting = 130
+
+// `parent` is the motion of whatever these cells were part of.
+pub fn Boulder.new(id: Int, cells: [Cell], parent: Motion) -> Boulder {
+  require not cells.is_empty()
+
+  home = vec2(cells.sum(cell => grid.center(cell).x), cells.sum(cell => grid.center(cell).y)) / F32(cells.size)
+  members = Set.of(cells)
+  edge = cells.filter(cell => grid.neighbors(cell).any(next => not members.has(next)))
+  rim = edge.map(cell => grid.center(cell) - home)
+  Boulder {
+    id,
+    cells: cells.sorted_by(cell => (grid.center(cell) - home).length_squared()),
+    motion: parent.of_point(home),
+    radius: rim.map(point => point.length()).max() else 0,
+    rim,
+    inertia: cells.sum(cell => (grid.center(cell) - home).length_squared()) / F32(cells.size) + 1,
+  }
+}
+
+// What's left when its outermost cell has crumbled away.
+pub fn Boulder.worn(self) -> Boulder? {
+  if @cells.size == 1 { return none }
+  Boulder { ..Boulder(@id, @cells[..@cells.size - 1], @motion), has_landed: @has_landed }
+}
+
+fn Boulder.is_large(self) -> Bool { @cells.size > largest_lasting }
+
+pub fn Boulder.is_breaking(self) -> Bool { @is_large() and @damage > 12 }
+
+// The height at which it comes to rest. Small pieces scatter down the near side of the heaps, each
+// by its own amount, so that they don't all lie in one line.
+pub fn Boulder.floor_at(self, x: F32, sand: Heaps) -> F32 {
+  top = sand.height_at(x)
+  if @is_large() { top - 1 } else { top - random(@id) * (8 + top * 0.8) }
+}
+
+pub fn Boulder.step(edit self, seconds: F32, rock: Grains, sand: Heaps) {
+  @motion.velocity.y -= gravity * seconds
+  if @contact(rock, sand) is some(contact) {
+    before = @motion.velocity
+    bounce(edit @motion, contact.pivot(), @inertia)
+
+    // A blow does damage at once. Just lying there does too, but slowly enough to topple first.
+    @damage += max((@motion.velocity - before).length() - 2, 0) + seconds * 7
+    if contact.sunk > 0 { @plow(seconds, contact.sunk) }
+  }
+
+  @motion.pose.at += @motion.velocity * seconds
+  @motion.pose.angle += @motion.spin * seconds
+}
+
+// Sand soon stops a rolling stone, and lifts one that has sunk in.
+fn Boulder.plow(edit self, seconds: F32, sunk: F32) {
+  @has_landed = true
+  @motion.velocity.x *= 1 - seconds * 5
+  @motion.spin *= 1 - seconds * 5
+  @motion.pose.at.y += min(sunk * 0.1, 0.5)
+}
+
+// The outermost points that are touching something, measured from the boulder's center, and how deep
+// it is in the sand.
+data Contact { left: Vec2, right: Vec2, sunk: F32 }
+
+// The support acts from right under the center if it can, and otherwise from its nearer end.
+fn Contact.pivot(self) -> Vec2 {
+  if @left.x > 0 { @left } else if @right.x < 0 { @right } else { vec2(0, (@left.y + @right.y) / 2) }
+}
+
+fn Boulder.contact(self, rock: Grains, sand: Heaps) -> Contact? {
+  turn = direction(@motion.pose.angle)
+  var found: Contact? = none
+  for point in @rim {
+    arm = point.rotate(turn)
+    at = @motion.pose.at + arm
+    sunk = @floor_at(at.x, sand) - at.y
+    is_on_rock = @is_large() and grid.cell_at(at) is some(cell) and rock[cell] > 0
+    if sunk <= 0 and not is_on_rock { continue }
+    so_far = found else Contact { left: arm, right: arm, sunk }
+    found = Contact {
+      left: if arm.x < so_far.left.x { arm } else { so_far.left },
+      right: if arm.x > so_far.right.x { arm } else { so_far.right },
+      sunk: max(sunk, so_far.sunk),
+    }
+  }
+
+  found
+}
+
+const springiness: F32 = 0.2
+const friction: F32 = 0.7
+
+// Stops the point at the end of `arm` from moving down, and drags on it as it slides.
+fn bounce(edit motion: Motion, arm: Vec2, inertia: F32) {
+  moving = motion.velocity + arm.perpendicular() * motion.spin
+  if moving.y >= 0 { return }
+  up = -moving.y * (1 + springiness) / (1 + arm.x * arm.x / inertia)
+  along = (-moving.x / (1 + arm.y * arm.y / inertia)).clamp(-up * friction, up * friction)
+  motion.velocity += vec2(along, up)
+  motion.spin += arm.cross(vec2(along, up)) / inertia
+}

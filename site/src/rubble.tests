@@ -1,0 +1,52 @@
+import ./sketch { rectangle, sandstone }
+
+// Returns the cells that crumble meanwhile.
+fn run(edit rubble: Rubble, seconds: F32, standing: [Cell] = []) -> List<Cell> {
+  rock = sandstone(standing).grains
+  var crumbled = List<Cell>()
+  for step in 0..(seconds * 60).to_int_clamped() {
+    rubble.step(1.0 / 60, rock, Heaps())
+    if step % 5 == 0 { crumbled += rubble.break_up().map(crumb => crumb.cell) }
+  }
+
+  crumbled
+}
+
+fn rubble_of(cells: [Cell]) -> Rubble {
+  var rubble = Rubble()
+  rubble.gather(sandstone(cells).grains)
+  rubble
+}
+
+test "each separate piece becomes one boulder, and only once" {
+  cells = rectangle(20, 50, 4, 4) + rectangle(30, 50, 3, 3)
+  var rubble = rubble_of(cells)
+  rubble.gather(sandstone(cells).grains)
+  expect rubble.boulders.map(piece => piece.cells.size) == [16, 9]
+}
+
+test "a small boulder drops to the ground and stays there" {
+  var rubble = rubble_of(rectangle(100, 60, 8, 8))
+  _ = run(edit rubble, 0.5)
+  expect rubble.boulders[0].motion.pose.at.y.is_near(64 - 55.0 / 8, 0.5)
+
+  _ = run(edit rubble, 4)
+  expect -8 < rubble.boulders[0].motion.pose.at.y < 6
+  expect rubble.boulders[0].motion.velocity.length() < 3
+}
+
+test "a slab tips off the side of the stump that it overhangs" {
+  var rubble = rubble_of(rectangle(100, 20, 50, 8))
+  _ = run(edit rubble, 0.6, rectangle(100, 0, 6, 20))
+  expect rubble.boulders[0].motion.pose.angle < -0.1
+}
+
+test "a great slab shatters, and in the end each of its cells has crumbled once" {
+  slab = rectangle(90, 50, 70, 14)
+  var rubble = rubble_of(slab)
+  var crumbled = run(edit rubble, 5, rectangle(110, 0, 30, 30))
+  expect rubble.boulders.size > 5
+
+  crumbled += run(edit rubble, 45, rectangle(110, 0, 30, 30))
+  expect rubble.boulders.is_empty() and crumbled.sorted() == slab
+}
