@@ -2,8 +2,11 @@
 import browser
 import gpu
 import graphics
+import widgets/tooltips
+import ./controls
 import ./designs { Design }
-import ./scene
+import ./pointer
+import ./scene { Cursor }
 import ./surface { Surface }
 import ./world { World }
 
@@ -34,10 +37,13 @@ task play {
   loop {
     now = await Window.next_frame()
     seconds = (now - replace(edit last_frame, now)) / 1000
+    strokes = pointer.take_strokes(controls.tool)
     if @has_gpu != true {
       uploaded = none
       continue
     }
+
+    for stroke in strokes { cliff.apply(stroke) }
 
     // Steps are all the same length. A hidden tab gets no frames, so the gap is limited.
     unspent = min(unspent + seconds, 4.25 * step_seconds)
@@ -48,17 +54,28 @@ task play {
 
     if uploaded?.0 != cliff.revision { uploaded = (cliff.revision, Surface.of(cliff.land)) }
     graphics.resize_to_display(canvas, most_pixels: 2_500_000)
-    if uploaded is some((_, rock)) { scene.draw(canvas, cliff, rock) }
+    cursor = pointer.at.map(at => Cursor { at, radius: controls.tool.radius })
+    if uploaded is some((_, rock)) { scene.draw(canvas, cliff, rock, cursor) }
   }
 }
 
 view Page() {
-  <main>
+  <main class="dark" on.keydown={controls.press_key(event)}>
     <canvas
       role="img"
-      aria-label="A sandstone cliff in a desert"
+      aria-label="A sandstone cliff in a desert, wearing into pillars and arches. Drag across it to use the chosen tool."
       on.mount={@screen = element}
+      on.pointerdown={pointer.press(event)}
+      on.pointermove={pointer.move(event)}
+      on.pointerup={pointer.lift(event)}
+      on.pointercancel={pointer.lift(event)}
+      on.pointerleave={pointer.leave()}
     ></canvas>
-    if @has_gpu == false { <p>"This page needs WebGPU."</p> }
+    if @has_gpu == false {
+      <p class="no-gpu">"This page needs WebGPU."</p>
+    } else {
+      <controls.Toolbar/>
+    }
+    <tooltips.Tooltips/>
   </main>
 }

@@ -82,3 +82,58 @@ test "a browser with no GPU is told so" {
   tab = open_tab("/")
   expect tab.is_visible("This page needs WebGPU.")
 }
+
+fn point_at(tab: BrowserTab, x: F64, y: F64) {
+  (across, down) = in_window(x, y)
+  tab.point_at(css("canvas"), across, down)
+}
+
+fn drag(tab: BrowserTab, from: (F64, F64), to: (F64, F64)) {
+  point_at(tab, from.0, from.1)
+  tab.pointer_down()
+  point_at(tab, to.0, to.1)
+  tab.pointer_up()
+}
+
+test "a tool is chosen by its button or its key, and says what it does" {
+  tab = open_world()
+  expect tab.has_text(css(".hint"), "Drag to blow")
+  tab.click("Chisel")
+  expect tab.has_text(css(".hint"), "Cut a notch")
+  expect tab.texts(css(".toolbar [aria-pressed=true]")) == ["Chisel"]
+  tab.press("1")
+  expect tab.texts(css(".toolbar [aria-pressed=true]")) == ["Wind"]
+}
+
+test "wind that's held on slack rock bores through it, and leaves the rest" {
+  set_time_limit(3m)
+  tab = open_world()
+  point_at(tab, 124, 62)
+  tab.pointer_down()
+  let_pass(tab, 6s)
+  tab.pointer_up()
+  let_pass(tab, 2s)
+  look(tab)
+  expect color_at(tab, 126, 62).b > 140
+  expect is_red_rock(color_at(tab, 80, 62)) and is_red_rock(color_at(tab, 126, 92))
+}
+
+test "a piece that's chiseled free falls, and lies in boulders on the sand" {
+  set_time_limit(3m)
+  tab = open_world()
+  look(tab)
+  expect boulders_along(tab, -1) == 0
+
+  tab.click("Chisel")
+  drag(tab, (128, 120), (128, 80))
+  drag(tab, (128, 80), (235, 30))
+  let_pass(tab, 7s)
+  look(tab)
+  expect is_sky(color_at(tab, 150, 88)) and is_red_rock(color_at(tab, 110, 88))
+  expect boulders_along(tab, -1) > 2
+}
+
+// How many of the points along a level line are far darker than the sand.
+fn boulders_along(tab: BrowserTab, y: F64) -> Int {
+  List.filled_by(20, k => color_at(tab, 195 + F64(k) * 3, y)).count(color => color.g < 85)
+}

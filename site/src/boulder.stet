@@ -1,4 +1,5 @@
 // A piece of fallen rock, which moves as a rigid body.
+import math
 import shading { Vec2, direction, random, vec2 }
 import ./grid { Cell }
 import ./heaps { Heaps }
@@ -42,7 +43,8 @@ const largest_lasting = 130
 pub fn Boulder.new(id: Int, cells: [Cell], parent: Motion) -> Boulder {
   require not cells.is_empty()
 
-  home = vec2(cells.sum(cell => grid.center(cell).x), cells.sum(cell => grid.center(cell).y)) / F32(cells.size)
+  home = vec2(cells.sum(cell => grid.center(cell).x), cells.sum(cell => grid.center(cell).y))
+    / F32(cells.size)
   members = Set.of(cells)
   edge = cells.filter(cell => grid.neighbors(cell).any(next => not members.has(next)))
   rim = edge.map(cell => grid.center(cell) - home)
@@ -77,10 +79,10 @@ pub fn Boulder.step(edit self, seconds: F32, rock: Grains, sand: Heaps) {
   @motion.velocity.y -= gravity * seconds
   if @contact(rock, sand) is some(contact) {
     before = @motion.velocity
-    bounce(edit @motion, contact.pivot(), @inertia)
+    bounce(edit @motion, contact.pivot(), contact.outward.normalize() else vec2(0, 1), @inertia)
 
     // A blow does damage at once. Just lying there does too, but slowly enough to topple first.
-    @damage += max((@motion.velocity - before).length() - 2, 0) + seconds * 7
+    @damage += max((@motion.velocity - before).length() - 2, 0) + seconds * 10
     if contact.sunk > 0 { @plow(seconds, contact.sunk) }
   }
 
@@ -96,13 +98,20 @@ fn Boulder.plow(edit self, seconds: F32, sunk: F32) {
   @motion.pose.at.y += min(sunk * 0.1, 0.5)
 }
 
-// The outermost points that are touching something, measured from the boulder's center, and how deep
-// it is in the sand.
-data Contact { left: Vec2, right: Vec2, sunk: F32 }
+// The outermost points that are touching something, measured from the boulder's center, and how
+// deep it is in the sand.
+// `outward` points away from whatever it's touching.
+data Contact { left: Vec2, right: Vec2, sunk: F32, outward: Vec2 = Vec2.zero() }
 
 // The support acts from right under the center if it can, and otherwise from its nearer end.
 fn Contact.pivot(self) -> Vec2 {
-  if @left.x > 0 { @left } else if @right.x < 0 { @right } else { vec2(0, (@left.y + @right.y) / 2) }
+  if @left.x > 0 {
+    @left
+  } else if @right.x < 0 {
+    @right
+  } else {
+    vec2(0, (@left.y + @right.y) / 2)
+  }
 }
 
 fn Boulder.contact(self, rock: Grains, sand: Heaps) -> Contact? {
@@ -112,28 +121,42 @@ fn Boulder.contact(self, rock: Grains, sand: Heaps) -> Contact? {
     arm = point.rotate(turn)
     at = @motion.pose.at + arm
     sunk = @floor_at(at.x, sand) - at.y
-    is_on_rock = @is_large() and grid.cell_at(at) is some(cell) and rock[cell] > 0
-    if sunk <= 0 and not is_on_rock { continue }
+    outward = (if sunk > 0 { vec2(0, 1) } else if @is_large() { out_of_rock(at, rock) } else { none }) else continue
     so_far = found else Contact { left: arm, right: arm, sunk }
     found = Contact {
       left: if arm.x < so_far.left.x { arm } else { so_far.left },
       right: if arm.x > so_far.right.x { arm } else { so_far.right },
       sunk: max(sunk, so_far.sunk),
+      outward: so_far.outward + outward,
     }
   }
 
   found
 }
 
-const springiness: F32 = 0.2
-const friction: F32 = 0.7
+// The way out of the standing rock, or none for a point that isn't in it.
+fn out_of_rock(at: Vec2, rock: Grains) -> Vec2? {
+  if rock[try grid.cell_at(at)] == 0 { return none }
+  var outward = Vec2.zero()
+  for k in 0..8 {
+    step = direction(F32(k) * math.tau / 8)
+    if grid.cell_at(at + step * 3) is some(cell) and rock[cell] == 0 { outward += step }
+  }
 
-// Stops the point at the end of `arm` from moving down, and drags on it as it slides.
-fn bounce(edit motion: Motion, arm: Vec2, inertia: F32) {
+  outward.normalize_or_zero()
+}
+
+const springiness: F32 = 0.2
+const friction: F32 = 0.4
+
+// Stops the point at the end of `arm` from moving into a surface, and drags on it as it slides.
+fn bounce(edit motion: Motion, arm: Vec2, normal: Vec2, inertia: F32) {
   moving = motion.velocity + arm.perpendicular() * motion.spin
-  if moving.y >= 0 { return }
-  up = -moving.y * (1 + springiness) / (1 + arm.x * arm.x / inertia)
-  along = (-moving.x / (1 + arm.y * arm.y / inertia)).clamp(-up * friction, up * friction)
-  motion.velocity += vec2(along, up)
-  motion.spin += arm.cross(vec2(along, up)) / inertia
+  if moving.dot(normal) >= 0 { return }
+  tangent = normal.perpendicular()
+  push = -moving.dot(normal) * (1 + springiness) / (1 + arm.cross(normal).powi(2) / inertia)
+  drag = -moving.dot(tangent) / (1 + arm.cross(tangent).powi(2) / inertia)
+  impulse = normal * push + tangent * drag.clamp(-push * friction, push * friction)
+  motion.velocity += impulse
+  motion.spin += arm.cross(impulse) / inertia
 }

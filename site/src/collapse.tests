@@ -1,7 +1,6 @@
-import ./load { Load }
 import ./sketch { cell, gateway, rectangle, sandstone }
 
-fn failures(rock: Rock) -> List<Cell> { failing_cells(rock, Load.new(rock).squeezes) }
+fn failures(rock: Rock) -> List<Cell> { failing_cells(rock, Load.new(rock)) }
 
 test "a gateway stands, and so does a boulder that's balanced on a stalk" {
   expect failures(Rock.new(gateway())) == []
@@ -19,6 +18,14 @@ test "cutting one leg of a gateway snaps the other" {
   rock.break_off(rectangle(100, 5, 8, 1))
   rock.break_off(failures(rock))
   expect rock.standing[cell(130, 35)] == 0 and rock.standing[cell(156, 20)] == 0
+}
+
+test "a short ledge holds, and a long one snaps at its root" {
+  wall = rectangle(100, 0, 40, 60)
+  expect failures(Rock.new(sandstone(wall + rectangle(80, 30, 20, 4) + rectangle(140, 30, 20, 4))))
+    == []
+  expect failures(Rock.new(sandstone(wall + rectangle(60, 30, 40, 4)))) == rectangle(99, 30, 1, 4)
+  expect failures(Rock.new(sandstone(wall + rectangle(140, 30, 40, 4)))) == rectangle(140, 30, 1, 4)
 }
 
 test "a neck that's too thin for its load is crushed, even when it's balanced" {

@@ -8,7 +8,7 @@ import ./wind { Wind }
 
 // The doses in one round of an ordinary breeze: on a flat face, and for each grain by which a cell
 // stands out from a neighbor.
-const face_dose: F32 = 220
+const face_dose: F32 = 190
 const edge_dose: F32 = 3200
 const ordinary_speed: F32 = 14
 
@@ -28,7 +28,7 @@ pub fn doses(rock: Grains, sand: Heaps, wind: Wind) -> Layer<Dose> {
     force = wind.at(at).length() / ordinary_speed
 
     // A light wind only frets the edges, but a strong one can bore straight into the face.
-    dose = force * (face_dose * (1 + force) + edge_dose * F32(prominence(rock, cell)))
+    dose = force * (face_dose * (1 + force * force) + edge_dose * F32(prominence(rock, cell)))
     taken[cell] = (dose * porosity[cell]).to_int_clamped(0, wear.most_dose)
   }
 

@@ -5,7 +5,7 @@ import ./exposure
 import ./grid { Cell }
 import ./load { Load }
 import ./rock { Rock }
-import ./rubble { Rubble }
+import ./rubble { Crumb, Rubble }
 import ./sand { Sand }
 import ./stone
 import ./wind { Wind }
@@ -54,10 +54,9 @@ pub fn Landscape.tally(self) -> Tally {
 // the next round, so that it never goes by loads that are out of date.
 pub fn Landscape.weather(edit self, wind: Wind) {
   @load.update(@rock)
-  failing = collapse.failing_cells(@rock, @load.squeezes)
-  if failing.is_empty() { @loosen(wind) } else { @rock.break_off(failing) }
-  @rubble.gather(@rock.fallen)
-  @crumble()
+  failing = collapse.failing_cells(@rock, @load)
+  if failing.is_empty() { @loosen(wind) } else { @smash(failing) }
+  for crumb in @rubble.break_up() { @crumble(crumb) }
 }
 
 fn Landscape.loosen(edit self, wind: Wind) {
@@ -66,13 +65,24 @@ fn Landscape.loosen(edit self, wind: Wind) {
     at = grid.center(cell)
     @sand.release(at, wind.at(at) * 0.3, F32(@rock.standing[cell]))
   }
+
+  @rubble.gather(@rock.fallen)
 }
 
-fn Landscape.crumble(edit self) {
-  for crumb in @rubble.break_up() {
-    for _ in 0..@rock.crumble(crumb.cell) {
-      @sand.release(crumb.at, crumb.velocity, stone.full_depth)
-    }
+// Turns these cells to sand, and lets fall whatever they were holding up.
+pub fn Landscape.smash(edit self, cells: [Cell]) {
+  struck = cells.filter(cell => @rock.standing[cell] > 0)
+  @rock.break_off(struck)
+  for cell in struck {
+    @crumble(Crumb { cell, at: grid.center(cell), velocity: rubble.spray(cell) })
+  }
+
+  @rubble.gather(@rock.fallen)
+}
+
+fn Landscape.crumble(edit self, crumb: Crumb) {
+  for _ in 0..@rock.crumble(crumb.cell) {
+    @sand.release(crumb.at, crumb.velocity, stone.full_depth)
   }
 }
 
@@ -80,9 +90,4 @@ fn Landscape.crumble(edit self) {
 pub fn Landscape.step(edit self, seconds: F32, wind: Wind) {
   @sand.step(seconds, wind, @rock.standing)
   @rubble.step(seconds, @rock.standing, @sand.heaps)
-}
-
-pub fn Landscape.chisel(edit self, cells: [Cell]) {
-  @rock.break_off(cells)
-  @rubble.gather(@rock.fallen)
 }

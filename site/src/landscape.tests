@@ -35,7 +35,7 @@ test "a pillar that carries a cap outlasts a bare one beside it" {
 
 test "one notch through a leg brings a gateway down" {
   var land = Landscape(gateway())
-  land.chisel(grid.cells_near(vec2(104, 10), 5))
+  land.smash(grid.cells_near(vec2(104, 10), 5))
   weather_for(edit land, 3, 0)
   expect land.rock.standing[cell(130, 35)] == 0 and land.tally().loose > 600 * 16
 }

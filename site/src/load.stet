@@ -21,14 +21,14 @@ pub type Load {
 
 pub fn Load.new(rock: Rock) -> Load {
   var load = Load {}
-  load.update(rock, passes: 8)
+  load.update(rock)
   load
 }
 
-pub fn Load.update(edit self, rock: Rock, passes: Int = 1) {
+pub fn Load.update(edit self, rock: Rock) {
   joints = joints_of(rock)
   weights = List.filled_by(cell_count, cell => rock.weight(cell))
-  for _ in 0..passes { sag.improve(edit @sag, weights, joints) }
+  sag.improve(edit @sag, weights, joints)
   @pass_weight_on(rock, joints)
   for cell, grains in rock.standing { @squeezes[cell] = @squeeze(cell, grains) }
 }

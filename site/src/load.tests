@@ -30,6 +30,16 @@ test "load steers around a crack, and leaves the rock beneath it slack" {
   expect 3 * load.squeezes[cell(29, 19)] < load.squeezes[cell(16, 19)]
 }
 
+test "a leg that's been cut through hangs slack at once" {
+  var rock = Rock.new(
+    sandstone(rectangle(40, 0, 40, 60) + rectangle(140, 0, 90, 60) + rectangle(40, 60, 190, 40))
+  )
+  var load = Load.new(rock)
+  rock.break_off(rectangle(40, 17, 40, 3))
+  load.update(rock)
+  expect rectangle(40, 20, 40, 20).all(place => load.squeezes[place] < 15)
+}
+
 type Near = Int where 0 <= it < 12
 
 test "all of the weight reaches the ground, whatever the shape" (
@@ -41,9 +51,9 @@ test "all of the weight reaches the ground, whatever the shape" (
   for (x, y, kind) in veins { drawn.vein([cell(9 + x, y)], kind) }
   rock = Rock.new(drawn)
 
-  // With no passes, there's no estimate of the sag at all.
-  var load = Load {}
-  load.update(rock, passes: each(0, 1))
+  // The second of these has no estimate of the sag at all.
+  var load = each(Load.new(rock), Load {})
+  load.pass_weight_on(rock, joints_of(rock))
   weight = rectangle(9, 0, 12, 12).sum(place => rock.weight(place))
   expect load.received[..width].sum().is_near(weight, 1e-6)
 }

@@ -6,6 +6,8 @@ import ./daylight { Daylight }
 
 pub data Relief { heights: Texture, camera: Camera2d }
 
+pub fn Relief.pixel_size(self) -> F32 { @camera.size.x / F32(@heights.width) }
+
 fn Relief.height(self, at: Vec2) -> F32 {
   uv = (at - @camera.top_left) / @camera.size
   if 0 <= uv.x <= 1 and 0 <= uv.y <= 1 { @heights.sample(uv).r } else { 0 }

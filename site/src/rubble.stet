@@ -94,11 +94,9 @@ fn Rubble.split(edit self, piece: Boulder) -> List<Crumb> {
 
 fn crumb_of(piece: Boulder, cell: Cell) -> Crumb {
   motion = piece.motion.of_point(grid.center(cell))
-  burst = if piece.is_breaking() {
-    vec2(random(cell) * 36 - 18, random(-cell) * 22)
-  } else {
-    Vec2.zero()
-  }
-
+  burst = if piece.is_breaking() { spray(cell) } else { Vec2.zero() }
   Crumb { cell, at: motion.pose.at, velocity: motion.velocity * 0.6 + burst }
 }
+
+// The velocity at which sand spurts from a cell that's broken by force.
+pub fn spray(cell: Cell) -> Vec2 { vec2(random(cell) * 36 - 18, random(-cell) * 22) }

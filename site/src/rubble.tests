@@ -41,6 +41,14 @@ test "a slab tips off the side of the stump that it overhangs" {
   expect rubble.boulders[0].motion.pose.angle < -0.1
 }
 
+test "a slab slides down a steep slope" {
+  slope = List.filled_by(60, y => rectangle(60, y, 60 - y, 1)).flatten()
+  var rubble = rubble_of(List.filled_by(20, y => rectangle(91 - y, 30 + y, 8, 1)).flatten())
+  before = rubble.boulders[0].motion.pose.at
+  _ = run(edit rubble, 0.7, slope)
+  expect rubble.boulders[0].motion.pose.at.x > before.x + 2
+}
+
 test "a great slab shatters, and in the end each of its cells has crumbled once" {
   slab = rectangle(90, 50, 70, 14)
   var rubble = rubble_of(slab)

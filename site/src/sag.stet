@@ -17,14 +17,74 @@ pub fn Joints.new(width: Int, height: Int) -> Joints {
   }
 }
 
-// Brings an estimate of the sag several times nearer to the truth.
-pub fn improve(edit sag: [F64], weights: [F64], take joints: Joints) {
-  var levels: List<Joints> = [joints]
+// The estimate is good enough once this share of the weight is out of balance.
+const tolerance = 0.03
+const most_passes = 14
+
+// Brings an estimate of the sag up to date. One pass is enough after a little weathering. But a
+// coarse copy can't see a thin cut, so the passes are combined by conjugate gradients, which makes
+// up for that in a few more.
+pub fn improve(edit sag: [F64], weights: [F64], joints: Joints) {
+  levels = joints.with_coarser_copies()
+  allowed = weights.sum() * tolerance
+  var unbalanced = joints.resistance(sag)
+  for cell, weight in weights { unbalanced[cell] = weight - unbalanced[cell] }
+
+  var last: Move? = none
+  for _ in 0..most_passes {
+    move = next_move(unbalanced, levels, last) else return
+    size = dot(unbalanced, move.shape) / move.work
+    add_scaled(edit sag, move.shape, size)
+    add_scaled(edit unbalanced, move.resistance, -size)
+    if unbalanced.sum(weight => weight.abs()) <= allowed { return }
+    last = move
+  }
+}
+
+// A change to the sag, the force with which the rock resists it, and the product of the two.
+data Move { shape: List<F64>, resistance: List<F64>, work: F64 }
+
+// It's none if nothing is out of balance.
+fn next_move(unbalanced: [F64], levels: [Joints], last: Move?) -> Move? {
+  var shape = List.filled(unbalanced.size, 0.0)
+  improve_on(edit shape, unbalanced, levels)
+  if last is some(before) {
+    add_scaled(edit shape, before.shape, -dot(shape, before.resistance) / before.work)
+  }
+
+  resistance = levels[0].resistance(shape)
+  work = dot(shape, resistance)
+  if work > 0 { Move { shape, resistance, work } } else { none }
+}
+
+fn dot(a: [F64], b: [F64]) -> F64 {
+  var sum = 0.0
+  for cell, value in a { sum += value * b[cell] }
+  sum
+}
+
+fn add_scaled(edit values: [F64], other: [F64], scale: F64) {
+  for cell, value in other { values[cell] += value * scale }
+}
+
+// The weight that each cell's joints hold up, when the rock sags like this.
+fn Joints.resistance(self, sag: [F64]) -> List<F64> {
+  var held = List.filled(sag.size, 0.0)
+  for cell in @width..sag.size - @width {
+    stiffness = @stiffness(cell)
+    if stiffness > 0 { held[cell] = stiffness * sag[cell] - @pull(sag, cell) }
+  }
+
+  held
+}
+
+fn Joints.with_coarser_copies(self) -> List<Joints> {
+  var levels: List<Joints> = [self]
   while levels[levels.size - 1].height > coarsest_height {
     levels.push(levels[levels.size - 1].coarser())
   }
 
-  improve_on(edit sag, weights, levels)
+  levels
 }
 
 const coarsest_height = 4

@@ -61,6 +61,8 @@ pub fn draw_grains(edit pass: RenderPass, flying: [Grain], light: Daylight, pixe
     ),
     (pixel, grain) => {
       density = smoothstep(0.5, 0, (pixel.uv - vec2(0.5, 0.5)).length())
+        * (0.25 + noise(pixel.position_2d() * vec2(0.09, 0.2) - vec2(light.time, 0)) * 1.5)
+        / (1 + grain.age * 0.25)
       (rgb(0.68, 0.44, 0.26) * lit).with_alpha(
         density * 0.03 * opacity(grain) * smoothstep(-3, 3, pixel.position_2d().y)
       )

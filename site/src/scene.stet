@@ -1,13 +1,16 @@
 // Draws the world, from far to near.
 import browser
+import gpu
 import graphics { Frame, RenderPass }
-import shading { Camera2d, Vec2, black, rgb, transparent, vec2 }
-import ./daylight { develop }
+import shading { Camera2d, Quad, Rgb, Vec2, black, smoothstep, transparent, vec2, white }
+import ./daylight { Daylight, develop }
 import ./desert
 import ./grid
 import ./relief { Relief }
+import ./rock_look
 import ./sand_look
 import ./surface { Surface }
+import ./weather_look
 import ./world { World }
 
 // The part of the world that a window shows. It always has the whole grid, and room for the
@@ -21,12 +24,13 @@ pub fn camera_for(aspect: F32) -> Camera2d {
   }
 }
 
-pub fn draw(canvas: HTMLCanvasElement, world: World, rock: Surface) {
+// The circle that shows where the tool would act.
+pub data Cursor { at: Vec2, radius: F32 }
+
+pub fn draw(canvas: HTMLCanvasElement, world: World, rock: Surface, cursor: Cursor?) {
   var frame = Frame.new(canvas)
   camera = camera_for(F32(frame.width) / F32(frame.height))
-  pixel_size = camera.size.x / F32(frame.width)
-  light = world.light()
-
+  (standing, boulders) = (rock_look.standing(), rock_look.boulders(world.land))
   heights = frame.render_to_texture(
     frame.width,
     frame.height,
@@ -34,40 +38,47 @@ pub fn draw(canvas: HTMLCanvasElement, world: World, rock: Surface) {
     format: :r16_float,
     (edit pass) => {
       pass.camera = camera
-      pass.fill(pixel => {
-        at = pixel.position_2d()
-        sample = rock.sample(at)
-        if sample.solid > 0 { rgb(sample.height(at), 0, 0) } else { black }
-      })
+      rock_look.draw_heights(edit pass, standing, rock)
+      rock_look.draw_heights(edit pass, boulders, rock)
     },
   )
 
-  relief = Relief { heights, camera }
+  (relief, light, sand) = (Relief { heights, camera }, world.light(), world.land.sand)
   lit = frame.render_to_texture(frame.width, frame.height, transparent, (edit pass) => {
     pass.camera = camera
-    pass.fill(pixel => {
-      at = pixel.position_2d()
-      if at.y > desert.horizon_y {
-        desert.distance_at(at, light, pixel_size)
-      } else {
-        desert.floor_at(at, light, relief.sunlit_floor(at, light.toward))
-      }
-    })
-
-    pass.fill_with_alpha(:alpha, pixel => {
-      at = pixel.position_2d()
-      sample = rock.sample(at)
-      coverage = sample.coverage(pixel_size)
-      if coverage == 0 { return transparent }
-      (sample.color(at) * relief.light_at(at, light)).with_alpha(coverage)
-    })
-
-    sand_look.draw_heaps(edit pass, world.land.sand.heaps, light, pixel_size)
-    sand_look.draw_grains(edit pass, world.land.sand.flying, light, pixel_size)
+    pass.fill(pixel => backdrop_at(pixel.position_2d(), relief, light))
+    rock_look.draw_colors(edit pass, standing, rock, relief, light)
+    sand_look.draw_heaps(edit pass, sand.heaps, light, relief.pixel_size())
+    rock_look.draw_shadows(edit pass, boulders, light)
+    rock_look.draw_colors(edit pass, boulders, rock, relief, light)
+    sand_look.draw_grains(edit pass, sand.flying, light, relief.pixel_size())
+    weather_look.draw_gusts(edit pass, world.wind.gusts, light)
   })
 
-  frame.render_to_screen(black, (edit pass) => pass.fill(pixel => {
-    vignette = 1.08 - (pixel.uv - vec2(0.5, 0.45)).length_squared() * 0.6
-    develop(pixel.sample(lit, pixel.uv).rgb() * vignette)
-  }))
+  frame.render_to_screen(black, (edit pass) => {
+    pass.camera = camera
+    pass.fill(pixel => {
+      vignette = 1.08 - (pixel.uv - vec2(0.5, 0.45)).length_squared() * 0.6
+      develop(pixel.sample(lit, pixel.uv).rgb() * vignette)
+    })
+
+    if cursor is some(shown) { draw_cursor(edit pass, shown, relief.pixel_size()) }
+  })
+}
+
+fn backdrop_at(at: Vec2, relief: Relief, light: Daylight) -> Rgb {
+  if at.y > desert.horizon_y { return desert.distance_at(at, light, relief.pixel_size()) }
+  desert.floor_at(at, light, relief.sunlit_floor(at, light.toward))
+}
+
+fn draw_cursor(edit pass: RenderPass, cursor: Cursor, pixel_size: F32) {
+  pass.draw_quads(
+    gpu.Buffer.of([cursor]),
+    :alpha,
+    ring => Quad.square(ring.at, ring.radius + 2),
+    (pixel, ring) => {
+      off_ring = ((pixel.position_2d() - ring.at).length() - ring.radius).abs()
+      white.with_alpha(smoothstep(pixel_size * 1.4, 0, off_ring) * 0.45)
+    },
+  )
 }

@@ -6,20 +6,22 @@ import ./grid { cell_count }
 import ./landscape { Landscape }
 import ./stone { Stone, bed_at }
 
-// A copy of what the shaders need to know about each cell.
-pub data Surface { depths: gpu.Buffer<F32>, stones: gpu.Buffer<u32> }
+// A copy of what the shaders need to know about each cell. Standing rock has the owner 0,
+// and fallen rock has its boulder's id.
+pub data Surface { depths: gpu.Buffer<F32>, stones: gpu.Buffer<u32>, owners: gpu.Buffer<u32> }
 
 pub fn Surface.of(land: Landscape) -> Surface {
   Surface {
     depths: gpu.Buffer.of(List.filled_by(cell_count, cell => worn_depth(land, cell))),
     stones: gpu.Buffer.of(land.rock.stones.map(kind => u32(Int(kind)))),
+    owners: gpu.Buffer.of(land.rubble.owners.map(id => u32(id))),
   }
 }
 
 // A grain that's nearly worn loose is drawn as nearly gone, so the rock recedes smoothly.
 fn worn_depth(land: Landscape, cell: grid.Cell) -> F32 {
   rock = land.rock
-  if rock.standing[cell] == 0 { return 0 }
+  if rock.standing[cell] == 0 { return F32(rock.fallen[cell]) }
   grip = stone.grip(rock.stones[cell], land.load.squeezes[cell])
   F32(rock.standing[cell]) - min(F32(rock.wear[cell]) / F32(grip), 1) * 0.9
 }
@@ -28,8 +30,10 @@ fn worn_depth(land: Landscape, cell: grid.Cell) -> F32 {
 pub data Sample { depth: F32 = 0, solid: F32 = 0, caprock: F32 = 0, seam: F32 = 0, crack: F32 = 0 }
 pub Sample is vector
 
-// Blends the nine nearest cells. The point is nudged first, so that no outline follows the grid.
-pub fn Surface.sample(self, point: Vec2) -> Sample {
+// Blends those of the nine nearest cells that have this owner. The point is nudged first, so that
+// no outline follows the grid.
+pub fn Surface.sample(self, point: Vec2, owner: u32) -> Sample? {
+  if not (0 < point.x < grid.width and -1 < point.y < grid.height - 1) { return none }
   nudge = vec2(noise(point * 0.45), noise(point * 0.45 + vec2(31, 17))) - vec2(0.5, 0.5)
   at = point + nudge * 0.9 + vec2(0, 1)
   (column, row) = (at.x.to_int_clamped(1, grid.width - 2), at.y.to_int_clamped(1, grid.height - 2))
@@ -37,7 +41,8 @@ pub fn Surface.sample(self, point: Vec2) -> Sample {
   for up in -1..=1 {
     for across in -1..=1 {
       weight = bell(at.x - F32(column + across) - 0.5) * bell(at.y - F32(row + up) - 0.5)
-      sum += @cell_sample(max(row + up, 1) * grid.width + column + across) * weight
+      cell = max(row + up, 1) * grid.width + column + across
+      if @owners.items()[cell] == owner { sum += @cell_sample(cell) * weight }
     }
   }
 
@@ -86,7 +91,7 @@ pub fn Sample.color(self, at: Vec2) -> Rgb {
   slant = noise(vec2((bed * 0.12).floor(), 5)) - 0.5
   fine_lines = noise(vec2(at.x * 0.03, (bed + at.x * slant * 0.5) * 1.5))
   sandstone =
-    rgb(0.42, 0.1, 0.035).mix(rgb(0.6, 0.24, 0.085), thick_beds * 0.75 + fine_lines * 0.25)
+    rgb(0.42, 0.1, 0.035).mix(rgb(0.56, 0.2, 0.075), thick_beds * 0.75 + fine_lines * 0.25)
 
   // Dark streaks of varnish run down the old face, and are lost as it wears back.
   streaks = smoothstep(0.5, 0.85, rough_noise(at * vec2(0.3, 0.022))) * smoothstep(11, 16, @depth)

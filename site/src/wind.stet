@@ -10,18 +10,22 @@ const net_height = 22
 const gust_radius: F32 = 22
 const gust_seconds: F32 = 0.9
 
-// `strength` fades from 1 to 0.
-data Gust { at: Vec2, velocity: Vec2, strength: F32 = 1 }
+// `strength` fades from 1 to 0, and `seed` makes each one look different.
+pub data Gust { at: Vec2, velocity: Vec2, seed: u32, strength: F32 = 1 }
 
 pub type Wind {
-  gusts: List<Gust> = [],
+  pub readonly gusts: List<Gust> = [],
   net: List<Vec2> = List.filled(net_width * net_height, Vec2.zero()),
   time: F32 = 0,
+  last_seed: u32 = 0,
 }
 
 pub fn Wind.new() -> Wind { Wind {} }
 
-pub fn Wind.blow(edit self, at: Vec2, velocity: Vec2) { @gusts.push(Gust { at, velocity }) }
+pub fn Wind.blow(edit self, at: Vec2, velocity: Vec2) {
+  @last_seed = @last_seed +% 1
+  @gusts.push(Gust { at, velocity, seed: @last_seed })
+}
 
 // `breeze` is the breeze's usual speed, in cells a second.
 pub fn Wind.step(edit self, seconds: F32, breeze: F32) {

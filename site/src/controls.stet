@@ -1,0 +1,45 @@
+// The buttons around the picture, and what the viewer has chosen with them.
+import icons { Icon }
+import widgets/shortcuts { Command }
+import ./tools { Tool }
+
+pub var tool = Tool.wind
+
+var listener = shortcuts.Listener()
+
+pub fn press_key(event: KeyEvent) {
+  commands = Tool.all.map(choice => Command { id: choice, label: choice.label, keys: choice.key })
+  if @listener.press(event, commands) is some(choice) { @tool = choice }
+}
+
+table icon_of(choice: Tool) -> icons.Drawing {
+  :wind   => icons.wind
+  :chisel => icons.pickaxe
+}
+
+pub view Toolbar() {
+  <footer>
+    <p class="hint" role="status">{@tool.hint}</p>
+    <div class="toolbar">
+      <ToolGroup name="Weather" choices={Tool.all}/>
+    </div>
+  </footer>
+}
+
+view ToolGroup(name: Str, choices: [Tool]) {
+  <div class="glass" role="group" aria-label={name}>
+    for choice in choices {
+      <button
+        class="ghost"
+        aria-pressed={choice == @tool}
+        aria-keyshortcuts={choice.key}
+        data-tip={choice.label}
+        data-tip-keys={choice.key}
+        on.click={@tool = choice}
+      >
+        <Icon name={icon_of(choice)}/>
+        {choice.label}
+      </button>
+    }
+  </div>
+}
