@@ -52,7 +52,10 @@ task play {
       unspent -= step_seconds
     }
 
-    if uploaded?.0 != cliff.revision { uploaded = (cliff.revision, Surface.of(cliff.land)) }
+    if uploaded?.0 != cliff.revision {
+      uploaded = (cliff.revision, Surface.of(cliff.land, cliff.rain.wetness))
+    }
+
     graphics.resize_to_display(canvas, most_pixels: 2_500_000)
     cursor = pointer.at.map(at => Cursor { at, radius: controls.tool.radius })
     if uploaded is some((_, rock)) { scene.draw(canvas, cliff, rock, cursor) }

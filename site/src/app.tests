@@ -137,3 +137,28 @@ test "a piece that's chiseled free falls, and lies in boulders on the sand" {
 fn boulders_along(tab: BrowserTab, y: F64) -> Int {
   List.filled_by(20, k => color_at(tab, 195 + F64(k) * 3, y)).count(color => color.g < 85)
 }
+
+test "rain falls from a dark cloud, and darkens the rock where it's aimed" {
+  set_time_limit(3m)
+  tab = open_world()
+  look(tab)
+  (clear, dry) = (color_at(tab, 185, 116), redness_around(tab, 185, 40))
+  expect clear.b > 150
+
+  tab.click("Rain")
+  point_at(tab, 183, 45)
+  tab.pointer_down()
+  let_pass(tab, 3s)
+  look(tab)
+  expect color_at(tab, 185, 116).b < 140
+
+  // The drops would be in the way, so this waits until they've run off.
+  tab.pointer_up()
+  let_pass(tab, 3s)
+  look(tab)
+  expect redness_around(tab, 185, 40) < dry - 15
+}
+
+fn redness_around(tab: BrowserTab, x: F64, y: F64) -> Int {
+  [-4.0, -2, 0, 2, 4].sum(offset => color_at(tab, x + offset, y).r) / 5
+}

@@ -121,7 +121,14 @@ fn Boulder.contact(self, rock: Grains, sand: Heaps) -> Contact? {
     arm = point.rotate(turn)
     at = @motion.pose.at + arm
     sunk = @floor_at(at.x, sand) - at.y
-    outward = (if sunk > 0 { vec2(0, 1) } else if @is_large() { out_of_rock(at, rock) } else { none }) else continue
+    outward = (if sunk > 0 {
+      vec2(0, 1)
+    } else if @is_large() {
+      out_of_rock(at, rock)
+    } else {
+      none
+    }) else continue
+
     so_far = found else Contact { left: arm, right: arm, sunk }
     found = Contact {
       left: if arm.x < so_far.left.x { arm } else { so_far.left },

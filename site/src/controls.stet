@@ -14,6 +14,7 @@ pub fn press_key(event: KeyEvent) {
 
 table icon_of(choice: Tool) -> icons.Drawing {
   :wind   => icons.wind
+  :rain   => icons.cloud_rain
   :chisel => icons.pickaxe
 }
 

@@ -12,6 +12,10 @@ const face_dose: F32 = 190
 const edge_dose: F32 = 3200
 const ordinary_speed: F32 = 14
 
+// Water softens the cement between the grains. Soaking multiplies those doses by this much.
+const soaked_face: F32 = 130
+const soaked_edges: F32 = 4
+
 // Some beds of the rock are more porous, and let more of the weather in. They wear back into
 // grooves, and leave ledges between them.
 const porosity: List<F32> = List.filled_by(cell_count, cell => {
@@ -19,7 +23,7 @@ const porosity: List<F32> = List.filled_by(cell_count, cell => {
   0.55 + noise(vec2(at.x * 0.02, stone.bed_at(at) * 0.17)) * 0.6 + noise(at * 0.11) * 0.3
 })
 
-pub fn doses(rock: Grains, sand: Heaps, wind: Wind) -> Layer<Dose> {
+pub fn doses(rock: Grains, sand: Heaps, wind: Wind, wetness: Layer<F32>) -> Layer<Dose> {
   var taken = grid.layer<Dose>(0)
   for cell, grains in rock {
     if grains == 0 { continue }
@@ -28,7 +32,9 @@ pub fn doses(rock: Grains, sand: Heaps, wind: Wind) -> Layer<Dose> {
     force = wind.at(at).length() / ordinary_speed
 
     // A light wind only frets the edges, but a strong one can bore straight into the face.
-    dose = force * (face_dose * (1 + force * force) + edge_dose * F32(prominence(rock, cell)))
+    on_face = force * (1 + force * force) + wetness[cell] * soaked_face
+    on_edges = force + wetness[cell] * soaked_edges
+    dose = on_face * face_dose + on_edges * edge_dose * F32(prominence(rock, cell))
     taken[cell] = (dose * porosity[cell]).to_int_clamped(0, wear.most_dose)
   }
 

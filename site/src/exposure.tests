@@ -4,7 +4,7 @@ fn doses_in_gust(sand: Heaps) -> Layer<Dose> {
   var wind = Wind()
   wind.blow(vec2(100, 5), vec2(60, 0))
   wind.step(0, 0)
-  doses(sandstone(rectangle(98, 0, 60, 10)).grains, sand, wind)
+  doses(sandstone(rectangle(98, 0, 60, 10)).grains, sand, wind, grid.layer<F32>(0))
 }
 
 test "an edge takes more weather than the face, and rock that's out of the wind takes none" {
@@ -21,4 +21,11 @@ test "a heap shelters the rock that it buries" {
 
   taken = doses_in_gust(sand)
   expect taken[cell(100, 2)] == 0 and taken[cell(100, 3)] > 0
+}
+
+test "wet rock weathers even in still air" {
+  var wetness = grid.layer<F32>(0)
+  wetness[cell(100, 5)] = 1
+  taken = doses(sandstone(rectangle(98, 0, 60, 10)).grains, Heaps(), Wind(), wetness)
+  expect taken[cell(100, 5)] > 10_000 and taken.count(dose => dose > 0) == 1
 }

@@ -2,7 +2,7 @@
 import ./block { Block }
 import ./collapse
 import ./exposure
-import ./grid { Cell }
+import ./grid { Cell, Layer }
 import ./load { Load }
 import ./rock { Rock }
 import ./rubble { Crumb, Rubble }
@@ -52,15 +52,15 @@ pub fn Landscape.tally(self) -> Tally {
 
 // One round of weathering. Rock that can't bear its load gives way first, and the weather waits for
 // the next round, so that it never goes by loads that are out of date.
-pub fn Landscape.weather(edit self, wind: Wind) {
+pub fn Landscape.weather(edit self, wind: Wind, wetness: Layer<F32>) {
   @load.update(@rock)
   failing = collapse.failing_cells(@rock, @load)
-  if failing.is_empty() { @loosen(wind) } else { @smash(failing) }
+  if failing.is_empty() { @loosen(wind, wetness) } else { @smash(failing) }
   for crumb in @rubble.break_up() { @crumble(crumb) }
 }
 
-fn Landscape.loosen(edit self, wind: Wind) {
-  doses = exposure.doses(@rock.standing, @sand.heaps, wind)
+fn Landscape.loosen(edit self, wind: Wind, wetness: Layer<F32>) {
+  doses = exposure.doses(@rock.standing, @sand.heaps, wind, wetness)
   for cell in @rock.weather(@load.squeezes, doses) {
     at = grid.center(cell)
     @sand.release(at, wind.at(at) * 0.3, F32(@rock.standing[cell]))

@@ -5,7 +5,7 @@ fn weather_for(edit land: Landscape, rounds: Int, breeze: F32) {
   var wind = Wind()
   for _ in 0..rounds {
     wind.step(0.1, breeze)
-    land.weather(wind)
+    land.weather(wind, grid.layer<F32>(0))
     land.step(0.1, wind)
   }
 }

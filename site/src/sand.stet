@@ -1,5 +1,6 @@
 // Every grain that has come loose: in the air, in a heap, or gone with the wind.
-import shading { Vec2, random, vec2 }
+import shading { Vec2, vec2 }
+import ./dice { Dice }
 import ./grid
 import ./heaps { Column, Heaps }
 import ./stone { Grains }
@@ -15,7 +16,7 @@ pub type Sand {
   pub readonly flying: List<Grain> = [],
   pub readonly heaps: Heaps = Heaps(),
   pub readonly departed: Size = 0,
-  dice: u32 = 0,
+  dice: Dice = Dice(),
   ticks: u8 = 0,
 }
 
@@ -34,14 +35,9 @@ pub fn Sand.loose(self) -> Int { @flying.size + @heaps.total() }
 pub fn Sand.release(edit self, at: Vec2, velocity: Vec2, depth: F32) {
   claim @total() == old @total() + 1
 
-  scatter = vec2(roll(edit @dice) - 0.5, roll(edit @dice) - 0.5)
-  fineness = roll(edit @dice)
+  scatter = vec2(@dice.roll() - 0.5, @dice.roll() - 0.5)
+  fineness = @dice.roll()
   @flying.push(Grain { at: at + scatter, velocity: velocity + scatter * 5, depth, fineness })
-}
-
-fn roll(edit dice: u32) -> F32 {
-  dice = dice +% 1
-  random(dice)
 }
 
 pub fn Sand.step(edit self, seconds: F32, wind: Wind, rock: Grains) {
@@ -101,8 +97,8 @@ fn Sand.scour(edit self, column: Column, seconds: F32, wind: Wind) {
   top = vec2(x, @heaps.height_at(x) + 0.6)
   blowing = wind.at(top)
   rate = (blowing.length() - lifting_speed) * (0.3 + top.y * 0.15)
-  if roll(edit @dice) < rate * seconds and @heaps.take_from(column) {
-    hop = vec2(blowing.x * 1.3, 6 + blowing.length() * roll(edit @dice) * 0.8)
+  if @dice.roll() < rate * seconds and @heaps.take_from(column) {
+    hop = vec2(blowing.x * 1.3, 6 + blowing.length() * @dice.roll() * 0.8)
     @release(top, hop, stone.full_depth)
   }
 }

@@ -52,6 +52,7 @@ pub fn draw(canvas: HTMLCanvasElement, world: World, rock: Surface, cursor: Curs
     rock_look.draw_shadows(edit pass, boulders, light)
     rock_look.draw_colors(edit pass, boulders, rock, relief, light)
     sand_look.draw_grains(edit pass, sand.flying, light, relief.pixel_size())
+    weather_look.draw_rain(edit pass, world.rain, light, relief.pixel_size())
     weather_look.draw_gusts(edit pass, world.wind.gusts, light)
   })
 

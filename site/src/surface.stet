@@ -8,13 +8,19 @@ import ./stone { Stone, bed_at }
 
 // A copy of what the shaders need to know about each cell. Standing rock has the owner 0,
 // and fallen rock has its boulder's id.
-pub data Surface { depths: gpu.Buffer<F32>, stones: gpu.Buffer<u32>, owners: gpu.Buffer<u32> }
+pub data Surface {
+  depths: gpu.Buffer<F32>,
+  stones: gpu.Buffer<u32>,
+  owners: gpu.Buffer<u32>,
+  wetness: gpu.Buffer<F32>,
+}
 
-pub fn Surface.of(land: Landscape) -> Surface {
+pub fn Surface.of(land: Landscape, wetness: [F32]) -> Surface {
   Surface {
     depths: gpu.Buffer.of(List.filled_by(cell_count, cell => worn_depth(land, cell))),
     stones: gpu.Buffer.of(land.rock.stones.map(kind => u32(Int(kind)))),
     owners: gpu.Buffer.of(land.rubble.owners.map(id => u32(id))),
+    wetness: gpu.Buffer.of(wetness),
   }
 }
 
@@ -27,7 +33,15 @@ fn worn_depth(land: Landscape, cell: grid.Cell) -> F32 {
 }
 
 // The rock at one point. `depth` is in grains, and the rest are shares from 0 to 1.
-pub data Sample { depth: F32 = 0, solid: F32 = 0, caprock: F32 = 0, seam: F32 = 0, crack: F32 = 0 }
+pub data Sample {
+  depth: F32 = 0,
+  solid: F32 = 0,
+  caprock: F32 = 0,
+  seam: F32 = 0,
+  crack: F32 = 0,
+  wet: F32 = 0,
+}
+
 pub Sample is vector
 
 // Blends those of the nine nearest cells that have this owner. The point is nudged first, so that
@@ -55,6 +69,7 @@ fn Surface.cell_sample(self, cell: Int) -> Sample {
   Sample {
     depth,
     solid,
+    wet: @wetness.items()[cell],
     caprock: if kind == Int(Stone.caprock) { solid } else { 0 },
     seam: if kind == Int(Stone.seam) { solid } else { 0 },
     crack: if kind == Int(Stone.crack) { solid } else { 0 },
@@ -101,5 +116,5 @@ pub fn Sample.color(self, at: Vec2) -> Rgb {
       .mix(rgb(0.13, 0.045, 0.035), streaks * 0.5)
       .mix(rgb(0.62, 0.43, 0.27) * (0.8 + fine_lines * 0.3), @seam * share)
       .mix(rgb(0.03, 0.012, 0.01), @crack * share)
-    * (0.9 + noise(at * 3.7) * 0.2)
+    * (0.9 + noise(at * 3.7) * 0.2) * (1 - @wet * 0.62)
 }

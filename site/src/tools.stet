@@ -4,6 +4,7 @@ import ./grid { Cell }
 
 pub table Tool | label: Str | key: Str | radius: F32 | hint: Str {
   wind         | "Wind"     | "1"      | 15          | "Drag to blow. Slack grains go first, and loaded ones hold."
+  rain         | "Rain"     | "2"      | 13          | "Hold to rain. Wet stone softens, and the runoff cuts grooves."
   chisel       | "Chisel"   | "3"      | 2.6         | "Cut a notch, and see what it was holding up."
 }
 

@@ -1,0 +1,96 @@
+// Rain. It falls from small clouds, runs down the face of the rock, and leaves it wet for a while.
+import shading { Vec2, vec2 }
+import ./dice { Dice }
+import ./grid { Layer }
+import ./heaps { Heaps }
+import ./stone { Grains }
+import ./wind { Wind }
+
+pub const cloud_height: F32 = 116
+pub const cloud_radius: F32 = 17
+
+// A cloud hangs above `target`, which is where its rain strikes. `strength` grows to 1 while it has
+// `seconds_left`, and then fades.
+pub data Cloud { target: Vec2, strength: F32 = 0, seconds_left: F32 = 0 }
+
+// A drop falls in front of the rock until it's as low as `strikes_at`. It then runs down the face
+// until its `water` is used up, or it drips off an edge.
+pub data Drop {
+  at: Vec2,
+  velocity: Vec2,
+  strikes_at: F32,
+  water: F32 = 1,
+  is_running: Bool = false,
+}
+
+// `wetness` runs from 0 to 1.
+pub type Rain {
+  pub readonly clouds: List<Cloud> = [],
+  pub readonly drops: List<Drop> = [],
+  pub readonly wetness: Layer<F32> = grid.layer<F32>(0),
+  dice: Dice = Dice(),
+}
+
+pub fn Rain.new() -> Rain { Rain {} }
+
+// Keeps it raining on a place for a moment longer.
+pub fn Rain.pour(edit self, target: Vec2) {
+  if edit @clouds.first_where(cloud => (cloud.target.x - target.x).abs() < cloud_radius * 1.5)
+      is some(near) {
+    (near.target, near.seconds_left) = (target, 0.4)
+  } else {
+    @clouds.push(Cloud { target, seconds_left: 0.4 })
+  }
+}
+
+pub fn Rain.step(edit self, seconds: F32, wind: Wind, rock: Grains, sand: Heaps) {
+  for edit cloud in @clouds {
+    cloud.seconds_left -= seconds
+    cloud.strength =
+      min(cloud.strength + seconds * (if cloud.seconds_left > 0 { 3 } else { -1 }), 1)
+    for _ in 0..9 {
+      if @dice.roll() < cloud.strength * seconds * 50 { @drops.push(cloud.new_drop(edit @dice)) }
+    }
+  }
+
+  @clouds.retain(cloud => cloud.strength > 0)
+  for edit drop in @drops {
+    drop.step(seconds, wind, rock)
+    if drop.is_running and grid.cell_at(drop.at) is some(cell) {
+      @wetness[cell] = min(@wetness[cell] + seconds * 4, 1)
+    }
+  }
+
+  @drops.retain(drop => drop.water > 0 and drop.at.y > sand.height_at(drop.at.x))
+}
+
+const falling_speed: F32 = 120
+
+fn Cloud.new_drop(self, edit dice: Dice) -> Drop {
+  x = @target.x + (dice.roll() - dice.roll()) * cloud_radius
+  Drop {
+    at: vec2(x, cloud_height - dice.roll() * 3),
+    velocity: vec2(0, -falling_speed),
+    strikes_at: @target.y + dice.roll() * 22 - 6,
+  }
+}
+
+// Running water turns toward the thinner rock, so it deepens its own channels.
+fn Drop.step(edit self, seconds: F32, wind: Wind, rock: Grains) {
+  @is_running = false
+  if @at.y < @strikes_at and grid.cell_at(@at) is some(cell) and rock[cell] > 0 {
+    @is_running = true
+    @velocity = vec2(F32(rock[cell - 1] - rock[cell + 1]).clamp(-2, 2) * 3, -16)
+    @water -= seconds * 0.7
+  } else {
+    @velocity = @velocity.mix(vec2(wind.at(@at).x * 0.4, -falling_speed), seconds * 2)
+  }
+
+  @at += @velocity * seconds
+}
+
+const drying_seconds: F32 = 7
+
+pub fn Rain.dry(edit self, seconds: F32) {
+  for edit wet in @wetness { wet = max(wet - seconds / drying_seconds, 0) }
+}

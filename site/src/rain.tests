@@ -1,0 +1,29 @@
+import ./sketch { rectangle, sandstone }
+
+fn run(edit rain: Rain, seconds: Int, target: Vec2?) {
+  rock = sandstone(rectangle(40, 0, 160, 90)).grains
+  for _ in 0..seconds * 60 {
+    if target is some(at) { rain.pour(at) }
+    rain.step(1.0 / 60, Wind(), rock, Heaps())
+  }
+}
+
+fn wetness_in(rain: Rain, cells: [grid.Cell]) -> F32 { cells.sum(cell => rain.wetness[cell]) }
+
+test "rain wets the rock where it's aimed and below, but not above or to the side" {
+  var rain = Rain()
+  run(edit rain, 2, vec2(100, 50))
+  expect rain.clouds.size == 1
+  expect wetness_in(rain, rectangle(95, 35, 10, 20)) > 100
+  expect wetness_in(rain, rectangle(40, 70, 160, 20) + rectangle(120, 0, 80, 90)) == 0
+}
+
+test "a cloud that's left alone clears, and the rock dries" {
+  var rain = Rain()
+  run(edit rain, 1, vec2(100, 50))
+  run(edit rain, 4, none)
+  expect rain.clouds.is_empty() and rain.drops.is_empty() and rain.wetness.sum() > 0
+
+  rain.dry(7)
+  expect rain.wetness.sum() == 0
+}
