@@ -7,7 +7,11 @@ canvas { position: fixed; inset: 0; width: 100%; height: 100%; touch-action: non
 
 /* Only the buttons take the pointer, so a stroke can begin anywhere else. */
 header, footer { position: fixed; inset-inline: 0; display: flex; gap: 0.5rem; padding: 1rem; pointer-events: none; }
+header { top: 0; flex-wrap: wrap; align-items: start; justify-content: space-between; }
 footer { bottom: 0; flex-direction: column; align-items: center; }
+
+.title { padding: 0.55rem 0.85rem; border-radius: 12px; background: #24140cc0; backdrop-filter: blur(10px); }
+h1 { margin: 0; font: 400 1.2rem/1.3 Georgia, "Times New Roman", serif; letter-spacing: 0.01em; }
 
 .hint { margin: 0; text-align: center; text-shadow: 0 1px 3px #2a1206, 0 0 12px #2a1206; }
 .toolbar { display: flex; flex-wrap: wrap; justify-content: center; gap: 0.5rem; }

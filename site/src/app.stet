@@ -6,8 +6,7 @@ import widgets/tooltips
 import ./controls
 import ./designs { Design }
 import ./pointer
-import ./scene { Cursor }
-import ./surface { Surface }
+import ./scene { Cursor, Upload }
 import ./world { World }
 
 const step_seconds = F64(world.step_seconds)
@@ -32,14 +31,14 @@ task find_gpu {
 task play {
   run while @screen is some(canvas)
 
-  var cliff = World(Design.arch.block(0)), uploaded: (Int, Surface)? = none
+  var cliff = World(Design.arch.block(0)), upload: Upload? = none
   var last_frame = await Window.next_frame(), unspent = step_seconds / 4
   loop {
     now = await Window.next_frame()
     seconds = (now - replace(edit last_frame, now)) / 1000
     strokes = pointer.take_strokes(controls.tool)
     if @has_gpu != true {
-      uploaded = none
+      upload = none
       continue
     }
 
@@ -52,13 +51,10 @@ task play {
       unspent -= step_seconds
     }
 
-    if uploaded?.0 != cliff.revision {
-      uploaded = (cliff.revision, Surface.of(cliff.land, cliff.rain.wetness))
-    }
-
+    if upload?.revision != cliff.revision { upload = Upload.of(cliff) }
     graphics.resize_to_display(canvas, most_pixels: 2_500_000)
     cursor = pointer.at.map(at => Cursor { at, radius: controls.tool.radius })
-    if uploaded is some((_, rock)) { scene.draw(canvas, cliff, rock, cursor) }
+    if upload is some(held) { scene.draw(canvas, cliff, held, cursor, controls.shows_load) }
   }
 }
 
@@ -77,6 +73,7 @@ view Page() {
     if @has_gpu == false {
       <p class="no-gpu">"This page needs WebGPU."</p>
     } else {
+      <controls.Header/>
       <controls.Toolbar/>
     }
     <tooltips.Tooltips/>

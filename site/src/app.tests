@@ -6,6 +6,7 @@ const window_width = 640
 const window_height = 400
 
 // Drawing is slow without a real GPU, so it's only turned on to look.
+// The lines of load are hidden, so that they don't tint the rock.
 fn open_world() -> BrowserTab {
   tab = open_blank_tab()
   tab.add_gpu()
@@ -13,6 +14,7 @@ fn open_world() -> BrowserTab {
   tab.visit("/")
   tab.set_gpu_drawing(false)
   wait(50ms)
+  tab.click("Load")
   tab
 }
 
@@ -161,4 +163,18 @@ test "rain falls from a dark cloud, and darkens the rock where it's aimed" {
 
 fn redness_around(tab: BrowserTab, x: F64, y: F64) -> Int {
   [-4.0, -2, 0, 2, 4].sum(offset => color_at(tab, x + offset, y).r) / 5
+}
+
+test "lines of load light up a leg of the arch, and not the sky" {
+  set_time_limit(3m)
+  tab = open_world()
+  across_leg = List.filled_by(12, k => 70 + F64(k) * 0.45)
+  look(tab)
+  (plain, sky) = (across_leg.map(x => color_at(tab, x, 30).g), color_at(tab, 10, 70))
+
+  tab.click("Load")
+  look(tab)
+  gains = List.filled_by(12, k => color_at(tab, across_leg[k], 30).g - plain[k])
+  expect gains.any(gain => gain > 20) and gains.any(gain => gain < 5)
+  expect (color_at(tab, 10, 70).g - sky.g).abs() < 3
 }

@@ -4,6 +4,7 @@ import widgets/shortcuts { Command }
 import ./tools { Tool }
 
 pub var tool = Tool.wind
+pub var shows_load = true
 
 var listener = shortcuts.Listener()
 
@@ -16,6 +17,29 @@ table icon_of(choice: Tool) -> icons.Drawing {
   :wind   => icons.wind
   :rain   => icons.cloud_rain
   :chisel => icons.pickaxe
+}
+
+pub view Header() {
+  <header>
+    <div class="title">
+      <h1>"Weathering an Arch"</h1>
+    </div>
+    <div class="glass">
+      <Switch
+        label="Load"
+        tip="Show the lines of load"
+        icon={icons.spline}
+        is_on={edit @shows_load}
+      />
+    </div>
+  </header>
+}
+
+view Switch(label: Str, tip: Str, icon: icons.Drawing, edit is_on: Bool) {
+  <button class="ghost" aria-pressed={@is_on} data-tip={tip} on.click={@is_on = not @is_on}>
+    <Icon name={icon}/>
+    {label}
+  </button>
 }
 
 pub view Toolbar() {

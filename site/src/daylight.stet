@@ -25,7 +25,7 @@ pub fn Daylight.at(time: F32) -> Daylight {
   sun = rgb(2.6, 0.85, 0.3).mix(rgb(1.95, 1.6, 1.2), day) * smoothstep(0, 0.12, rise)
   Daylight {
     toward,
-    direct: if is_day { sun } else { rgb(0.16, 0.26, 0.5) * night },
+    direct: if is_day { sun } else { rgb(0.16, 0.36, 1.05) * night },
     zenith: rgb(0.05, 0.06, 0.2)
       .mix(rgb(0.03, 0.16, 0.52), day)
       .mix(rgb(0.003, 0.007, 0.03), night),

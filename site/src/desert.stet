@@ -37,7 +37,9 @@ fn sky_at(at: Vec2, light: Daylight) -> Rgb {
   cover = smoothstep(0.55, 0.8, density) * smoothstep(4, 40, altitude)
   underside =
     smoothstep(0.12, -0.1, density - rough_noise(overhead + vec2(light.toward.x * 0.15, -0.12)))
-  cloud = light.horizon * 0.55 + light.zenith * 0.4 + light.direct * (0.55 - underside * 0.42)
+  cloud = light.horizon * 0.55
+    + light.zenith * 0.4
+    + light.direct * ((0.55 - underside * 0.42) * (1 - light.night * 0.8))
   (clear + stars_at(at, light) * smoothstep(0, 50, altitude)).mix(cloud, cover * 0.85)
 }
 

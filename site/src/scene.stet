@@ -6,6 +6,7 @@ import shading { Camera2d, Quad, Rgb, Vec2, black, smoothstep, transparent, vec2
 import ./daylight { Daylight, develop }
 import ./desert
 import ./grid
+import ./load_lines { Segment }
 import ./relief { Relief }
 import ./rock_look
 import ./sand_look
@@ -27,7 +28,25 @@ pub fn camera_for(aspect: F32) -> Camera2d {
 // The circle that shows where the tool would act.
 pub data Cursor { at: Vec2, radius: F32 }
 
-pub fn draw(canvas: HTMLCanvasElement, world: World, rock: Surface, cursor: Cursor?) {
+// What the GPU holds from one frame to the next, since it only changes when the rock does.
+pub data Upload { revision: Int, rock: Surface, lines: gpu.Buffer<Segment> }
+
+pub fn Upload.of(world: World) -> Upload {
+  Upload {
+    revision: world.revision,
+    rock: Surface.of(world.land, world.rain.wetness),
+    lines: gpu.Buffer.of(load_lines.trace(world.land)),
+  }
+}
+
+pub fn draw(
+  canvas: HTMLCanvasElement,
+  world: World,
+  upload: Upload,
+  cursor: Cursor?,
+  shows_load: Bool,
+) {
+  rock = upload.rock
   var frame = Frame.new(canvas)
   camera = camera_for(F32(frame.width) / F32(frame.height))
   (standing, boulders) = (rock_look.standing(), rock_look.boulders(world.land))
@@ -48,6 +67,10 @@ pub fn draw(canvas: HTMLCanvasElement, world: World, rock: Surface, cursor: Curs
     pass.camera = camera
     pass.fill(pixel => backdrop_at(pixel.position_2d(), relief, light))
     rock_look.draw_colors(edit pass, standing, rock, relief, light)
+    if shows_load {
+      load_lines.draw(edit pass, upload.lines, light, relief.pixel_size())
+    }
+
     sand_look.draw_heaps(edit pass, sand.heaps, light, relief.pixel_size())
     rock_look.draw_shadows(edit pass, boulders, light)
     rock_look.draw_colors(edit pass, boulders, rock, relief, light)
