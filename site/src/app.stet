@@ -42,12 +42,12 @@ task play {
       continue
     }
 
-    for stroke in strokes { cliff.apply(stroke) }
+    cliff.apply(strokes)
 
     // Steps are all the same length. A hidden tab gets no frames, so the gap is limited.
     unspent = min(unspent + seconds, 4.25 * step_seconds)
     while unspent >= step_seconds {
-      cliff.step()
+      cliff.step(controls.mood)
       unspent -= step_seconds
     }
 

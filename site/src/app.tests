@@ -38,6 +38,9 @@ fn color_at(tab: BrowserTab, x: F64, y: F64) -> TestColor {
 
 fn is_sky(color: TestColor) -> Bool { color.b > color.r + 15 }
 
+// Sky, cloud or far haze shows here. No rock has this much blue.
+fn is_open(color: TestColor) -> Bool { color.b > 140 }
+
 fn is_red_rock(color: TestColor) -> Bool { color.r > color.g + 35 and color.r > 2 * color.b }
 
 test "the page opens on a red cliff with a window in it, between the sky and the sand" {
@@ -46,7 +49,7 @@ test "the page opens on a red cliff with a window in it, between the sky and the
   look(tab)
   expect is_sky(color_at(tab, 250, 125)) and is_sky(color_at(tab, 10, 70))
   expect is_red_rock(color_at(tab, 60, 30)) and is_red_rock(color_at(tab, 128, 90))
-  expect color_at(tab, 124, 24).b > 140
+  expect is_open(color_at(tab, 124, 24))
 
   floor = color_at(tab, 128, -8)
   expect floor.r > floor.g > floor.b
@@ -75,7 +78,7 @@ test "the breeze widens the window, and its sand falls through it into a heap" {
 
   let_pass(tab, 20s)
   look(tab)
-  expect color_at(tab, 124, 46).b > 140
+  expect is_open(color_at(tab, 124, 46))
   expect specks_along(tab, 24) + specks_along(tab, 28) > 0
   expect color_at(tab, 135, 3).r > 180
 }
@@ -116,7 +119,7 @@ test "wind that's held on slack rock bores through it, and leaves the rest" {
   tab.pointer_up()
   let_pass(tab, 2s)
   look(tab)
-  expect color_at(tab, 126, 62).b > 140
+  expect is_open(color_at(tab, 126, 62))
   expect is_red_rock(color_at(tab, 80, 62)) and is_red_rock(color_at(tab, 126, 92))
 }
 
@@ -177,4 +180,28 @@ test "lines of load light up a leg of the arch, and not the sky" {
   gains = List.filled_by(12, k => color_at(tab, across_leg[k], 30).g - plain[k])
   expect gains.any(gain => gain > 20) and gains.any(gain => gain < 5)
   expect (color_at(tab, 10, 70).g - sky.g).abs() < 3
+}
+
+test "each kind of stone is drawn where the pointer goes, in its own color" {
+  set_time_limit(3m)
+  tab = open_world()
+  for (tool, from, to) in [
+    ("Stone", (20.0, 60.0), (20.0, 85.0)),
+    ("Seam", (180.0, 55.0), (195.0, 55.0)),
+    ("Crack", (60.0, 20.0), (60.0, 40.0)),
+    ("Cap", (170.0, 35.0), (200.0, 35.0)),
+    ("Erase", (128.0, 75.0), (128.0, 110.0)),
+  ] {
+    tab.click(tool)
+    drag(tab, from, to)
+    wait(50ms)
+  }
+
+  look(tab)
+  expect tab.has_text(css(".hint"), "The weather waits")
+  expect is_red_rock(color_at(tab, 20, 72))
+  expect color_at(tab, 188, 55).g > 140 and color_at(tab, 188, 62).g < 140
+  expect color_at(tab, 60, 30).r < 90 and color_at(tab, 66, 30).r > 120
+  expect color_at(tab, 190, 35).r < color_at(tab, 190, 20).r - 20
+  expect is_open(color_at(tab, 128, 80))
 }

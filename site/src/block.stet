@@ -1,15 +1,17 @@
 // A block of stone as it's drawn, before any weather has touched it.
 import ./grid { Cell, Layer }
-import ./stone { Grains, Stone, full_depth }
+import ./stone { Depth, Grains, Stone, full_depth }
 
 pub data Block {
-  grains: Grains = grid.layer<stone.Depth>(0),
+  grains: Grains = grid.layer<Depth>(0),
   stones: Layer<Stone> = grid.layer(Stone.sandstone),
 }
 
-// Fills these cells with stone of one kind, whatever was there.
-pub fn Block.lay(edit self, cells: [Cell], kind: Stone) {
-  for cell in cells { (@grains[cell], @stones[cell]) = (full_depth, kind) }
+// Builds these cells up to a depth, and turns them to stone of one kind.
+pub fn Block.lay(edit self, cells: [Cell], kind: Stone, depth: Depth = full_depth) {
+  for cell in cells {
+    (@grains[cell], @stones[cell]) = (max(@grains[cell], depth), kind)
+  }
 }
 
 // Changes the kind of the stone in these cells, and adds none.
@@ -17,8 +19,9 @@ pub fn Block.vein(edit self, cells: [Cell], kind: Stone) {
   for cell in cells { @stones[cell] = kind }
 }
 
-pub fn Block.erase(edit self, cells: [Cell]) {
-  for cell in cells { @grains[cell] = 0 }
+// Cuts these cells back to a depth.
+pub fn Block.erase(edit self, cells: [Cell], depth: Depth = 0) {
+  for cell in cells { @grains[cell] = min(@grains[cell], depth) }
 }
 
 // Thins the stone toward its outline, so that it looks like a rock and not like a cut-out.

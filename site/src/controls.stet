@@ -2,9 +2,13 @@
 import icons { Icon }
 import widgets/shortcuts { Command }
 import ./tools { Tool }
+import ./world { Mood }
 
 pub var tool = Tool.wind
 pub var shows_load = true
+var is_breezy = true
+
+pub live mood: Mood = if @tool.draws { :drawing } else if @is_breezy { :breezy } else { :calm }
 
 var listener = shortcuts.Listener()
 
@@ -17,6 +21,11 @@ table icon_of(choice: Tool) -> icons.Drawing {
   :wind   => icons.wind
   :rain   => icons.cloud_rain
   :chisel => icons.pickaxe
+  :stone  => icons.mountain
+  :cap    => icons.hard_hat
+  :seam   => icons.layers
+  :crack  => icons.zap
+  :erase  => icons.eraser
 }
 
 pub view Header() {
@@ -25,6 +34,12 @@ pub view Header() {
       <h1>"Weathering an Arch"</h1>
     </div>
     <div class="glass">
+      <Switch
+        label="Breeze"
+        tip="Let the weather work by itself"
+        icon={icons.cloud_sun}
+        is_on={edit @is_breezy}
+      />
       <Switch
         label="Load"
         tip="Show the lines of load"
@@ -44,9 +59,12 @@ view Switch(label: Str, tip: Str, icon: icons.Drawing, edit is_on: Bool) {
 
 pub view Toolbar() {
   <footer>
-    <p class="hint" role="status">{@tool.hint}</p>
+    <p class="hint" role="status">
+      {@tool.hint} if @tool.draws { " The weather waits until you pick Wind, Rain or Chisel." }
+    </p>
     <div class="toolbar">
-      <ToolGroup name="Weather" choices={Tool.all}/>
+      <ToolGroup name="Weather" choices={Tool.all.filter(choice => not choice.draws)}/>
+      <ToolGroup name="Draw" choices={Tool.all.filter(choice => choice.draws)}/>
     </div>
   </footer>
 }

@@ -15,31 +15,58 @@ const steps_per_round = 5
 const breeze: F32 = 13
 const gust_speed: F32 = 95
 
-// `revision` changes whenever the rock may have, so that the page knows when to copy it to the GPU.
+// `block` is the landscape's block as it was drawn, and `is_fresh` is true until the weather starts
+// on it. `revision` changes whenever the rock may have, so that the page knows when to copy it to
+// the GPU.
 pub type World {
   pub readonly land: Landscape,
   pub readonly wind: Wind = Wind(),
   pub readonly rain: Rain = Rain(),
   pub readonly revision: Int = 0,
+  block: Block,
+  is_fresh: Bool = true,
   steps: Int = 0,
   aim: Vec2 = vec2(1, 0),
 }
 
-pub fn World.new(block: Block) -> World { World { land: Landscape(block) } }
+pub fn World.new(block: Block) -> World { World { land: Landscape(block), block } }
 
 fn World.time(self) -> F32 { F32(@steps) * step_seconds }
 
 pub fn World.light(self) -> Daylight { Daylight.at(@time()) }
 
-pub fn World.apply(edit self, stroke: Stroke) {
-  match stroke.tool {
-    :wind => @blow(stroke)
-    :rain => @rain.pour(stroke.to)
-    :chisel => {
-      @land.smash(stroke.cells())
-      @revision += 1
+pub fn World.apply(edit self, strokes: [Stroke]) {
+  for stroke in strokes {
+    match stroke.tool {
+      :wind => @blow(stroke)
+      :rain => @rain.pour(stroke.to)
+      :chisel => @chisel(stroke)
+      :stone | :cap | :seam | :crack | :erase => @draw(stroke)
     }
   }
+
+  if strokes.any(stroke => stroke.tool.draws) { @start_again() }
+}
+
+// Puts the block back as it was drawn.
+pub fn World.start_again(edit self) {
+  (@land, @is_fresh) = (Landscape(@block), true)
+  @revision += 1
+}
+
+// Drawing on weathered rock starts a new block from what's still standing.
+fn World.draw(edit self, stroke: Stroke) {
+  if not replace(edit @is_fresh, true) {
+    @block = Block { grains: @land.rock.standing, stones: @land.rock.stones }
+  }
+
+  stroke.draw_on(edit @block)
+}
+
+fn World.chisel(edit self, stroke: Stroke) {
+  @land.smash(stroke.cells())
+  @is_fresh = false
+  @revision += 1
 }
 
 // The wind turns to follow the pointer, and keeps its aim while that's held still.
@@ -48,11 +75,18 @@ fn World.blow(edit self, stroke: Stroke) {
   @wind.blow(stroke.to, @aim * gust_speed)
 }
 
-pub fn World.step(edit self) {
+// Unless it's breezy, the only weather is the viewer's. While they draw, a fresh block doesn't move
+// at all, so they can leave a piece in midair until they've joined it up.
+pub type Mood = breezy | calm | drawing
+
+pub fn World.step(edit self, mood: Mood) {
   @steps += 1
-  @wind.step(step_seconds, breeze)
-  @send_shower()
+  if mood == :breezy { @send_shower() }
+  @wind.step(step_seconds, if mood == :breezy { breeze } else { 0 })
   @rain.step(step_seconds, @wind, @land.rock.standing, @land.sand.heaps)
+  if mood == :drawing and @is_fresh { return }
+
+  @is_fresh = false
   @land.step(step_seconds, @wind)
   if @steps % steps_per_round == 0 {
     @land.weather(@wind, @rain.wetness)

@@ -1,0 +1,59 @@
+import ./sketch { cell, gateway }
+import ./tools { Tool }
+
+fn run(edit world: World, seconds: Int, mood: Mood) {
+  for _ in 0..seconds * 60 { world.step(mood) }
+}
+
+fn dab(edit world: World, tool: Tool, at: Vec2) { world.apply([Stroke { tool, from: at, to: at }]) }
+
+test "stone that's drawn in midair waits there, and falls when the weather starts" {
+  var world = World(Block {})
+  dab(edit world, :stone, vec2(100, 80))
+  run(edit world, 1, :drawing)
+  expect world.land.rubble.boulders[0].motion.pose.at == vec2(100, 80)
+
+  run(edit world, 1, :calm)
+  expect world.land.rubble.boulders[0].motion.pose.at.y < 55
+}
+
+test "drawing on weathered rock makes a new block of what's standing" {
+  var world = World(gateway())
+  run(edit world, 5, :breezy)
+  standing = world.land.tally().standing
+  expect standing < world.land.original
+
+  dab(edit world, :seam, vec2(130, 35))
+  expect world.land.original == standing and world.land.tally().standing == standing
+  expect world.land.rock.stones[cell(130, 35)] == :seam
+}
+
+test "in a calm, rock only wears where the viewer blows" {
+  var world = World(gateway())
+  for _ in 0..4 {
+    dab(edit world, :wind, vec2(100, 35))
+    run(edit world, 1, :calm)
+  }
+
+  expect world.land.rock.standing[cell(100, 39)] < 16
+  expect world.land.rock.standing[cell(159, 39)] == 16
+}
+
+type Across = Int where 85 <= it <= 175
+type Up = Int where -5 <= it <= 60
+
+// The claims prove the sums. This also looks for panics, and for fallen rock that's in no boulder.
+test "whatever the viewer does, every grain is somewhere" (
+  touches: List<(Tool, Across, Up, Mood)>,
+) {
+  set_time_limit(3m)
+  var world = World(gateway())
+  for (tool, x, y, mood) in touches.first_items(8) {
+    dab(edit world, tool, vec2(F32(x), F32(y)))
+    for _ in 0..steps_per_round { world.step(mood) }
+    land = world.land
+    in_boulders = land.rubble.boulders.sum(piece => piece.cells.sum(part => land.rock.fallen[part]))
+    sand = land.sand.flying.size + land.sand.heaps.columns.sum() + land.sand.departed
+    expect land.rock.standing.sum() + in_boulders + sand == world.block.grains.sum()
+  }
+}
