@@ -13,6 +13,16 @@ footer { bottom: 0; flex-direction: column; align-items: center; }
 .title { padding: 0.55rem 0.85rem; border-radius: 12px; background: #24140cc0; backdrop-filter: blur(10px); }
 h1 { margin: 0; font: 400 1.2rem/1.3 Georgia, "Times New Roman", serif; letter-spacing: 0.01em; }
 
+.standing { --swatch: #e0703a; }
+.loose { --swatch: #f6d3a4; }
+.departed { --swatch: #8fb4e0; }
+.bar { display: flex; height: 5px; margin: 0.4rem 0; border-radius: 3px; overflow: hidden; background: #ffffff20; }
+.bar span { background: var(--swatch); }
+.ledger { display: grid; grid-template-columns: repeat(4, 3.9rem); gap: 0; margin: 0; font-size: 0.78rem; line-height: 1.35; }
+.ledger > div { display: block; }
+.ledger dt { color: var(--swatch, #d8c8ba); font-size: 0.7rem; filter: brightness(1.15); }
+.ledger dd { margin: 0; font-variant-numeric: tabular-nums; }
+
 .hint { margin: 0; text-align: center; text-shadow: 0 1px 3px #2a1206, 0 0 12px #2a1206; }
 .toolbar { display: flex; flex-wrap: wrap; justify-content: center; gap: 0.5rem; }
 

@@ -5,6 +5,7 @@ import graphics
 import widgets/tooltips
 import ./controls
 import ./designs { Design }
+import ./landscape { Tally }
 import ./pointer
 import ./scene { Cursor, Upload }
 import ./world { World }
@@ -13,6 +14,7 @@ const step_seconds = F64(world.step_seconds)
 
 var screen: HTMLCanvasElement? = none
 var has_gpu: Bool? = none
+var tally = Tally { standing: 0, loose: 0, departed: 0 }
 
 // A browser may take its GPU away, as after a long sleep, and then have none for a while.
 task find_gpu {
@@ -51,7 +53,11 @@ task play {
       unspent -= step_seconds
     }
 
-    if upload?.revision != cliff.revision { upload = Upload.of(cliff) }
+    if upload?.revision != cliff.revision {
+      upload = Upload.of(cliff)
+      @tally = cliff.land.tally()
+    }
+
     graphics.resize_to_display(canvas, most_pixels: 2_500_000)
     cursor = pointer.at.map(at => Cursor { at, radius: controls.tool.radius })
     if upload is some(held) { scene.draw(canvas, cliff, held, cursor, controls.shows_load) }
@@ -73,7 +79,7 @@ view Page() {
     if @has_gpu == false {
       <p class="no-gpu">"This page needs WebGPU."</p>
     } else {
-      <controls.Header/>
+      <controls.Header tally={@tally}/>
       <controls.Toolbar/>
     }
     <tooltips.Tooltips/>

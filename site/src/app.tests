@@ -205,3 +205,52 @@ test "each kind of stone is drawn where the pointer goes, in its own color" {
   expect color_at(tab, 190, 35).r < color_at(tab, 190, 20).r - 20
   expect is_open(color_at(tab, 128, 80))
 }
+
+// The figures for standing, loose, departed and all grains.
+fn ledger(tab: BrowserTab) -> List<Int> {
+  tab.texts(css(".ledger dd"))
+    .map(figure => figure.replace(",", "").to_int() else panic("not a number"))
+}
+
+test "the ledger moves grains from standing to loose to departed, and never loses one" {
+  set_time_limit(3m)
+  tab = open_world()
+  expect tab.texts(css(".ledger dt")) == ["Standing", "Loose", "Departed", "All grains"]
+  original = Design.arch.block(0).grains.sum()
+  expect ledger(tab)[0] > original - 500
+
+  point_at(tab, 215, 30)
+  tab.pointer_down()
+  let_pass(tab, 8s)
+  [standing, loose, departed, all] = ledger(tab) else panic("a figure is missing")
+  expect standing > loose > departed > 0
+  expect standing + loose + departed == original and all == original
+}
+
+test "nothing wears away while the breeze is off" {
+  set_time_limit(3m)
+  tab = open_world()
+  tab.click("Breeze")
+  wait(200ms)
+  before = ledger(tab)[0]
+  let_pass(tab, 2s)
+  expect ledger(tab)[0] == before
+
+  tab.click("Breeze")
+  let_pass(tab, 2s)
+  expect ledger(tab)[0] < before
+}
+
+test "the world outlasts the loss of the GPU" {
+  set_time_limit(3m)
+  tab = open_world()
+  let_pass(tab, 2s)
+  before = ledger(tab)[0]
+  tab.lose_gpu(missing_for: 3s)
+  wait(2500ms)
+  expect tab.is_visible("This page needs WebGPU.")
+
+  wait(2s)
+  look(tab)
+  expect ledger(tab)[0] <= before and is_red_rock(color_at(tab, 60, 30))
+}

@@ -1,6 +1,8 @@
 // The buttons around the picture, and what the viewer has chosen with them.
 import icons { Icon }
 import widgets/shortcuts { Command }
+import ./landscape { Tally }
+import ./ledger
 import ./tools { Tool }
 import ./world { Mood }
 
@@ -28,10 +30,11 @@ table icon_of(choice: Tool) -> icons.Drawing {
   :erase  => icons.eraser
 }
 
-pub view Header() {
+pub view Header(tally: Tally) {
   <header>
     <div class="title">
       <h1>"Weathering an Arch"</h1>
+      <ledger.Ledger tally={tally}/>
     </div>
     <div class="glass">
       <Switch
