@@ -4,7 +4,6 @@ import gpu
 import graphics
 import widgets/tooltips
 import ./controls
-import ./designs { Design }
 import ./landscape { Tally }
 import ./pointer
 import ./scene { Cursor, Upload }
@@ -33,7 +32,7 @@ task find_gpu {
 task play {
   run while @screen is some(canvas)
 
-  var cliff = World(Design.arch.block(0)), upload: Upload? = none
+  var cliff = World.of(:arch), upload: Upload? = none
   var last_frame = await Window.next_frame(), unspent = step_seconds / 4
   loop {
     now = await Window.next_frame()
@@ -42,6 +41,12 @@ task play {
     if @has_gpu != true {
       upload = none
       continue
+    }
+
+    match controls.take_request() {
+      some(:show(design)) => cliff.show(design)
+      some(:start_again) => cliff.start_again()
+      none => {}
     }
 
     cliff.apply(strokes)

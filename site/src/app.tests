@@ -1,4 +1,5 @@
 import test_tabs { BrowserTab, TestColor, css, open_blank_tab, open_tab, wait }
+import ./designs { Design }
 
 with test_tabs
 
@@ -253,4 +254,34 @@ test "the world outlasts the loss of the GPU" {
   wait(2s)
   look(tab)
   expect ledger(tab)[0] <= before and is_red_rock(color_at(tab, 60, 30))
+}
+
+test "a new block arrives in a sandstorm, and Again restores it" {
+  set_time_limit(3m)
+  tab = open_world()
+  tab.click("New block")
+  tab.click("Plain block")
+  look(tab)
+  expect not is_sky(color_at(tab, 10, 70))
+
+  let_pass(tab, 2s)
+  look(tab)
+  expect is_sky(color_at(tab, 10, 70)) and is_red_rock(color_at(tab, 124, 24))
+  expect ledger(tab)[3] == Design.plain.block(1).grains.sum() and ledger(tab)[1] > 0
+
+  tab.click("Seam")
+  tab.click("Again")
+  wait(100ms)
+  expect ledger(tab)[0] == ledger(tab)[3]
+}
+
+test "the controls fit on a phone, and don't overlap" {
+  tab = open_world()
+  tab.resize(390, 800)
+  panels = tab.bounding_boxes(css(".glass, .title, .hint"))
+  expect panels.size == 5
+  for number, panel in panels {
+    expect panel.x >= 0 and panel.x + panel.width <= 390
+    expect not panels[..number].any(other => other.overlaps(panel))
+  }
 }

@@ -1,6 +1,8 @@
 // The buttons around the picture, and what the viewer has chosen with them.
 import icons { Icon }
+import widgets/menus
 import widgets/shortcuts { Command }
+import ./designs { Design }
 import ./landscape { Tally }
 import ./ledger
 import ./tools { Tool }
@@ -11,6 +13,18 @@ pub var shows_load = true
 var is_breezy = true
 
 pub live mood: Mood = if @tool.draws { :drawing } else if @is_breezy { :breezy } else { :calm }
+
+pub type Request = show(Design) | start_again
+
+var request: Request? = none
+
+pub fn take_request() -> Request? { @request.take() }
+
+// Bare ground is only good for drawing on.
+fn choose(design: Design) {
+  @request = :show(design)
+  if design == :bare { @tool = :stone }
+}
 
 var listener = shortcuts.Listener()
 
@@ -37,6 +51,20 @@ pub view Header(tally: Tally) {
       <ledger.Ledger tally={tally}/>
     </div>
     <div class="glass">
+      <menus.Menu class="ghost">
+        view label() { <Icon name={icons.box}/> "New block" }
+        for design in Design.all {
+          <menus.MenuItem on.click={choose(design)}>{design.label}</menus.MenuItem>
+        }
+      </menus.Menu>
+      <button
+        class="ghost"
+        data-tip="Put this block back as it was drawn"
+        on.click={@request = :start_again}
+      >
+        <Icon name={icons.rotate_ccw}/>
+        "Again"
+      </button>
       <Switch
         label="Breeze"
         tip="Let the weather work by itself"

@@ -14,6 +14,16 @@ pub table Design | label: Str {
   bare           | "Bare ground"
 }
 
+// The design that follows once this one has worn away. The last two are left for the viewer to work
+// on.
+pub table next_after(design: Design) -> Design? {
+  :arch           => :arcade
+  :arcade         => :hoodoos
+  :hoodoos        => :windows
+  :windows        => :arch
+  :plain or :bare => none
+}
+
 // Each seed gives a different block of the same design.
 pub fn Design.block(self, seed: u16) -> Block {
   var drawn = Block {}

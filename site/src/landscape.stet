@@ -91,3 +91,14 @@ pub fn Landscape.step(edit self, seconds: F32, wind: Wind) {
   @sand.step(seconds, wind, @rock.standing)
   @rubble.step(seconds, @rock.standing, @sand.heaps)
 }
+
+// Whether there's nothing left but sand, and stumps that hardly show above it.
+pub fn Landscape.is_leveled(self) -> Bool {
+  for cell, grains in @rock.standing {
+    if grains == 0 { continue }
+    at = grid.center(cell)
+    if at.y > @sand.heaps.height_at(at.x) + 8 { return false }
+  }
+
+  @rubble.boulders.is_empty()
+}

@@ -77,6 +77,7 @@ pub fn draw(
     sand_look.draw_grains(edit pass, sand.flying, light, relief.pixel_size())
     weather_look.draw_rain(edit pass, world.rain, light, relief.pixel_size())
     weather_look.draw_gusts(edit pass, world.wind.gusts, light)
+    if world.storm > 0 { weather_look.draw_storm(edit pass, world.storm, light) }
   })
 
   frame.render_to_screen(black, (edit pass) => {

@@ -83,3 +83,12 @@ fn cloud_at(cloud: Cloud, at: Vec2, light: Daylight) -> Rgba {
   color = storm_color(light) + light.direct * (sunlit * 0.2)
   color.with_alpha(smoothstep(0, 0.3, density) * smoothstep(0, 0.5, cloud.strength))
 }
+
+// A sandstorm comes in streaks, and hides everything once `storm` is 1.
+pub fn draw_storm(edit pass: RenderPass, storm: F32, light: Daylight) {
+  color = desert.sand_color * light.on(vec3(0, 0.45, 0.89)) * 0.7 + light.horizon * 0.15
+  pass.fill_with_alpha(:alpha, pixel => {
+    streaks = rough_noise(pixel.position_2d() * vec2(0.012, 0.06) - vec2(light.time * 2.5, 0))
+    (color * (0.8 + streaks * 0.4)).with_alpha(saturate(storm * 2 - streaks) * saturate(storm * 3))
+  })
+}

@@ -2,6 +2,7 @@
 import shading { Vec2, modulo, vec2 }
 import ./block { Block }
 import ./daylight { Daylight }
+import ./designs { Design, next_after }
 import ./landscape { Landscape }
 import ./rain { Rain }
 import ./tools { Stroke }
@@ -11,6 +12,7 @@ pub const step_seconds: F32 = 1.0 / 60
 
 // Loose things move at every step, but the rock changes slowly enough to be weathered less often.
 const steps_per_round = 5
+const round_seconds = step_seconds * steps_per_round
 
 const breeze: F32 = 13
 const gust_speed: F32 = 95
@@ -18,18 +20,27 @@ const gust_speed: F32 = 95
 // `block` is the landscape's block as it was drawn, and `is_fresh` is true until the weather starts
 // on it. `revision` changes whenever the rock may have, so that the page knows when to copy it to
 // the GPU.
+// When a ready-made block has worn away, a sandstorm thickens until `storm` is 1, and its
+// `successor` is there when that clears.
 pub type World {
   pub readonly land: Landscape,
   pub readonly wind: Wind = Wind(),
   pub readonly rain: Rain = Rain(),
   pub readonly revision: Int = 0,
+  pub readonly storm: F32 = 0,
   block: Block,
+  successor: Design? = none,
+  blocks_shown: u16 = 0,
   is_fresh: Bool = true,
   steps: Int = 0,
   aim: Vec2 = vec2(1, 0),
 }
 
 pub fn World.new(block: Block) -> World { World { land: Landscape(block), block } }
+
+pub fn World.of(design: Design) -> World {
+  World { ..World(design.block(0)), successor: next_after(design) }
+}
 
 fn World.time(self) -> F32 { F32(@steps) * step_seconds }
 
@@ -48,6 +59,14 @@ pub fn World.apply(edit self, strokes: [Stroke]) {
   if strokes.any(stroke => stroke.tool.draws) { @start_again() }
 }
 
+// Swaps the landscape for a ready-made block, which is a little different each time.
+pub fn World.show(edit self, design: Design) {
+  @blocks_shown = @blocks_shown +% 1
+  (@block, @successor) = (design.block(@blocks_shown), next_after(design))
+  @start_again()
+  @storm = 1
+}
+
 // Puts the block back as it was drawn.
 pub fn World.start_again(edit self) {
   (@land, @is_fresh) = (Landscape(@block), true)
@@ -61,6 +80,7 @@ fn World.draw(edit self, stroke: Stroke) {
   }
 
   stroke.draw_on(edit @block)
+  @successor = none
 }
 
 fn World.chisel(edit self, stroke: Stroke) {
@@ -84,14 +104,24 @@ pub fn World.step(edit self, mood: Mood) {
   if mood == :breezy { @send_shower() }
   @wind.step(step_seconds, if mood == :breezy { breeze } else { 0 })
   @rain.step(step_seconds, @wind, @land.rock.standing, @land.sand.heaps)
+  if @steps % steps_per_round == 0 { @move_storm(mood) }
   if mood == :drawing and @is_fresh { return }
 
   @is_fresh = false
   @land.step(step_seconds, @wind)
   if @steps % steps_per_round == 0 {
     @land.weather(@wind, @rain.wetness)
-    @rain.dry(step_seconds * steps_per_round)
+    @rain.dry(round_seconds)
     @revision += 1
+  }
+}
+
+fn World.move_storm(edit self, mood: Mood) {
+  if mood == :breezy and @successor is some(design) and @land.is_leveled() {
+    @storm += round_seconds / 5
+    if @storm >= 1 { @show(design) }
+  } else {
+    @storm = max(@storm - round_seconds, 0)
   }
 }
 

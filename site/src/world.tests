@@ -39,6 +39,26 @@ test "in a calm, rock only wears where the viewer blows" {
   expect world.land.rock.standing[cell(159, 39)] == 16
 }
 
+test "starting again puts back the block as it was drawn" {
+  var world = World(gateway())
+  dab(edit world, :chisel, vec2(104, 10))
+  run(edit world, 2, :breezy)
+  world.start_again()
+  expect world.land.rock.standing == gateway().grains and world.land.tally().loose == 0
+}
+
+test "a ready-made block that has worn away gives way to the next, but the viewer's own doesn't" {
+  var ready_made = World { ..World(Block {}), successor: :hoodoos }, drawn = copy ready_made
+  dab(edit drawn, :erase, vec2(0, 0))
+  run(edit ready_made, 4, :breezy)
+  expect ready_made.storm > 0.7 and ready_made.land.original == 0
+
+  run(edit ready_made, 3, :breezy)
+  run(edit drawn, 7, :breezy)
+  expect ready_made.storm == 0 and ready_made.block == Design.hoodoos.block(1)
+  expect drawn.storm == 0 and drawn.land.original == 0
+}
+
 type Across = Int where 85 <= it <= 175
 type Up = Int where -5 <= it <= 60
 
