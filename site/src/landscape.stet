@@ -17,12 +17,13 @@ pub type Landscape {
   pub readonly rubble: Rubble,
   pub readonly load: Load,
   pub readonly original: Int,
+  is_load_stale: Bool = false,
 }
   // Standing rock plus loose and departed sand always equals the original block.
   claim @rock.total() + @sand.total() == @original
   claim every method { @original == old @original }
 
-pub fn Landscape.new(block: Block) -> Landscape {
+pub fn Landscape.new(block: Block, similar: Load? = none) -> Landscape {
   claim result.original == block.grains.sum()
 
   whole = Rock(block)
@@ -32,7 +33,7 @@ pub fn Landscape.new(block: Block) -> Landscape {
     rock: whole,
     sand: Sand(),
     rubble: pieces,
-    load: Load(whole),
+    load: Load(whole, similar),
     original: block.grains.sum(),
   }
 }
@@ -50,16 +51,22 @@ pub fn Landscape.tally(self) -> Tally {
   }
 }
 
+// This is the slowest part of a round, so a caller can have it done in a frame of its own.
+pub fn Landscape.update_load(edit self) {
+  if replace(edit @is_load_stale, false) { @load.update(@rock) }
+}
+
 // One round of weathering. Rock that can't bear its load gives way first, and the weather waits for
 // the next round, so that it never goes by loads that are out of date.
 pub fn Landscape.weather(edit self, wind: Wind, wetness: Layer<F32>) {
-  @load.update(@rock)
+  @update_load()
   failing = collapse.failing_cells(@rock, @load)
   if failing.is_empty() { @loosen(wind, wetness) } else { @smash(failing) }
   for crumb in @rubble.break_up() { @crumble(crumb) }
 }
 
 fn Landscape.loosen(edit self, wind: Wind, wetness: Layer<F32>) {
+  @is_load_stale = true
   doses = exposure.doses(@rock.standing, @sand.heaps, wind, wetness)
   for cell in @rock.weather(@load.squeezes, doses) {
     at = grid.center(cell)
@@ -73,6 +80,7 @@ fn Landscape.loosen(edit self, wind: Wind, wetness: Layer<F32>) {
 pub fn Landscape.smash(edit self, cells: [Cell]) {
   struck = cells.filter(cell => @rock.standing[cell] > 0)
   @rock.break_off(struck)
+  @is_load_stale = true
   for cell in struck {
     @crumble(Crumb { cell, at: grid.center(cell), velocity: rubble.spray(cell) })
   }

@@ -39,3 +39,11 @@ test "one notch through a leg brings a gateway down" {
   weather_for(edit land, 3, 0)
   expect land.rock.standing[cell(130, 35)] == 0 and land.tally().loose > 600 * 16
 }
+
+test "the weather goes by the loads that there are after a cut, and not those before it" {
+  var land = Landscape(sandstone(rectangle(100, 0, 9, 40)))
+  land.update_load()
+  land.smash(rectangle(100, 10, 3, 1) + rectangle(106, 10, 3, 1))
+  weather_for(edit land, 1, 0)
+  expect land.load.squeezes[cell(104, 10)] > 70
+}

@@ -19,8 +19,9 @@ pub type Load {
   pub readonly squeezes: Layer<Squeeze> = grid.layer<Squeeze>(0),
 }
 
-pub fn Load.new(rock: Rock) -> Load {
-  var load = Load {}
+// It's quicker to start from the load in a similar rock, if there is one.
+pub fn Load.new(rock: Rock, similar: Load? = none) -> Load {
+  var load = similar else Load {}
   load.update(rock)
   load
 }

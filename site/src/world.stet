@@ -69,7 +69,7 @@ pub fn World.show(edit self, design: Design) {
 
 // Puts the block back as it was drawn.
 pub fn World.start_again(edit self) {
-  (@land, @is_fresh) = (Landscape(@block), true)
+  (@land, @is_fresh) = (Landscape(@block, similar: @land.load), true)
   @revision += 1
 }
 
@@ -109,6 +109,7 @@ pub fn World.step(edit self, mood: Mood) {
 
   @is_fresh = false
   @land.step(step_seconds, @wind)
+  if @steps % steps_per_round == 2 { @land.update_load() }
   if @steps % steps_per_round == 0 {
     @land.weather(@wind, @rain.wetness)
     @rain.dry(round_seconds)
