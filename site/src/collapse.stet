@@ -1,4 +1,5 @@
 // Where standing rock gives way: it's crushed by too much load, and snaps if it's too lopsided.
+import shading { noise }
 import ./grid { Cell, width }
 import ./load { Load }
 import ./rock { Rock }
@@ -13,6 +14,14 @@ pub fn failing_cells(rock: Rock, load: Load) -> List<Cell> {
   }
 
   failing
+}
+
+// Rock doesn't break along a ruled line, so some of the cells around a break go with it.
+pub fn ragged(cells: [Cell]) -> List<Cell> {
+  cells.flat_map(cell => {
+    at = grid.center(cell)
+    grid.cells_near(at, noise(at * 0.2).powi(2) * 4)
+  })
 }
 
 // The way that a slice is swept through the rock, in search of a weak place.

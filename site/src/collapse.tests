@@ -28,6 +28,12 @@ test "a short ledge holds, and a long one snaps at its root" {
   expect failures(Rock.new(sandstone(wall + rectangle(140, 30, 40, 4)))) == rectangle(140, 30, 1, 4)
 }
 
+test "a ragged break takes the whole line, and a little more" {
+  line = rectangle(100, 20, 40, 1)
+  broken = Set.of(ragged(line))
+  expect line.all(part => broken.has(part)) and 40 < broken.size < 200
+}
+
 test "a neck that's too thin for its load is crushed, even when it's balanced" {
   hourglass = rectangle(100, 0, 41, 5) + [cell(120, 5)] + rectangle(100, 6, 41, 20)
   expect failures(Rock.new(sandstone(hourglass))).has(cell(120, 5))

@@ -61,7 +61,7 @@ pub fn Landscape.update_load(edit self) {
 pub fn Landscape.weather(edit self, wind: Wind, wetness: Layer<F32>) {
   @update_load()
   failing = collapse.failing_cells(@rock, @load)
-  if failing.is_empty() { @loosen(wind, wetness) } else { @smash(failing) }
+  if failing.is_empty() { @loosen(wind, wetness) } else { @smash(collapse.ragged(failing)) }
   for crumb in @rubble.break_up() { @crumble(crumb) }
 }
 

@@ -70,6 +70,9 @@ pub fn draw(
   pixel_size: F32,
 ) {
   half_width = max(0.3, pixel_size * 1.2)
+
+  // On a small screen the lines can't be as thin as they should, so they're dimmer instead.
+  dimming = (0.3 / half_width).sqrt() * (1 - light.night * 0.3)
   pass.draw_quads(
     segments,
     :add,
@@ -85,8 +88,7 @@ pub fn draw(
       along = segment.along + pixel.uv.x * segment_length
       pulse = fract((along - light.time * 14) / 46 + random(segment.line)).powi(7)
       color = rgb(1.1, 0.66, 0.22).mix(rgb(2.2, 0.12, 0.05), smoothstep(0.5, 0.85, segment.strain))
-      brightness =
-        saturate(segment.strain * 4).sqrt() * (0.2 + pulse * 1.3) * (1 - light.night * 0.3)
+      brightness = saturate(segment.strain * 4).sqrt() * (0.2 + pulse * 1.3) * dimming
       color.with_alpha(
         brightness * smoothstep(0.5, 0, (pixel.uv.y - 0.5).abs()) * smoothstep(0, 8, along)
       )
