@@ -33,7 +33,17 @@ h1 { margin: 0; font: 400 1.2rem/1.3 Georgia, "Times New Roman", serif; letter-s
 
 .no-gpu { position: fixed; inset: 45% 0 auto; text-align: center; }
 
-@media (max-width: 640px) {
-  header, footer { padding: 0.6rem; }
-  .toolbar button { flex-direction: column; gap: 2px; height: auto; min-width: 3.7rem; padding: 0.4rem 0.3rem; font-size: 0.75rem; }
+@media (max-width: 760px), (max-height: 520px) {
+  header, footer { padding: 0.5rem; }
+  .glass > button { flex-direction: column; gap: 2px; height: auto; min-width: 3.7rem; padding: 0.35rem 0.3rem; font-size: 0.75rem; }
+}
+
+/* In a low window the controls keep to the corners, clear of the rock. */
+@media (max-height: 520px) {
+  header { flex-wrap: nowrap; }
+  footer { gap: 0.15rem; font-size: 0.8rem; }
+  h1 { font-size: 0.9rem; }
+  .title { padding: 0.3rem 0.6rem; }
+  .bar { margin: 0.15rem 0; }
+  .ledger { grid-template-columns: repeat(4, 3.4rem); }
 }

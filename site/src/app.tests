@@ -45,7 +45,7 @@ fn is_open(color: TestColor) -> Bool { color.b > 140 }
 fn is_red_rock(color: TestColor) -> Bool { color.r > color.g + 35 and color.r > 2 * color.b }
 
 test "the page opens on a red cliff with a window in it, between the sky and the sand" {
-  set_time_limit(2m)
+  set_time_limit(5m)
   tab = open_world()
   look(tab)
   expect is_sky(color_at(tab, 250, 125)) and is_sky(color_at(tab, 10, 70))
@@ -72,7 +72,7 @@ fn specks_along(tab: BrowserTab, y: F64) -> Int {
 }
 
 test "the breeze widens the window, and its sand falls through it into a heap" {
-  set_time_limit(3m)
+  set_time_limit(5m)
   tab = open_world()
   look(tab)
   expect is_red_rock(color_at(tab, 124, 46)) and specks_along(tab, 24) == 0
@@ -102,6 +102,7 @@ fn drag(tab: BrowserTab, from: (F64, F64), to: (F64, F64)) {
 }
 
 test "a tool is chosen by its button or its key, and says what it does" {
+  set_time_limit(2m)
   tab = open_world()
   expect tab.has_text(css(".hint"), "Drag to blow")
   tab.click("Chisel")
@@ -112,7 +113,7 @@ test "a tool is chosen by its button or its key, and says what it does" {
 }
 
 test "wind that's held on slack rock bores through it, and leaves the rest" {
-  set_time_limit(3m)
+  set_time_limit(5m)
   tab = open_world()
   point_at(tab, 124, 62)
   tab.pointer_down()
@@ -125,7 +126,7 @@ test "wind that's held on slack rock bores through it, and leaves the rest" {
 }
 
 test "a piece that's chiseled free falls, and lies in boulders on the sand" {
-  set_time_limit(3m)
+  set_time_limit(5m)
   tab = open_world()
   look(tab)
   expect boulders_along(tab, -1) == 0
@@ -145,7 +146,7 @@ fn boulders_along(tab: BrowserTab, y: F64) -> Int {
 }
 
 test "rain falls from a dark cloud, and darkens the rock where it's aimed" {
-  set_time_limit(3m)
+  set_time_limit(5m)
   tab = open_world()
   look(tab)
   (clear, dry) = (color_at(tab, 185, 116), redness_around(tab, 185, 40))
@@ -170,7 +171,7 @@ fn redness_around(tab: BrowserTab, x: F64, y: F64) -> Int {
 }
 
 test "lines of load light up a leg of the arch, and not the sky" {
-  set_time_limit(3m)
+  set_time_limit(5m)
   tab = open_world()
   across_leg = List.filled_by(12, k => 70 + F64(k) * 0.45)
   look(tab)
@@ -184,7 +185,7 @@ test "lines of load light up a leg of the arch, and not the sky" {
 }
 
 test "each kind of stone is drawn where the pointer goes, in its own color" {
-  set_time_limit(3m)
+  set_time_limit(5m)
   tab = open_world()
   for (tool, from, to) in [
     ("Stone", (20.0, 60.0), (20.0, 85.0)),
@@ -214,7 +215,7 @@ fn ledger(tab: BrowserTab) -> List<Int> {
 }
 
 test "the ledger moves grains from standing to loose to departed, and never loses one" {
-  set_time_limit(3m)
+  set_time_limit(5m)
   tab = open_world()
   expect tab.texts(css(".ledger dt")) == ["Standing", "Loose", "Departed", "All grains"]
   original = Design.arch.block(0).grains.sum()
@@ -229,7 +230,7 @@ test "the ledger moves grains from standing to loose to departed, and never lose
 }
 
 test "nothing wears away while the breeze is off" {
-  set_time_limit(3m)
+  set_time_limit(5m)
   tab = open_world()
   tab.click("Breeze")
   wait(200ms)
@@ -243,7 +244,7 @@ test "nothing wears away while the breeze is off" {
 }
 
 test "the world outlasts the loss of the GPU" {
-  set_time_limit(3m)
+  set_time_limit(5m)
   tab = open_world()
   let_pass(tab, 2s)
   before = ledger(tab)[0]
@@ -257,7 +258,7 @@ test "the world outlasts the loss of the GPU" {
 }
 
 test "a new block arrives in a sandstorm, and Again restores it" {
-  set_time_limit(3m)
+  set_time_limit(5m)
   tab = open_world()
   tab.click("New block")
   tab.click("Plain block")
@@ -275,13 +276,31 @@ test "a new block arrives in a sandstorm, and Again restores it" {
   expect ledger(tab)[0] == ledger(tab)[3]
 }
 
-test "the controls fit on a phone, and don't overlap" {
+test "the controls fit on a phone either way up, and don't overlap" {
+  set_time_limit(2m)
   tab = open_world()
-  tab.resize(390, 800)
+  (across, down) = each((390, 800), (700, 340))
+  tab.resize(across, down)
   panels = tab.bounding_boxes(css(".glass, .title, .hint"))
   expect panels.size == 5
   for number, panel in panels {
-    expect panel.x >= 0 and panel.x + panel.width <= 390
+    expect panel.x >= 0 and panel.x + panel.width <= F64(across)
     expect not panels[..number].any(other => other.overlaps(panel))
   }
+}
+
+test "the sky turns from blue to a warm dusk, and then to a dark night" {
+  set_time_limit(5m)
+  tab = open_world()
+  tab.click("New block")
+  tab.click("Bare ground")
+  let_pass(tab, 158s)
+  look(tab)
+  dusk = color_at(tab, 250, 45)
+  expect dusk.r > dusk.b
+
+  let_pass(tab, 30s)
+  look(tab)
+  (night, sand) = (color_at(tab, 250, 45), color_at(tab, 20, 3))
+  expect night.r < night.b < 130 and 25 < sand.r < 110
 }

@@ -35,9 +35,10 @@ pub type Boulder {
   damage: F32 = 0,
 }
 
-// A piece that's larger than this catches on standing rock, and breaks. Smaller ones tumble past in
-// front of it, so everything reaches the sand in the end.
+// A piece that's larger or longer than this catches on standing rock, and breaks. Smaller ones
+// tumble past in front of it, so everything reaches the sand in the end.
 const largest_lasting = 130
+const longest_lasting: F32 = 13
 
 // `parent` is the motion of whatever these cells were part of.
 pub fn Boulder.new(id: Int, cells: [Cell], parent: Motion) -> Boulder {
@@ -64,7 +65,7 @@ pub fn Boulder.worn(self) -> Boulder? {
   Boulder { ..Boulder(@id, @cells[..@cells.size - 1], @motion), has_landed: @has_landed }
 }
 
-fn Boulder.is_large(self) -> Bool { @cells.size > largest_lasting }
+fn Boulder.is_large(self) -> Bool { @cells.size > largest_lasting or @radius > longest_lasting }
 
 pub fn Boulder.is_breaking(self) -> Bool { @is_large() and @damage > 12 }
 

@@ -19,13 +19,14 @@ pub fn Daylight.at(time: F32) -> Daylight {
   // The sun crosses from left to right, and the moon comes back the other way.
   progress = if is_day { clock / day_seconds } else { 1 - (clock - day_seconds) / night_seconds }
   rise = sin(progress * pi)
-  toward = vec3(-tanh(cos(progress * pi) * 3), 0.14 + rise * 0.62, 0.55).normalize_or_zero()
+  toward = vec3(-tanh(cos(progress * pi) * 7), 0.14 + rise * 0.48, 0.55).normalize_or_zero()
   day = if is_day { smoothstep(0, 0.6, rise) } else { 0 }
   night = if is_day { 0 } else { smoothstep(0, 0.7, rise) }
   sun = rgb(2.6, 0.85, 0.3).mix(rgb(1.95, 1.6, 1.2), day) * smoothstep(0, 0.12, rise)
+    * (1 - rise.powi(4) * 0.2)
   Daylight {
     toward,
-    direct: if is_day { sun } else { rgb(0.16, 0.36, 1.05) * night },
+    direct: if is_day { sun } else { rgb(0.17, 0.26, 1.5) * night },
     zenith: rgb(0.05, 0.06, 0.2)
       .mix(rgb(0.03, 0.16, 0.52), day)
       .mix(rgb(0.003, 0.007, 0.03), night),

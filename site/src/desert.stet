@@ -39,7 +39,7 @@ fn sky_at(at: Vec2, light: Daylight) -> Rgb {
     smoothstep(0.12, -0.1, density - rough_noise(overhead + vec2(light.toward.x * 0.15, -0.12)))
   cloud = light.horizon * 0.55
     + light.zenith * 0.4
-    + light.direct * ((0.55 - underside * 0.42) * (1 - light.night * 0.8))
+    + light.direct * ((0.55 - underside * 0.42) * (1 - light.night * 0.87))
   (clear + stars_at(at, light) * smoothstep(0, 50, altitude)).mix(cloud, cover * 0.85)
 }
 
@@ -88,5 +88,8 @@ pub fn floor_at(at: Vec2, light: Daylight, sunlit: F32) -> Rgb {
   scrub = smoothstep(0.8, 0.86, noise(ground * vec2(0.4, 0.3)))
     * smoothstep(0.45, 0.7, noise(ground * 0.04))
   color = sand_color.mix(rgb(0.1, 0.09, 0.04), scrub * smoothstep(1.1, 1.6, distance) * 0.8)
-  haze(light).mix(color * light.on(normal, sunlit) * 0.68, exp(-max(distance - 1, 0) * 0.2))
+  haze(light).mix(
+    color * light.on(normal, sunlit) * (0.7 + ripple * 0.035 + swell * 0.3),
+    exp(-max(distance - 1, 0) * 0.2),
+  )
 }

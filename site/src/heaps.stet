@@ -16,7 +16,7 @@ pub type Heaps { pub readonly columns: List<Int> = List.filled(column_count, 0) 
   claim every grains in @columns { grains >= 0 }
 
 pub fn Heaps.new() -> Heaps {
-  claim result.total() == 0
+  claim result.columns.sum() == 0
 
   Heaps {}
 }

@@ -1,4 +1,4 @@
-import ./sketch { cell, gateway }
+import ./sketch { cell, gateway, rectangle }
 import ./tools { Tool }
 
 fn run(edit world: World, seconds: Int, mood: Mood) {
@@ -76,4 +76,19 @@ test "whatever the viewer does, every grain is somewhere" (
     sand = land.sand.flying.size + land.sand.heaps.columns.sum() + land.sand.departed
     expect land.rock.standing.sum() + in_boulders + sand == world.block.grains.sum()
   }
+}
+
+// How many separate pieces of standing rock a level line crosses.
+fn pieces_at(world: World, y: Int) -> Int {
+  standing = world.land.rock.standing
+  rectangle(1, y, 254, 1).count(part => standing[part] > 0 and standing[part - 1] == 0)
+}
+
+test "left to the breeze, the ready-made blocks become what they're named for" {
+  set_time_limit(3m)
+  (design, legs) = each((Design.arch, 2), (:windows, 3), (:hoodoos, 5))
+  var world = World.of(design)
+  run(edit world, 60, :breezy)
+  expect pieces_at(world, 36) == legs
+  expect pieces_at(world, 74) >= 1 and world.land.tally().standing > world.land.original / 3
 }
