@@ -25,14 +25,14 @@ const most_passes = 14
 // coarse copy can't see a thin cut, so the passes are combined by conjugate gradients, which makes
 // up for that in a few more.
 pub fn improve(edit sag: [F64], weights: [F64], joints: Joints) {
-  levels = joints.with_coarser_copies()
+  copies = joints.coarser_copies()
   allowed = weights.sum() * tolerance
   var unbalanced = joints.resistance(sag)
   for cell, weight in weights { unbalanced[cell] = weight - unbalanced[cell] }
 
   var last: Move? = none
   for _ in 0..most_passes {
-    move = next_move(unbalanced, levels, last) else return
+    move = next_move(unbalanced, joints, copies, last) else return
     size = dot(unbalanced, move.shape) / move.work
     add_scaled(edit sag, move.shape, size)
     add_scaled(edit unbalanced, move.resistance, -size)
@@ -45,14 +45,14 @@ pub fn improve(edit sag: [F64], weights: [F64], joints: Joints) {
 data Move { shape: List<F64>, resistance: List<F64>, work: F64 }
 
 // It's none if nothing is out of balance.
-fn next_move(unbalanced: [F64], levels: [Joints], last: Move?) -> Move? {
+fn next_move(unbalanced: [F64], joints: Joints, copies: [Joints], last: Move?) -> Move? {
   var shape = List.filled(unbalanced.size, 0.0)
-  improve_on(edit shape, unbalanced, levels)
+  improve_on(edit shape, unbalanced, joints, copies)
   if last is some(before) {
     add_scaled(edit shape, before.shape, -dot(shape, before.resistance) / before.work)
   }
 
-  resistance = levels[0].resistance(shape)
+  resistance = joints.resistance(shape)
   work = dot(shape, resistance)
   if work > 0 { Move { shape, resistance, work } } else { none }
 }
@@ -78,13 +78,14 @@ fn Joints.resistance(self, sag: [F64]) -> List<F64> {
   held
 }
 
-fn Joints.with_coarser_copies(self) -> List<Joints> {
-  var levels: List<Joints> = [self]
-  while levels[levels.size - 1].height > coarsest_height {
-    levels.push(levels[levels.size - 1].coarser())
+// Each copy is half as wide and high as the one before.
+fn Joints.coarser_copies(self) -> List<Joints> {
+  var copies: List<Joints> = [@coarser()]
+  while copies[copies.size - 1].height > coarsest_height {
+    copies.push(copies[copies.size - 1].coarser())
   }
 
-  levels
+  copies
 }
 
 const coarsest_height = 4
@@ -92,10 +93,9 @@ const coarsest_height = 4
 // A coarse copy is stiffer than the rock, so its answer is too small. At 2 this would diverge.
 const overshoot = 1.6
 
-fn improve_on(edit sag: [F64], weights: [F64], levels: [Joints]) {
-  fine = levels[0]
+fn improve_on(edit sag: [F64], weights: [F64], fine: Joints, copies: [Joints]) {
   fine.relax(edit sag, weights)
-  coarse = levels.get(1) else return
+  coarse = copies.first() else return
 
   var unbalanced = List.filled(coarse.right.size, 0.0)
   var extra_sag = List.filled(coarse.right.size, 0.0)
@@ -103,7 +103,7 @@ fn improve_on(edit sag: [F64], weights: [F64], levels: [Joints]) {
     unbalanced[parent] += weights[cell] + fine.pull(sag, cell) - fine.stiffness(cell) * sag[cell]
   })
 
-  for _ in 0..2 { improve_on(edit extra_sag, unbalanced, levels[1..]) }
+  for _ in 0..2 { improve_on(edit extra_sag, unbalanced, coarse, copies[1..]) }
   fine.each_joined(coarse, (cell, parent) => { sag[cell] += extra_sag[parent] * overshoot })
   for _ in 0..2 { fine.relax(edit sag, weights) }
 }
