@@ -304,3 +304,37 @@ test "the sky turns from blue to a warm dusk, and then to a dark night" {
   (night, sand) = (color_at(tab, 250, 45), color_at(tab, 20, 3))
   expect night.r < night.b < 130 and 25 < sand.r < 110
 }
+
+// The colors at points that are half a cell apart, along a line from (x, y).
+fn colors_along(tab: BrowserTab, x: F64, y: F64, across: F64, up: F64) -> List<TestColor> {
+  List.filled_by(20, k => color_at(tab, x + F64(k) * across / 2, y + F64(k) * up / 2))
+}
+
+// The sharpest step in red from one point to the next. The clear sky only changes gradually.
+fn contrast(colors: [TestColor]) -> Int {
+  List.filled_by(colors.size - 1, k => (colors[k + 1].r - colors[k].r).abs()).max() else 0
+}
+
+test "the tool's ring, its gusts and its raindrops show against the sky" {
+  set_time_limit(5m)
+  tab = open_world()
+  tab.click("Breeze")
+  look(tab)
+  expect contrast(colors_along(tab, 236, 80, 1, 0)) < 8
+
+  // The ring is 15 cells from the pointer, and the wisps blow out past it.
+  point_at(tab, 225, 80)
+  look(tab)
+  expect contrast(colors_along(tab, 236, 80, 1, 0)) > 20
+  expect contrast(colors_along(tab, 244, 76, 0, 1)) < 8
+  tab.pointer_down()
+  wait(1s)
+  look(tab)
+  expect contrast(colors_along(tab, 244, 76, 0, 1)) > 20
+
+  tab.press("2")
+  point_at(tab, 240, 30)
+  let_pass(tab, 2s)
+  look(tab)
+  expect contrast(colors_along(tab, 236, 80, 1, 0)) > 40
+}
