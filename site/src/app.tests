@@ -81,7 +81,9 @@ test "the breeze widens the window, and its sand falls through it into a heap" {
   look(tab)
   expect is_open(color_at(tab, 124, 46))
   expect specks_along(tab, 24) + specks_along(tab, 28) > 0
-  expect color_at(tab, 135, 3).r > 180
+
+  // Without the heap, the first of these would be the rock's shadow, and the second a pale seam.
+  expect color_at(tab, 150, 7).r > 180 and color_at(tab, 150, 3).b < 110
 }
 
 test "a browser with no GPU is told so" {
@@ -140,9 +142,12 @@ test "a piece that's chiseled free falls, and lies in boulders on the sand" {
   expect boulders_along(tab, -1) > 2
 }
 
-// How many of the points along a level line are far darker than the sand.
+// How many of the points along a level line are far redder than the sand, whether that's in shadow
+// or not.
 fn boulders_along(tab: BrowserTab, y: F64) -> Int {
-  List.filled_by(20, k => color_at(tab, 195 + F64(k) * 3, y)).count(color => color.g < 85)
+  List
+    .filled_by(20, k => color_at(tab, 195 + F64(k) * 3, y))
+    .count(color => color.r * 10 > color.g * 19)
 }
 
 test "rain falls from a dark cloud, and darkens the rock where it's aimed" {
