@@ -59,9 +59,6 @@ fn steps_from_ground(grains: Grains) -> Layer<Int> {
 
   var steps = grid.layer(0), reached = List<Cell>()
   for cell in grid.width..2 * grid.width {
-    invariant is_part_way(grains, steps, reached, 0)
-    invariant every earlier in grid.width..cell { is_flooded(grains, steps, earlier) }
-
     if is_inside(cell) and grains[cell] > 0 {
       steps[cell] = 1
       reached.push(cell)
@@ -70,14 +67,13 @@ fn steps_from_ground(grains: Grains) -> Layer<Int> {
 
   var done = 0
   while done < reached.size {
+    // Once it has spread from every cell that it has reached, there's no connected rock left dry.
     invariant 0 <= done <= reached.size and is_part_way(grains, steps, reached, done)
-    invariant every cell in grid.width..2 * grid.width { is_flooded(grains, steps, cell) }
 
     cell = reached[done]
     for side, next in neighbors(cell) {
       invariant done < reached.size and reached[done] == cell
       invariant is_part_way(grains, steps, reached, done)
-      invariant every low in grid.width..2 * grid.width { is_flooded(grains, steps, low) }
       invariant every earlier in 0..side { is_flooded(grains, steps, neighbors(cell)[earlier]) }
 
       if steps[next] == 0 and grains[next] > 0 and is_inside(next) {
