@@ -39,6 +39,11 @@ pub fn loosen(
     }
   }
 
+  // A grain that stays keeps count of its weather, and the one beneath a lost grain starts afresh.
+  claim every cell in 0..grid.cell_count {
+    had[cell] == 0 or wear[cell] == (if result.has(cell) { 0 } else { worn[cell] + doses[cell] })
+  }
+
   claim every cell in 0..grid.cell_count { grains[cell] == had[cell] - Int(result.has(cell)) }
   claim grains.sum() + result.size == had.sum()
 
