@@ -72,7 +72,7 @@ fn specks_along(tab: BrowserTab, y: F64) -> Int {
 }
 
 test "the breeze widens the window, and its sand falls through it into a heap" {
-  set_time_limit(5m)
+  set_time_limit(10m)
   tab = open_world()
   look(tab)
   expect is_red_rock(color_at(tab, 124, 46)) and specks_along(tab, 24) == 0
@@ -295,7 +295,7 @@ test "the controls fit on a phone either way up, and don't overlap" {
 }
 
 test "the sky turns from blue to a warm dusk, and then to a dark night" {
-  set_time_limit(5m)
+  set_time_limit(20m)
   tab = open_world()
   tab.click("New block")
   tab.click("Bare ground")

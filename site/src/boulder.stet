@@ -100,8 +100,7 @@ fn Boulder.plow(edit self, seconds: F32, sunk: F32) {
 }
 
 // The outermost points that are touching something, measured from the boulder's center, and how
-// deep it is in the sand.
-// `outward` points away from whatever it's touching.
+// deep it is in the sand. `outward` points away from whatever it's touching.
 data Contact { left: Vec2, right: Vec2, sunk: F32, outward: Vec2 = Vec2.zero() }
 
 // The support acts from right under the center if it can, and otherwise from its nearer end.

@@ -19,8 +19,7 @@ const gust_speed: F32 = 95
 
 // `block` is the landscape's block as it was drawn, and `is_fresh` is true until the weather starts
 // on it. `revision` changes whenever the rock may have, so that the page knows when to copy it to
-// the GPU.
-// When a ready-made block has worn away, a sandstorm thickens until `storm` is 1, and its
+// the GPU. When a ready-made block has worn away, a sandstorm thickens until `storm` is 1, and its
 // `successor` is there when that clears.
 pub type World {
   pub readonly land: Landscape,
