@@ -1,5 +1,6 @@
 import shading { vec2 }
-import ./sketch { cell, gateway, rectangle, sandstone }
+import ./sketch { cell, gateway, rectangle, sandstone, wall }
+import ./wind { even }
 
 fn weather_for(edit land: Landscape, rounds: Int, breeze: F32) {
   var wind = Wind()
@@ -46,4 +47,25 @@ test "the weather goes by the loads that there are after a cut, and not those be
   land.smash(rectangle(100, 10, 3, 1) + rectangle(106, 10, 3, 1))
   weather_for(edit land, 1, 0)
   expect land.load.squeezes[cell(104, 10)] > 70
+}
+
+test "on an evenly wet wall, a slack grain loosens no later than a loaded one" {
+  var land = Landscape(wall())
+  (slack, loaded) = (cell(196, 55), cell(196, 37))
+  expect (land.load.squeezes[slack], land.load.squeezes[loaded]) == (5, 22)
+
+  for _ in 0..30 {
+    land.weather(Wind(), grid.layer<F32>(0.25))
+    expect land.rock.standing[slack] < 16 or land.rock.standing[loaded] == 16
+  }
+
+  expect land.rock.standing[loaded] < 16
+}
+
+test "all of a wall's face takes the same weather, from even rain or from an even wind" {
+  (wet, blowing) = each((F32(0.25), vec2(0, 0)), (F32(0), vec2(13.7, 2.9)))
+  var land = Landscape(wall())
+  land.weather(even(blowing), grid.layer(wet))
+  taken = Set.of(rectangle(61, 1, 138, 58).map(place => land.rock.wear[place]))
+  expect taken.size == 1 and not taken.has(0)
 }

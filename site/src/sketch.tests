@@ -19,3 +19,6 @@ pub fn sandstone(cells: [Cell]) -> Block {
 pub fn gateway() -> Block {
   sandstone(rectangle(100, 0, 8, 30) + rectangle(152, 0, 8, 30) + rectangle(100, 30, 60, 10))
 }
+
+// A flat wall of sandstone, in columns 60 to 199 and 60 cells high.
+pub fn wall() -> Block { sandstone(rectangle(60, 0, 140, 60)) }

@@ -1,3 +1,6 @@
+// A wind that's the same everywhere, until it's stepped.
+pub fn even(velocity: Vec2) -> Wind { Wind { net: List.filled(net_width * net_height, velocity) } }
+
 test "a gust blows where it's made and the way that it's aimed, and then dies away" {
   var wind = Wind()
   wind.blow(vec2(100, 40), vec2(-80, 0))
