@@ -24,6 +24,19 @@ const porosity: List<F32> = List.filled_by(cell_count, cell => {
 })
 
 pub fn doses(rock: Grains, sand: Heaps, wind: Wind, wetness: Layer<F32>) -> Layer<Dose> {
+  // Equally exposed grains take the same weather, wherever they are.
+  claim every one in 0..cell_count {
+    every other in 0..cell_count {
+      if is_uncovered(rock, sand, one)
+          and is_uncovered(rock, sand, other)
+          and identical(wind.at(grid.center(one)), wind.at(grid.center(other)))
+          and identical(wetness[one], wetness[other])
+          and prominence(rock, one) == prominence(rock, other) {
+        result[one] == result[other]
+      }
+    }
+  }
+
   var taken = grid.layer<Dose>(0)
   for cell, grains in rock {
     if grains == 0 { continue }
@@ -39,6 +52,10 @@ pub fn doses(rock: Grains, sand: Heaps, wind: Wind, wetness: Layer<F32>) -> Laye
   }
 
   taken
+}
+
+spec fn is_uncovered(rock: Grains, sand: Heaps, cell: Cell) -> Bool {
+  rock[cell] > 0 and not (grid.center(cell).y < sand.height_at(grid.center(cell).x))
 }
 
 // How far a cell stands out from its neighbors, in grains. The ground covers the side that's on it.

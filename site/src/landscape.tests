@@ -69,3 +69,35 @@ test "all of a wall's face takes the same weather, from even rain or from an eve
   taken = Set.of(rectangle(61, 1, 138, 58).map(place => land.rock.wear[place]))
   expect taken.size == 1 and not taken.has(0)
 }
+
+type Left = Int where 1 <= it <= 215
+type Tall = Int where 20 <= it <= 60
+type Tenths = Int where 0 <= it <= 10
+type Speed = Int where 0 <= it <= 95
+
+// The claims cover each half of the rule. This runs the two together, with real loads. It follows
+// the grains of a flat face for as long as they and their neighbors are all there.
+test "of the equally exposed grains of any wall, the less loaded loosen first" (
+  kind: stone.Stone,
+  left: Left,
+  tall: Tall,
+  wet: Tenths,
+  speed: Speed,
+) {
+  set_time_limit(2m)
+  var drawn = Block {}
+  drawn.lay(rectangle(left, 0, 40, tall), kind)
+  var land = Landscape(drawn), face = rectangle(left + 1, 1, 38, tall - 2)
+  for _ in 0..16 {
+    land.weather(even(vec2(F32(speed), 0)), grid.layer(F32(wet) / 10))
+    (standing, loads) = (land.rock.standing, land.load.squeezes)
+    (gone, left_over) =
+      (face.filter(at => standing[at] < 16), face.filter(at => standing[at] == 16))
+    expect Set.of(left_over.map(at => land.rock.wear[at])).size <= 1
+    if gone.map(at => loads[at]).max() is some(most) {
+      expect left_over.all(at => loads[at] > most)
+    }
+
+    face = left_over.filter(at => grid.neighbors(at).all(next => standing[next] == 16))
+  }
+}
