@@ -1,5 +1,5 @@
 // How much weather reaches each cell. Nothing here depends on the load.
-import shading { noise, vec2 }
+import shading { Vec2 }
 import ./grid { Cell, Layer, cell_count, width }
 import ./heaps { Heaps }
 import ./stone { Grains }
@@ -15,13 +15,6 @@ const ordinary_speed: F32 = 14
 // Water softens the cement between the grains. Soaking multiplies those doses by this much.
 const soaked_face: F32 = 130
 const soaked_edges: F32 = 4
-
-// Some beds of the rock are more porous, and let more of the weather in. They wear back into
-// grooves, and leave ledges between them.
-const porosity: List<F32> = List.filled_by(cell_count, cell => {
-  at = grid.center(cell)
-  0.55 + noise(vec2(at.x * 0.02, stone.bed_at(at) * 0.17)) * 0.6 + noise(at * 0.11) * 0.3
-})
 
 pub fn doses(rock: Grains, sand: Heaps, wind: Wind, wetness: Layer<F32>) -> Layer<Dose> {
   // Equally exposed grains take the same weather, wherever they are.
@@ -39,19 +32,26 @@ pub fn doses(rock: Grains, sand: Heaps, wind: Wind, wetness: Layer<F32>) -> Laye
 
   var taken = grid.layer<Dose>(0)
   for cell, grains in rock {
+    invariant every done in 0..cell {
+      not is_uncovered(rock, sand, done)
+        or taken[done] == dose(wind.at(grid.center(done)), wetness[done], prominence(rock, done))
+    }
+
     if grains == 0 { continue }
     at = grid.center(cell)
     if at.y < sand.height_at(at.x) { continue }
-    force = wind.at(at).length() / ordinary_speed
-
-    // A light wind only frets the edges, but a strong one can bore straight into the face.
-    on_face = force * (1 + force * force) + wetness[cell] * soaked_face
-    on_edges = force + wetness[cell] * soaked_edges
-    dose = on_face * face_dose + on_edges * edge_dose * F32(prominence(rock, cell))
-    taken[cell] = (dose * porosity[cell]).to_int_clamped(0, wear.most_dose)
+    taken[cell] = dose(wind.at(at), wetness[cell], prominence(rock, cell))
   }
 
   taken
+}
+
+// A light wind only frets the edges, but a strong one can bore straight into the face.
+fn dose(blowing: Vec2, wet: F32, stands_out: Int) -> Dose {
+  force = blowing.length() / ordinary_speed
+  on_face = force * (1 + force * force) + wet * soaked_face
+  on_edges = force + wet * soaked_edges
+  (on_face * face_dose + on_edges * edge_dose * F32(stands_out)).to_int_clamped(0, wear.most_dose)
 }
 
 spec fn is_uncovered(rock: Grains, sand: Heaps, cell: Cell) -> Bool {

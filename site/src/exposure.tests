@@ -1,3 +1,4 @@
+import shading { vec2 }
 import ./sketch { cell, rectangle, sandstone }
 
 fn doses_in_gust(sand: Heaps) -> Layer<Dose> {
