@@ -281,6 +281,53 @@ test "a new block arrives in a sandstorm, and Again restores it" {
   expect ledger(tab)[0] == ledger(tab)[3]
 }
 
+// Turns the breeze off, and waits for the Plain block's sandstorm to clear.
+fn open_plain_block() -> BrowserTab {
+  tab = open_world()
+  for label in ["Breeze", "New block", "Plain block"] { tab.click(label) }
+  let_pass(tab, 1500ms)
+  tab
+}
+
+// Holds a tool on the middle of the block for three seconds, and doesn't let go.
+fn hold(tab: BrowserTab, tool: Str) {
+  tab.click(tool)
+  point_at(tab, 128, 60)
+  tab.pointer_down()
+  let_pass(tab, 3s)
+}
+
+test "after rain, Again brings back a block that looks dry and stays whole" {
+  set_time_limit(10m)
+  tab = open_plain_block()
+  look(tab)
+  dry = redness_around(tab, 128, 55)
+  hold(tab, "Rain")
+  tab.pointer_up()
+  let_pass(tab, 3s)
+
+  tab.click("Again")
+  look(tab)
+  expect (redness_around(tab, 128, 55) - dry).abs() < 8
+
+  let_pass(tab, 10s)
+  all = Design.plain.block(1).grains.sum()
+  expect ledger(tab) == [all, 0, 0, all]
+}
+
+test "a stroke that comes just before a new block, with no frame between, doesn't weather it" {
+  set_time_limit(10m)
+  tab = open_plain_block()
+  hold(tab, each("Rain", "Wind"))
+  point_at(tab, 128, 62)
+  tab.pointer_up()
+  tab.click("New block")
+  tab.click("Arch")
+  let_pass(tab, 3s)
+  all = Design.arch.block(2).grains.sum()
+  expect ledger(tab) == [all, 0, 0, all]
+}
+
 test "the controls fit on a phone either way up, and don't overlap" {
   set_time_limit(2m)
   tab = open_world()

@@ -1,3 +1,4 @@
+import ./landscape { Tally }
 import ./sketch { cell, gateway, rectangle }
 import ./tools { Tool }
 
@@ -57,6 +58,60 @@ test "a ready-made block that has worn away gives way to the next, but the viewe
   run(edit drawn, 7, :breezy)
   expect ready_made.storm == 0 and ready_made.block == Design.hoodoos.block(1)
   expect drawn.storm == 0 and drawn.land.original == 0
+}
+
+// The Plain block, just after a tool has been held on its middle for three seconds.
+fn plain_after(tool: Tool, mood: Mood = :calm) -> World {
+  var world = World(Block {})
+  world.show(:plain)
+  for _ in 0..3 * 60 {
+    dab(edit world, tool, vec2(128, 60))
+    world.step(mood)
+  }
+
+  world
+}
+
+fn is_whole(world: World) -> Bool {
+  world.land.tally() == Tally { standing: world.block.grains.sum(), loose: 0, departed: 0 }
+}
+
+test "a block that's put back after rain is dry, and stays whole" {
+  set_time_limit(2m)
+  var world = plain_after(:rain)
+  run(edit world, 3, :calm)
+  world.start_again()
+  run(edit world, each(0, 60), :drawing)
+  expect world.rain.wetness.all(wet => wet == 0)
+
+  run(edit world, 10, :calm)
+  expect is_whole(world)
+}
+
+test "a new block isn't touched by the last one's rain or wind" {
+  set_time_limit(2m)
+  var world = plain_after(each(Tool.rain, :wind))
+  world.show(:arch)
+  run(edit world, 10, :calm)
+  expect is_whole(world)
+}
+
+test "the block that starts with a dab on wet rock stays whole" {
+  set_time_limit(2m)
+  var world = plain_after(:rain)
+  dab(edit world, :seam, vec2(80, 40))
+  run(edit world, 10, :calm)
+  expect is_whole(world)
+}
+
+test "rock goes on wearing after the rain, for as long as it's wet" {
+  set_time_limit(2m)
+  var world = plain_after(:rain)
+  for _ in 0..6 {
+    before = world.land.tally().standing
+    run(edit world, 1, :calm)
+    expect world.land.tally().standing < before
+  }
 }
 
 type Across = Int where 85 <= it <= 175
