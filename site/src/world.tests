@@ -133,6 +133,54 @@ test "whatever the viewer does, every grain is somewhere" (
   }
 }
 
+// Each of the ways in which a block can start.
+type Start = again | new_block | sandstorm | drawing
+
+test "however a block starts, no weather from before then touches it" (
+  touches: List<(Tool, Across, Up, Mood)>,
+  start: Start,
+  is_drawing: Bool,
+) {
+  set_time_limit(3m)
+
+  // A sandstorm only comes once there's nothing left standing.
+  var world = World(if start == :sandstorm { Block {} } else { gateway() })
+  for (tool, x, y, mood) in touches.first_items(6) {
+    if tool.draws and start == :sandstorm { continue }
+    dab(edit world, tool, vec2(F32(x), F32(y)))
+    for _ in 0..6 * steps_per_round { world.step(mood) }
+  }
+
+  match start {
+    :again => world.start_again()
+    :new_block => world.show(:arch)
+    :drawing => dab(edit world, :seam, vec2(130, 35))
+    :sandstorm => {
+      (world.successor, world.storm) = (:arch, 1)
+      for _ in 0..steps_per_round { world.step(:breezy) }
+      expect world.land.original > 0
+    }
+  }
+
+  for _ in 0..6 * steps_per_round {
+    expect world.rain.clouds.is_empty() and world.rain.drops.is_empty()
+    expect world.wind.gusts.is_empty() and world.rain.wetness.sum() == 0
+    expect world.land.rock.wear.sum() == 0
+    world.step(if is_drawing { :drawing } else { :calm })
+  }
+}
+
+test "the breeze and its showers keep their time when a block starts" {
+  var left_alone = World { ..World(Block {}), steps: 85 * 60 }
+  run(edit left_alone, 1, :breezy)
+  var restarted = copy left_alone
+  restarted.start_again()
+  run(edit left_alone, 1, :breezy)
+  run(edit restarted, 1, :breezy)
+  expect restarted.wind.at(vec2(128, 60)) == left_alone.wind.at(vec2(128, 60))
+  expect restarted.rain.clouds == left_alone.rain.clouds and restarted.rain.clouds.size == 1
+}
+
 // How many separate pieces of standing rock a level line crosses.
 fn pieces_at(world: World, y: Int) -> Int {
   standing = world.land.rock.standing
