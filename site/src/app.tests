@@ -315,15 +315,14 @@ test "after rain, Again brings back a block that looks dry and stays whole" {
   expect ledger(tab) == [all, 0, 0, all]
 }
 
-test "a stroke that comes just before a new block, with no frame between, doesn't weather it" {
+test "a new block that's chosen straight after rain or wind stays whole" {
   set_time_limit(10m)
   tab = open_plain_block()
   hold(tab, each("Rain", "Wind"))
-  point_at(tab, 128, 62)
   tab.pointer_up()
   tab.click("New block")
   tab.click("Arch")
-  let_pass(tab, 3s)
+  let_pass(tab, 10s)
   all = Design.arch.block(2).grains.sum()
   expect ledger(tab) == [all, 0, 0, all]
 }

@@ -27,6 +27,12 @@ pub fn Wind.blow(edit self, at: Vec2, velocity: Vec2) {
   @gusts.push(Gust { at, velocity, seed: @last_seed })
 }
 
+// Stills the air until the next step, when the breeze goes on as it would have.
+pub fn Wind.drop_gusts(edit self) {
+  @gusts.clear()
+  @net.fill(Vec2.zero())
+}
+
 // `breeze` is the breeze's usual speed, in cells a second.
 pub fn Wind.step(edit self, seconds: F32, breeze: F32) {
   @time += seconds

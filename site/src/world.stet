@@ -66,9 +66,11 @@ pub fn World.show(edit self, design: Design) {
   @storm = 1
 }
 
-// Puts the block back as it was drawn.
+// Puts the block back as it was drawn. Every block starts here, dry and clear of earlier weather.
 pub fn World.start_again(edit self) {
   (@land, @is_fresh) = (Landscape(@block, similar: @land.load), true)
+  @rain = Rain()
+  @wind.drop_gusts()
   @revision += 1
 }
 
