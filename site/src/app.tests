@@ -327,6 +327,25 @@ test "a new block that's chosen straight after rain or wind stays whole" {
   expect ledger(tab) == [all, 0, 0, all]
 }
 
+test "the weather waits when the hint says that it does, and then goes on" {
+  set_time_limit(10m)
+  tab = open_plain_block()
+  hold(tab, "Rain")
+  tab.pointer_up()
+  tab.click("Stone")
+  expect tab.has_text(css(".hint"), "The weather waits")
+  before = ledger(tab)[0]
+  let_pass(tab, 10s)
+  [standing, loose, departed, all] = ledger(tab) else panic("a figure is missing")
+  expect standing == before and loose > 0
+  expect standing + loose + departed == all and all == Design.plain.block(1).grains.sum()
+
+  tab.click("Breeze")
+  tab.click("Wind")
+  let_pass(tab, 1s)
+  expect ledger(tab)[0] < before
+}
+
 test "the controls fit on a phone either way up, and don't overlap" {
   set_time_limit(2m)
   tab = open_world()

@@ -114,6 +114,28 @@ test "rock goes on wearing after the rain, for as long as it's wet" {
   }
 }
 
+test "wet rock keeps its shape while a drawing tool is picked, as it dries and its sand settles" {
+  set_time_limit(2m)
+  var world = plain_after(:rain, mood: each(Mood.calm, :breezy))
+  before = world.land.tally().standing
+  run(edit world, 10, :drawing)
+  Tally { standing, loose, departed } = world.land.tally()
+  expect standing == before and standing + loose + departed == world.block.grains.sum()
+
+  run(edit world, 5, :drawing)
+  expect world.land.sand.flying.is_empty() and world.rain.wetness.sum() == 0
+}
+
+test "rock that can't bear its load still breaks and falls while a drawing tool is picked" {
+  var world = World(gateway())
+  world.apply([Stroke { tool: :chisel, from: vec2(98, 10), to: vec2(110, 10) }])
+  expect world.land.rock.standing[cell(130, 35)] == 16
+
+  run(edit world, 4, :drawing)
+  expect world.land.rock.standing[cell(130, 35)] == 0
+  expect world.land.rubble.boulders.any(piece => piece.has_landed)
+}
+
 type Across = Int where 85 <= it <= 175
 type Up = Int where -5 <= it <= 60
 
