@@ -6,6 +6,7 @@ import ./designs { Design, next_after }
 import ./landscape { Landscape }
 import ./rain { Rain }
 import ./tools { Stroke }
+import ./wear
 import ./wind { Wind }
 
 pub const step_seconds: F32 = 1.0 / 60
@@ -101,6 +102,10 @@ fn World.blow(edit self, stroke: Stroke) {
 pub type Mood = breezy | calm | drawing
 
 pub fn World.step(edit self, mood: Mood) {
+  // While the viewer draws, the weather loosens no grain and adds to no grain's wear.
+  claim if mood == :drawing { wear.loosen never called }
+  claim if mood == :drawing { @land.rock.wear == old @land.rock.wear }
+
   @steps += 1
   if mood == :breezy { @send_shower() }
   @wind.step(step_seconds, if mood == :breezy { breeze } else { 0 })
