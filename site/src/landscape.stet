@@ -58,15 +58,23 @@ pub fn Landscape.update_load(edit self) {
 
 // One round of weathering. Rock that can't bear its load gives way first, and the weather waits for
 // the next round, so that it never goes by loads that are out of date.
-pub fn Landscape.weather(edit self, wind: Wind, wetness: Layer<F32>) {
+//
+// While the weather `is_paused`, rock only breaks. It isn't enough to give it no wind or rain,
+// since a worn grain also comes loose when its load eases.
+pub fn Landscape.weather(edit self, wind: Wind, wetness: Layer<F32>, is_paused: Bool = false) {
   @update_load()
   failing = collapse.failing_cells(@rock, @load)
-  if failing.is_empty() { @loosen(wind, wetness) } else { @smash(collapse.ragged(failing)) }
+  if not failing.is_empty() {
+    @smash(collapse.ragged(failing))
+  } else if not is_paused {
+    @loosen(wind, wetness)
+  }
+
+  @is_load_stale = true
   for crumb in @rubble.break_up() { @crumble(crumb) }
 }
 
 fn Landscape.loosen(edit self, wind: Wind, wetness: Layer<F32>) {
-  @is_load_stale = true
   doses = exposure.doses(@rock.standing, @sand.heaps, wind, wetness)
   for cell in @rock.weather(@load.squeezes, doses) {
     at = grid.center(cell)

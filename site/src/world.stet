@@ -97,8 +97,8 @@ fn World.blow(edit self, stroke: Stroke) {
   @wind.blow(stroke.to, @aim * gust_speed)
 }
 
-// Unless it's breezy, the only weather is the viewer's. While they draw, a fresh block doesn't move
-// at all, so they can leave a piece in midair until they've joined it up.
+// Unless it's breezy, the only weather is the viewer's. While they draw, the weather waits, and a
+// fresh block doesn't move at all, so they can leave a piece in midair until they've joined it up.
 pub type Mood = breezy | calm | drawing
 
 pub fn World.step(edit self, mood: Mood) {
@@ -117,7 +117,7 @@ pub fn World.step(edit self, mood: Mood) {
   @land.step(step_seconds, @wind)
   if @steps % steps_per_round == 2 { @land.update_load() }
   if @steps % steps_per_round == 0 {
-    @land.weather(@wind, @rain.wetness)
+    @land.weather(@wind, @rain.wetness, is_paused: mood == :drawing)
     @rain.dry(round_seconds)
     @revision += 1
   }

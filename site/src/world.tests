@@ -122,7 +122,8 @@ test "wet rock keeps its shape while a drawing tool is picked, as it dries and i
   Tally { standing, loose, departed } = world.land.tally()
   expect standing == before and standing + loose + departed == world.block.grains.sum()
 
-  run(edit world, 5, :drawing)
+  // The finest dust sinks at only four cells a second.
+  run(edit world, 15, :drawing)
   expect world.land.sand.flying.is_empty() and world.rain.wetness.sum() == 0
 }
 
