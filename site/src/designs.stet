@@ -75,17 +75,18 @@ fn Design.thickness_at(self, spot: Spot) -> F32 {
   if self == :arch { smoothstep(0.3, 1.5, spot.oval(-4, 22, 30, 20)) } else { 1 }
 }
 
-// A block with a flat top of caprock, and sides that spread toward the ground.
-fn mesa(spot: Spot, half_width: F32, top: F32) -> Stone? {
+// A block with a flat top of caprock, and sides that spread toward the ground. The thicker a
+// design's cap, the longer it lasts.
+fn mesa(spot: Spot, half_width: F32, top: F32, cap: F32 = 12) -> Stone? {
   if abs(spot.x) > half_width + (top - spot.y) * 0.12 or spot.y > top { return none }
-  if spot.y > top - 12 { :caprock } else { :sandstone }
+  if spot.y > top - cap { :caprock } else { :sandstone }
 }
 
 fn arch(spot: Spot) -> Stone? {
   across = abs(spot.x + spot.whim(1) * spot.y * 0.12) / 98
   top = 102 - across.pow(2.6) * 72
   if spot.y > top or across > 1.06 - spot.y * 0.002 { return none }
-  if spot.y > top - 19 + across.powi(6) * 30 { return :caprock }
+  if spot.y > top - 15 + across.powi(6) * 30 { return :caprock }
   if spot.oval(0, 20, 42, 22) < 1 { :seam } else { :sandstone }
 }
 
@@ -101,7 +102,7 @@ fn arcade(spot: Spot) -> Stone? {
 fn hoodoos(spot: Spot) -> Stone? {
   along = (spot.x + 105) / 42
   top = 70 + noise(vec2(along.floor(), spot.seed)) * 36 - abs(along.floor() - 2) * 4
-  kind = try mesa(spot, half_width: 102, top)
+  kind = try mesa(spot, half_width: 102, top, cap: 17)
   if not 0 < along < 5 { return none }
   if abs(modulo(along, 1) - 0.5) > 0.47 and spot.y > 12 { return :crack }
   if abs(spot.bed - 26) < 1.5 or abs(spot.bed - 48) < 1.1 { :seam } else { kind }
@@ -110,7 +111,7 @@ fn hoodoos(spot: Spot) -> Stone? {
 fn windows(spot: Spot) -> Stone? {
   top = 84 + sin(spot.x * 0.025 + spot.whim(1) + 3) * 9 - (abs(spot.x) / 110).powi(4) * 45
   if spot.y > top or abs(spot.x) > 116 - spot.y * 0.15 { return none }
-  if spot.y > top - 17 + (abs(spot.x) / 100).powi(6) * 17 { return :caprock }
+  if spot.y > top - 15 + (abs(spot.x) / 100).powi(6) * 17 { return :caprock }
   is_soft = spot.oval(-46, 34, 27, 12) < 1 or spot.oval(44, 22, 30, 10) < 1
   if is_soft { :seam } else { :sandstone }
 }

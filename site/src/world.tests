@@ -218,3 +218,14 @@ test "left to the breeze, the ready-made blocks become what they're named for" {
   expect pieces_at(world, 36) == legs
   expect pieces_at(world, 74) >= 1 and world.land.tally().standing > world.land.original / 3
 }
+
+test "left to the breeze, a ready-made block lasts from four to ten minutes" {
+  set_time_limit(10m)
+  var world = World.of(each(Design.arch, :arcade, :hoodoos, :windows)), seconds = 0
+  while world.blocks_shown == 0 and seconds <= 10 * 60 {
+    run(edit world, 1, :breezy)
+    seconds += 1
+  }
+
+  expect 4 * 60 <= seconds <= 10 * 60
+}
