@@ -204,6 +204,18 @@ test "the breeze and its showers keep their time when a block starts" {
   expect restarted.rain.clouds == left_alone.rain.clouds and restarted.rain.clouds.size == 1
 }
 
+test "a shower stops wearing the rock when the breeze is turned off" {
+  set_time_limit(2m)
+  var world = World { ..World(Design.plain.block(1)), steps: 88 * 60 }
+  run(edit world, 3, :breezy)
+  run(edit world, 1, :calm)
+  expect world.rain.wetness.sum() > 100
+
+  before = world.land.tally().standing
+  run(edit world, 5, :calm)
+  expect world.land.tally().standing == before
+}
+
 // How many separate pieces of standing rock a level line crosses.
 fn pieces_at(world: World, y: Int) -> Int {
   standing = world.land.rock.standing
