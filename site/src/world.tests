@@ -216,6 +216,37 @@ test "a shower stops wearing the rock when the breeze is turned off" {
   expect world.land.tally().standing == before
 }
 
+// The seconds in which the first shower is over the gateway, and a few on either side.
+type Second = Int where 86 <= it <= 94
+
+test "whenever the breeze is off, rock that the viewer leaves alone takes no weather" (
+  start: Second,
+  moods: List<Mood>,
+) {
+  set_time_limit(3m)
+  var world = World { ..World(gateway()), steps: start * 60 }
+  run(edit world, 1, :breezy)
+  for mood in moods.first_items(4) {
+    before = copy world.land.rock.wear
+    for _ in 0..6 * steps_per_round { world.step(mood) }
+    if mood != :breezy {
+      expect rectangle(100, 0, 60, 40).all(at => world.land.rock.wear[at] <= before[at])
+    }
+  }
+}
+
+test "with the breeze off, the viewer's rain wears the rock, even from a shower's cloud" {
+  var world = World { ..World(gateway()), steps: 85 * 60 }
+  run(edit world, 1, :breezy)
+  before = world.land.tally().standing
+  for _ in 0..2 * 60 {
+    dab(edit world, :rain, world.rain.clouds[0].target.mix(vec2(130, 35), 0.2))
+    world.step(:calm)
+  }
+
+  expect world.rain.clouds.size == 1 and world.land.tally().standing < before - 100
+}
+
 // How many separate pieces of standing rock a level line crosses.
 fn pieces_at(world: World, y: Int) -> Int {
   standing = world.land.rock.standing
