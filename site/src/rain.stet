@@ -10,8 +10,8 @@ pub const cloud_height: F32 = 116
 pub const cloud_radius: F32 = 17
 
 // A cloud hangs above `target`, which is where its rain strikes. `strength` grows to 1 while it has
-// `seconds_left`, and then fades.
-pub data Cloud { target: Vec2, strength: F32 = 0, seconds_left: F32 = 0 }
+// `seconds_left`, and then fades. It `is_natural` unless the viewer was the last to pour from it.
+pub data Cloud { target: Vec2, strength: F32 = 0, seconds_left: F32 = 0, is_natural: Bool = false }
 
 // A drop falls in front of the rock until it's as low as `strikes_at`. It then runs down the face
 // until its `water` is used up, or it drips off an edge.
@@ -21,25 +21,27 @@ pub data Drop {
   strikes_at: F32,
   water: F32 = 1,
   is_running: Bool = false,
+  is_natural: Bool = false,
 }
 
-// `wetness` runs from 0 to 1.
+// `wetness` runs from 0 to 1, and `viewer_wetness` is what it would be without the natural showers.
 pub type Rain {
   pub readonly clouds: List<Cloud> = [],
   pub readonly drops: List<Drop> = [],
   pub readonly wetness: Layer<F32> = grid.layer<F32>(0),
+  pub readonly viewer_wetness: Layer<F32> = grid.layer<F32>(0),
   dice: Dice = Dice(),
 }
 
 pub fn Rain.new() -> Rain { Rain {} }
 
 // Keeps it raining on a place for a moment longer.
-pub fn Rain.pour(edit self, target: Vec2) {
+pub fn Rain.pour(edit self, target: Vec2, is_natural: Bool = false) {
   if edit @clouds.first_where(cloud => (cloud.target.x - target.x).abs() < cloud_radius * 1.5)
       is some(near) {
-    (near.target, near.seconds_left) = (target, 0.4)
+    (near.target, near.seconds_left, near.is_natural) = (target, 0.4, is_natural)
   } else {
-    @clouds.push(Cloud { target, seconds_left: 0.4 })
+    @clouds.push(Cloud { target, seconds_left: 0.4, is_natural })
   }
 }
 
@@ -57,12 +59,15 @@ pub fn Rain.step(edit self, seconds: F32, wind: Wind, rock: Grains, sand: Heaps)
   for edit drop in @drops {
     drop.step(seconds, wind, rock)
     if drop.is_running and grid.cell_at(drop.at) is some(cell) {
-      @wetness[cell] = min(@wetness[cell] + seconds * 4, 1)
+      soak(edit @wetness[cell], seconds)
+      if not drop.is_natural { soak(edit @viewer_wetness[cell], seconds) }
     }
   }
 
   @drops.retain(drop => drop.water > 0 and drop.at.y > sand.height_at(drop.at.x))
 }
+
+fn soak(edit wet: F32, seconds: F32) { wet = min(wet + seconds * 4, 1) }
 
 const falling_speed: F32 = 120
 
@@ -72,6 +77,7 @@ fn Cloud.new_drop(self, edit dice: Dice) -> Drop {
     at: vec2(x, cloud_height - dice.roll() * 3),
     velocity: vec2(0, -falling_speed),
     strikes_at: @target.y + dice.roll() * 22 - 6,
+    is_natural: @is_natural,
   }
 }
 
@@ -92,5 +98,7 @@ fn Drop.step(edit self, seconds: F32, wind: Wind, rock: Grains) {
 const drying_seconds: F32 = 7
 
 pub fn Rain.dry(edit self, seconds: F32) {
-  for edit wet in @wetness { wet = max(wet - seconds / drying_seconds, 0) }
+  lost = seconds / drying_seconds
+  for edit wet in @wetness { wet = max(wet - lost, 0) }
+  for edit wet in @viewer_wetness { wet = max(wet - lost, 0) }
 }

@@ -117,7 +117,8 @@ pub fn World.step(edit self, mood: Mood) {
   @land.step(step_seconds, @wind)
   if @steps % steps_per_round == 2 { @land.update_load() }
   if @steps % steps_per_round == 0 {
-    @land.weather(@wind, @rain.wetness, is_paused: mood == :drawing)
+    wetness = if mood == :breezy { @rain.wetness } else { @rain.viewer_wetness }
+    @land.weather(@wind, wetness, is_paused: mood == :drawing)
     @rain.dry(round_seconds)
     @revision += 1
   }
@@ -135,5 +136,5 @@ fn World.move_storm(edit self, mood: Mood) {
 // Now and then a shower crosses from left to right by itself.
 fn World.send_shower(edit self) {
   x = (modulo(@time(), 130) - 85) * 24
-  if -60 < x < 320 { @rain.pour(vec2(x, 95)) }
+  if -60 < x < 320 { @rain.pour(vec2(x, 95), is_natural: true) }
 }
