@@ -171,8 +171,10 @@ test "rain falls from a dark cloud, and darkens the rock where it's aimed" {
   expect redness_around(tab, 185, 40) < dry - 15
 }
 
+// The median of a patch, since bright grains fall in front of some of its points.
 fn redness_around(tab: BrowserTab, x: F64, y: F64) -> Int {
-  [-4.0, -2, 0, 2, 4].sum(offset => color_at(tab, x + offset, y).r) / 5
+  reds = List.filled_by(15, k => color_at(tab, x + F64(k % 5 * 2 - 4), y + F64(k / 5 * 2 - 2)).r)
+  reds.sorted()[7]
 }
 
 test "lines of load light up a leg of the arch, and not the sky" {
