@@ -59,10 +59,12 @@ pub fn Boulder.new(id: Int, cells: [Cell], parent: Motion) -> Boulder {
   }
 }
 
-// What's left when its outermost cell has crumbled away.
+// What's left when its outermost cell has crumbled away. It keeps its damage, or a great piece that
+// lay on the sand would never take enough to break.
 pub fn Boulder.worn(self) -> Boulder? {
   if @cells.size == 1 { return none }
-  Boulder { ..Boulder(@id, @cells[..@cells.size - 1], @motion), has_landed: @has_landed }
+  smaller = Boulder(@id, @cells[..@cells.size - 1], @motion)
+  Boulder { ..smaller, has_landed: @has_landed, damage: @damage }
 }
 
 fn Boulder.is_large(self) -> Bool { @cells.size > largest_lasting or @radius > longest_lasting }

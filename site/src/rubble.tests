@@ -58,3 +58,34 @@ test "a great slab shatters, and in the end each of its cells has crumbled once"
   crumbled += run(edit rubble, 45, rectangle(110, 0, 30, 30))
   expect rubble.boulders.is_empty() and crumbled.sorted() == slab
 }
+
+test "a great block that lands too softly to shatter still breaks up where it lies" {
+  var rubble = rubble_of(rectangle(90, 0, 60, 40))
+  _ = run(edit rubble, 15)
+  expect rubble.boulders.all(piece => piece.cells.size <= 130 and piece.motion.pose.at.y < 13)
+}
+
+type Place = Int where 0 <= it <= 60
+type Side = Int where 1 <= it <= 40
+type Patch = (Place, Place, Side, Side)
+
+fn cells_of(patches: [Patch]) -> List<Cell> {
+  Set.of(patches.flat_map(((x, y, wide, tall)) => rectangle(80 + x, y, wide, tall))).keys()
+}
+
+// The standing rock may be under a piece, or all around it.
+test "whatever its shape and whatever is in its way, a piece comes down and crumbles to sand" (
+  first: Patch,
+  others: List<Patch>,
+  obstacles: List<Patch>,
+) {
+  set_time_limit(2m)
+  fallen = Set.of(cells_of([first] + others.first_items(2)))
+  standing = cells_of(obstacles.first_items(3)).filter(part => not fallen.has(part))
+  var rubble = rubble_of(fallen.keys())
+  var crumbled = run(edit rubble, 20, standing)
+  expect rubble.boulders.all(piece => piece.has_landed and piece.motion.pose.at.y < 13)
+
+  crumbled += run(edit rubble, 35, standing)
+  expect rubble.boulders.is_empty() and crumbled.sorted() == fallen.keys().sorted()
+}

@@ -137,6 +137,19 @@ test "rock that can't bear its load still breaks and falls while a drawing tool 
   expect world.land.rubble.boulders.any(piece => piece.has_landed)
 }
 
+test "a whole block that's cut off at its foot comes down, and is sand within a minute" {
+  set_time_limit(3m)
+  var world = World(Design.plain.block(1))
+  world.apply([Stroke { tool: :chisel, from: vec2(0, 2), to: vec2(255, 2) }])
+  expect world.land.tally().standing == 0
+
+  run(edit world, 20, :calm)
+  expect world.land.rubble.boulders.all(piece => piece.has_landed and piece.cells.size <= 130)
+
+  run(edit world, 40, :calm)
+  expect world.land.rubble.boulders.is_empty() and world.land.rock.fallen.sum() == 0
+}
+
 type Across = Int where 85 <= it <= 175
 type Up = Int where -5 <= it <= 60
 
