@@ -22,6 +22,8 @@ pub type Landscape {
   // Standing rock plus loose and departed sand always equals the original block.
   claim @rock.total() + @sand.total() == @original
   claim every method { @original == old @original }
+  // Whatever changes the rock has to mark its loads as out of date.
+  claim @is_load_stale or @load.is_of(@rock)
 
 pub fn Landscape.new(block: Block, similar: Load? = none) -> Landscape {
   claim result.original == block.grains.sum()
@@ -53,6 +55,8 @@ pub fn Landscape.tally(self) -> Tally {
 
 // This is the slowest part of a round, so a caller can have it done in a frame of its own.
 pub fn Landscape.update_load(edit self) {
+  claim @load.is_of(@rock) and identical(@rock, old @rock)
+
   if replace(edit @is_load_stale, false) { @load.update(@rock) }
 }
 
@@ -62,6 +66,9 @@ pub fn Landscape.update_load(edit self) {
 // While the weather `is_paused`, rock only breaks. It isn't enough to give it no wind or rain,
 // since a worn grain also comes loose when its load eases.
 pub fn Landscape.weather(edit self, wind: Wind, wetness: Layer<F32>, is_paused: Bool = false) {
+  // The round goes by the loads in the rock as it stood when the round began.
+  claim @load.is_of(old @rock)
+
   @update_load()
   failing = collapse.failing_cells(@rock, @load)
   if not failing.is_empty() {
@@ -71,7 +78,7 @@ pub fn Landscape.weather(edit self, wind: Wind, wetness: Layer<F32>, is_paused: 
   }
 
   @is_load_stale = true
-  for crumb in @rubble.break_up() { @crumble(crumb) }
+  for crumb in @rubble.break_up() { crumble(edit @rock, edit @sand, crumb) }
 }
 
 fn Landscape.loosen(edit self, wind: Wind, wetness: Layer<F32>) {
@@ -81,6 +88,7 @@ fn Landscape.loosen(edit self, wind: Wind, wetness: Layer<F32>) {
     @sand.release(at, wind.at(at) * 0.3, F32(@rock.standing[cell]))
   }
 
+  @is_load_stale = true
   @rubble.gather(@rock.fallen)
 }
 
@@ -90,16 +98,17 @@ pub fn Landscape.smash(edit self, cells: [Cell]) {
   @rock.break_off(struck)
   @is_load_stale = true
   for cell in struck {
-    @crumble(Crumb { cell, at: grid.center(cell), velocity: rubble.spray(cell) })
+    crumb = Crumb { cell, at: grid.center(cell), velocity: rubble.spray(cell) }
+    crumble(edit @rock, edit @sand, crumb)
   }
 
   @rubble.gather(@rock.fallen)
 }
 
-fn Landscape.crumble(edit self, crumb: Crumb) {
-  for _ in 0..@rock.crumble(crumb.cell) {
-    @sand.release(crumb.at, crumb.velocity, stone.full_depth)
-  }
+fn crumble(edit rock: Rock, edit sand: Sand, crumb: Crumb) {
+  claim rock.total() + sand.total() == old (rock.total() + sand.total())
+
+  for _ in 0..rock.crumble(crumb.cell) { sand.release(crumb.at, crumb.velocity, stone.full_depth) }
 }
 
 // Moves whatever is loose.

@@ -19,19 +19,37 @@ pub type Load {
   pub readonly squeezes: Layer<Squeeze> = grid.layer<Squeeze>(0),
 }
 
+// Whether these loads were worked out for exactly this rock. Nothing but the estimate of the sag is
+// left over from an earlier one.
+pub spec fn Load.is_of(self, rock: Rock) -> Bool {
+  identical(self, Load.from_sag(@sag, rock, joints_of(rock)))
+}
+
 // It's quicker to start from the load in a similar rock, if there is one.
 pub fn Load.new(rock: Rock, similar: Load? = none) -> Load {
+  claim result.is_of(rock)
+
   var load = similar else Load {}
   load.update(rock)
   load
 }
 
 pub fn Load.update(edit self, rock: Rock) {
+  claim @is_of(rock)
+
   joints = joints_of(rock)
   weights = List.filled_by(cell_count, cell => rock.weight(cell))
   sag.improve(edit @sag, weights, joints)
-  @pass_weight_on(rock, joints)
-  for cell, grains in rock.standing { @squeezes[cell] = @squeeze(cell, grains) }
+  self = Load.from_sag(@sag, rock, joints)
+}
+
+fn Load.from_sag(take estimate: Layer<F64>, rock: Rock, joints: Joints) -> Load {
+  claim identical(result.sag, estimate)
+
+  var load = Load { sag: estimate }
+  load.pass_weight_on(rock, joints)
+  for cell, grains in rock.standing { load.squeezes[cell] = load.squeeze(cell, grains) }
+  load
 }
 
 // The weight that a cell passes on, and which way it goes.

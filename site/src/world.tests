@@ -1,4 +1,5 @@
 import ./landscape { Tally }
+import ./load { Load }
 import ./sketch { cell, gateway, rectangle }
 import ./tools { Tool }
 
@@ -284,4 +285,33 @@ test "left to the breeze, a ready-made block lasts from four to ten minutes" {
   }
 
   expect 4 * 60 <= seconds <= 10 * 60
+}
+
+// The most by which any of the world's loads differs from the one that many updates settle on.
+fn load_error(edit world: World) -> Int {
+  world.land.update_load()
+  var settled = Load(world.land.rock), worst = 0
+  for _ in 0..20 { settled.update(world.land.rock) }
+  for at, squeeze in world.land.load.squeezes {
+    worst = max(worst, (squeeze - settled.squeezes[at]).abs())
+  }
+
+  worst
+}
+
+// The claims say which rock the loads are worked out for, but they start from the last one's sag.
+test "the loads keep up with the rock, through weather, a cut, Again and a new block" {
+  set_time_limit(2m)
+  var world = World.of(:arch)
+  run(edit world, 10, :breezy)
+  expect load_error(edit world) <= 2
+
+  world.apply([Stroke { tool: :chisel, from: vec2(10, 30), to: vec2(70, 30) }])
+  expect load_error(edit world) <= 2
+
+  world.start_again()
+  expect load_error(edit world) <= 2
+
+  world.show(:hoodoos)
+  expect load_error(edit world) <= 2
 }
