@@ -16,17 +16,26 @@ const ordinary_speed: F32 = 14
 const soaked_face: F32 = 130
 const soaked_edges: F32 = 4
 
+pub spec fn are_equally_exposed(
+  rock: Grains,
+  sand: Heaps,
+  wind: Wind,
+  wetness: Layer<F32>,
+  one: Cell,
+  other: Cell,
+) -> Bool {
+  is_uncovered(rock, sand, one)
+    and is_uncovered(rock, sand, other)
+    and identical(wind.at(grid.center(one)), wind.at(grid.center(other)))
+    and identical(wetness[one], wetness[other])
+    and prominence(rock, one) == prominence(rock, other)
+}
+
 pub fn doses(rock: Grains, sand: Heaps, wind: Wind, wetness: Layer<F32>) -> Layer<Dose> {
   // Equally exposed grains take the same weather, wherever they are.
   claim every one in 0..cell_count {
     every other in 0..cell_count {
-      if is_uncovered(rock, sand, one)
-          and is_uncovered(rock, sand, other)
-          and identical(wind.at(grid.center(one)), wind.at(grid.center(other)))
-          and identical(wetness[one], wetness[other])
-          and prominence(rock, one) == prominence(rock, other) {
-        result[one] == result[other]
-      }
+      if are_equally_exposed(rock, sand, wind, wetness, one, other) { result[one] == result[other] }
     }
   }
 

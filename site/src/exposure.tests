@@ -30,3 +30,17 @@ test "wet rock weathers even in still air" {
   taken = doses(sandstone(rectangle(98, 0, 60, 10)).grains, Heaps(), Wind(), wetness)
   expect taken[cell(100, 5)] > 10_000 and taken.count(dose => dose > 0) == 1
 }
+
+// The claims about equal exposure call `prominence` too, so they wouldn't notice a slip in it.
+test "a cell stands out by what each thinner neighbor lacks, on whichever side that is" {
+  var grains = sandstone(rectangle(99, 0, 3, 4)).grains
+  expect prominence(grains, cell(100, 2)) == 0 and prominence(grains, cell(100, 0)) == 0
+  expect prominence(grains, cell(99, 0)) == 16 and prominence(grains, cell(101, 3)) == 32
+
+  (grains[cell(100, 1)], grains[cell(99, 2)]) = (15, 14)
+  (grains[cell(101, 2)], grains[cell(100, 3)]) = (12, 8)
+  expect prominence(grains, cell(100, 2)) == 1 + 2 + 4 + 8
+
+  grains[cell(100, 2)] = 13
+  expect prominence(grains, cell(100, 2)) == 1 + 5
+}

@@ -2,12 +2,12 @@
 import ./block { Block }
 import ./collapse
 import ./exposure
-import ./grid { Cell, Layer }
+import ./grid { Cell, Layer, cell_count }
 import ./load { Load }
 import ./rock { Rock }
 import ./rubble { Crumb, Rubble }
 import ./sand { Sand }
-import ./stone
+import ./stone { Grains }
 import ./wind { Wind }
 
 // `original` is the number of grains that the block was drawn with.
@@ -22,6 +22,12 @@ pub type Landscape {
   // Standing rock plus loose and departed sand always equals the original block.
   claim @rock.total() + @sand.total() == @original
   claim every method { @original == old @original }
+  // Only a round of weather wears a grain or thins a cell. Anything else takes whole cells.
+  claim every pub method except [weather] {
+    @rock.wear == old @rock.wear and every cell in 0..cell_count {
+      @rock.standing[cell] == 0 or @rock.standing[cell] == old @rock.standing[cell]
+    }
+  }
   // Whatever changes the rock has to mark its loads as out of date.
   claim @is_load_stale or @load.is_of(@rock)
 
@@ -65,31 +71,99 @@ pub fn Landscape.update_load(edit self) {
 //
 // While the weather `is_paused`, rock only breaks. It isn't enough to give it no wind or rain,
 // since a worn grain also comes loose when its load eases.
-pub fn Landscape.weather(edit self, wind: Wind, wetness: Layer<F32>, is_paused: Bool = false) {
+//
+// Returns the cells that have each lost a grain to the weather.
+pub fn Landscape.weather(
+  edit self,
+  wind: Wind,
+  wetness: Layer<F32>,
+  is_paused: Bool = false,
+) -> ignorable List<Cell> {
+  spec was = old @rock
+
   // The round goes by the loads in the rock as it stood when the round began.
-  claim @load.is_of(old @rock)
+  claim @load.is_of(was)
+
+  // Of two grains that are alike but for their loads, the more loaded never goes while the other
+  // stays.
+  claim every gone in result {
+    every other in 0..cell_count {
+      if (old self).are_alike(gone, other, wind, wetness)
+          and @load.squeezes[other] <= @load.squeezes[gone] {
+        result.has(other)
+      }
+    }
+  }
+
+  // If both stay, they're still equally worn, so the same holds in the next round.
+  claim every one in 0..cell_count {
+    every other in 0..cell_count {
+      if (old self).are_alike(one, other, wind, wetness)
+          and not result.has(one)
+          and not result.has(other) {
+        @rock.wear[one] == @rock.wear[other]
+      }
+    }
+  }
+
+  // Those cells lose a grain and uncover a fresh one, and no other cell is thinned.
+  claim every cell in 0..cell_count {
+    if result.has(cell) {
+      @rock.standing[cell] < was.standing[cell] and @rock.wear[cell] == 0
+    } else {
+      @rock.standing[cell] == 0 or @rock.standing[cell] == was.standing[cell]
+    }
+  }
+
+  // Unless the weather is waiting, a grain goes just when all that it has taken reaches its grip.
+  claim if is_paused or not collapse.failing_cells(was, @load).is_empty() {
+    result.is_empty() and @rock.wear == was.wear
+  } else {
+    every cell in 0..cell_count {
+      taken = was.wear[cell] + exposure.doses(was.standing, old @sand.heaps, wind, wetness)[cell]
+      result.has(cell)
+        == (was.standing[cell] > 0 and taken >= stone.grip(was.stones[cell], @load.squeezes[cell]))
+    }
+  }
 
   @update_load()
+  var loosened = List<Cell>()
   failing = collapse.failing_cells(@rock, @load)
   if not failing.is_empty() {
     @smash(collapse.ragged(failing))
   } else if not is_paused {
-    @loosen(wind, wetness)
+    doses = exposure.doses(@rock.standing, @sand.heaps, wind, wetness)
+    loosened = @rock.weather(@load.squeezes, doses)
+    blow_from(loosened, @rock.standing, wind, edit @sand)
+    @rubble.gather(@rock.fallen)
   }
 
   @is_load_stale = true
   for crumb in @rubble.break_up() { crumble(edit @rock, edit @sand, crumb) }
+  loosened
 }
 
-fn Landscape.loosen(edit self, wind: Wind, wetness: Layer<F32>) {
-  doses = exposure.doses(@rock.standing, @sand.heaps, wind, wetness)
-  for cell in @rock.weather(@load.squeezes, doses) {
-    at = grid.center(cell)
-    @sand.release(at, wind.at(at) * 0.3, F32(@rock.standing[cell]))
-  }
+// Two outermost grains of one kind, which are equally exposed and have taken the same weather.
+pub spec fn Landscape.are_alike(
+  self,
+  one: Cell,
+  other: Cell,
+  wind: Wind,
+  wetness: Layer<F32>,
+) -> Bool {
+  exposure.are_equally_exposed(@rock.standing, @sand.heaps, wind, wetness, one, other)
+    and @rock.stones[one] == @rock.stones[other]
+    and @rock.wear[one] == @rock.wear[other]
+}
 
-  @is_load_stale = true
-  @rubble.gather(@rock.fallen)
+// Sets a grain flying from each of these cells.
+fn blow_from(cells: [Cell], standing: Grains, wind: Wind, edit sand: Sand) {
+  claim sand.total() == old sand.total() + cells.size
+
+  for cell in cells {
+    at = grid.center(cell)
+    sand.release(at, wind.at(at) * 0.3, F32(standing[cell]))
+  }
 }
 
 // Turns these cells to sand, and lets fall whatever they were holding up.
@@ -107,6 +181,7 @@ pub fn Landscape.smash(edit self, cells: [Cell]) {
 
 fn crumble(edit rock: Rock, edit sand: Sand, crumb: Crumb) {
   claim rock.total() + sand.total() == old (rock.total() + sand.total())
+  claim rock.standing == old rock.standing and rock.wear == old rock.wear
 
   for _ in 0..rock.crumble(crumb.cell) { sand.release(crumb.at, crumb.velocity, stone.full_depth) }
 }

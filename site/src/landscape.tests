@@ -75,8 +75,8 @@ type Tall = Int where 20 <= it <= 60
 type Tenths = Int where 0 <= it <= 10
 type Speed = Int where 0 <= it <= 95
 
-// The claims cover each half of the rule. This runs the two together, with real loads. It follows
-// the grains of a flat face for as long as they and their neighbors are all there.
+// The claims cover one round. This runs many, and so shows that real walls have grains that are
+// alike. It follows those of a flat face for as long as they and their neighbors are all there.
 test "of the equally exposed grains of any wall, the less loaded loosen first" (
   kind: stone.Stone,
   left: Left,

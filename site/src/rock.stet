@@ -2,7 +2,7 @@
 import ./block { Block }
 import ./footing { drop_unconnected, is_connected }
 import ./grid { Cell, Layer, cell_count }
-import ./stone { Depth, Grains, Squeeze, Stone }
+import ./stone { Depth, Grains, Squeeze, Stone, grip }
 import ./wear { Dose, Wear }
 
 // Rock never grows back, so what has fallen can stay listed under the cell that it came from,
@@ -16,12 +16,14 @@ pub type Rock {
   // Nothing stands without a connection to the ground.
   claim every cell in 0..cell_count { @standing[cell] == 0 or is_connected(@standing, cell) }
   claim every cell in 0..cell_count { @standing[cell] == 0 or @fallen[cell] == 0 }
+  claim every method { @stones == old @stones }
 
 pub spec fn Rock.total(self) -> Int { @standing.sum() + @fallen.sum() }
 
 // Whatever was drawn in midair starts out as fallen.
 pub fn Rock.new(block: Block) -> Rock {
   claim result.total() == block.grains.sum()
+  claim every cell in 0..cell_count { result.wear[cell] == 0 }
 
   var standing: Grains = copy block.grains, fallen: Grains = grid.layer<Depth>(0)
   drop_unconnected(edit standing, edit fallen)
@@ -33,7 +35,27 @@ pub fn Rock.weight(self, cell: Cell) -> F64 { F64(@standing[cell]) * @stones[cel
 
 // Returns the cells that have each lost a grain to the weather.
 pub fn Rock.weather(edit self, squeezes: Layer<Squeeze>, doses: Layer<Dose>) -> List<Cell> {
+  spec was = old self
+
   claim @total() + result.size == old @total()
+
+  // The rule of `wear.loosen` holds of this rock's own grains, stones and wear.
+  claim every cell in 0..cell_count {
+    result.has(cell)
+      == (was.standing[cell] > 0
+        and was.wear[cell] + doses[cell] >= grip(@stones[cell], squeezes[cell]))
+  }
+
+  claim every cell in 0..cell_count {
+    was.standing[cell] == 0
+      or @wear[cell] == (if result.has(cell) { 0 } else { was.wear[cell] + doses[cell] })
+  }
+
+  // Whatever else leaves a cell has fallen, and then all of the cell has.
+  claim every cell in 0..cell_count {
+    @standing[cell] + @fallen[cell] == was.standing[cell] + was.fallen[cell] - Int(result.has(cell))
+      and (@standing[cell] == 0 or @standing[cell] == was.standing[cell] - Int(result.has(cell)))
+  }
 
   loosened = wear.loosen(edit @standing, edit @wear, @stones, squeezes, doses)
   drop_unconnected(edit @standing, edit @fallen)
@@ -44,8 +66,18 @@ pub fn Rock.weather(edit self, squeezes: Layer<Squeeze>, doses: Layer<Dose>) -> 
 pub fn Rock.break_off(edit self, cells: [Cell]) {
   claim @total() == old @total()
   claim every cell in cells { @standing[cell] == 0 }
+  claim every cell in 0..cell_count {
+    @standing[cell] + @fallen[cell] == old (@standing[cell] + @fallen[cell])
+      and (@standing[cell] == 0 or @standing[cell] == old @standing[cell])
+  }
 
-  for cell in cells {
+  for done, cell in cells {
+    invariant every earlier in cells[..done] { @standing[earlier] == 0 }
+    invariant every other in 0..cell_count {
+      @standing[other] + @fallen[other] == old (@standing[other] + @fallen[other])
+        and (@standing[other] == 0 or @standing[other] == old @standing[other])
+    }
+
     @fallen[cell] += @standing[cell]
     @standing[cell] = 0
   }
