@@ -34,6 +34,12 @@ pub type Boulder {
   inertia: F32,
   damage: F32 = 0,
 }
+  claim has_no_repeats(@cells)
+  claim every method { @cells == old @cells }
+
+pub spec fn has_no_repeats(cells: [Cell]) -> Bool {
+  every cell in 0..grid.cell_count { cells.count_of(cell) <= 1 }
+}
 
 // A piece that's larger or longer than this catches on standing rock, and breaks. Smaller ones
 // tumble past in front of it, so everything reaches the sand in the end.
@@ -43,6 +49,8 @@ const longest_lasting: F32 = 13
 // `parent` is the motion of whatever these cells were part of.
 pub fn Boulder.new(id: Int, cells: [Cell], parent: Motion) -> Boulder {
   require not cells.is_empty()
+  proved require has_no_repeats(cells)
+  claim is_permutation(result.cells, cells)
 
   home = vec2(cells.sum(cell => grid.center(cell).x), cells.sum(cell => grid.center(cell).y))
     / F32(cells.size)
@@ -62,6 +70,9 @@ pub fn Boulder.new(id: Int, cells: [Cell], parent: Motion) -> Boulder {
 // What's left when its outermost cell has crumbled away. It keeps its damage, or a great piece that
 // lay on the sand would never take enough to break.
 pub fn Boulder.worn(self) -> Boulder? {
+  claim (result is none) == (@cells.size == 1)
+  claim if result is some(smaller) { is_permutation(smaller.cells, @cells[..@cells.size - 1]) }
+
   if @cells.size == 1 { return none }
   smaller = Boulder(@id, @cells[..@cells.size - 1], @motion)
   Boulder { ..smaller, has_landed: @has_landed, damage: @damage }

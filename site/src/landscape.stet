@@ -5,7 +5,7 @@ import ./exposure
 import ./grid { Cell, Layer, cell_count }
 import ./load { Load }
 import ./rock { Rock }
-import ./rubble { Crumb, Rubble }
+import ./rubble { Crumb, Rubble, grains_in, times_crumbled, times_held }
 import ./sand { Sand }
 import ./stone { Grains }
 import ./wind { Wind }
@@ -22,6 +22,15 @@ pub type Landscape {
   // Standing rock plus loose and departed sand always equals the original block.
   claim @rock.total() + @sand.total() == @original
   claim every method { @original == old @original }
+  // Each cell of fallen rock is in just one boulder, and no other cell is in any.
+  claim every cell in 0..cell_count {
+    times_held(@rubble.boulders, cell) == Int(@rock.fallen[cell] > 0)
+  }
+  // The picture and `Rubble.gather` both tell standing rock from boulders by its owner.
+  claim every cell in 0..cell_count {
+    (@rock.standing[cell] == 0 or @rubble.owners[cell] == 0)
+      and (@rock.fallen[cell] == 0 or @rubble.owners[cell] > 0)
+  }
   // Only a round of weather wears a grain or thins a cell. Anything else takes whole cells.
   claim every pub method except [weather] {
     @rock.wear == old @rock.wear and every cell in 0..cell_count {
@@ -51,7 +60,11 @@ pub data Tally { standing: Int, loose: Int, departed: Int }
 
 pub fn Landscape.tally(self) -> Tally {
   claim result.standing + result.loose + result.departed == @original
+  claim result.standing == @rock.standing.sum() and result.departed == @sand.departed
+  claim result.loose
+    == grains_in(@rubble.boulders, @rock.fallen) + @sand.flying.size + @sand.heaps.columns.sum()
 
+  proof rubble.boulders_hold_all_grains(@rubble.boulders, @rock.fallen)
   Tally {
     standing: @rock.standing.sum(),
     loose: @rock.fallen.sum() + @sand.loose(),
@@ -139,7 +152,7 @@ pub fn Landscape.weather(
   }
 
   @is_load_stale = true
-  for crumb in @rubble.break_up() { crumble(edit @rock, edit @sand, crumb) }
+  crumble(@rubble.break_up(), edit @rock, edit @sand)
   loosened
 }
 
@@ -171,19 +184,23 @@ pub fn Landscape.smash(edit self, cells: [Cell]) {
   struck = cells.filter(cell => @rock.standing[cell] > 0)
   @rock.break_off(struck)
   @is_load_stale = true
-  for cell in struck {
-    crumb = Crumb { cell, at: grid.center(cell), velocity: rubble.spray(cell) }
-    crumble(edit @rock, edit @sand, crumb)
-  }
-
+  crumbs = struck.map(cell => Crumb { cell, at: grid.center(cell), velocity: rubble.spray(cell) })
+  crumble(crumbs, edit @rock, edit @sand)
   @rubble.gather(@rock.fallen)
 }
 
-fn crumble(edit rock: Rock, edit sand: Sand, crumb: Crumb) {
+fn crumble(crumbs: [Crumb], edit rock: Rock, edit sand: Sand) {
   claim rock.total() + sand.total() == old (rock.total() + sand.total())
   claim rock.standing == old rock.standing and rock.wear == old rock.wear
+  claim every cell in 0..cell_count {
+    rock.fallen[cell] == (if times_crumbled(crumbs, cell) > 0 { 0 } else { old rock.fallen[cell] })
+  }
 
-  for _ in 0..rock.crumble(crumb.cell) { sand.release(crumb.at, crumb.velocity, stone.full_depth) }
+  for crumb in crumbs {
+    for _ in 0..rock.crumble(crumb.cell) {
+      sand.release(crumb.at, crumb.velocity, stone.full_depth)
+    }
+  }
 }
 
 // Moves whatever is loose.

@@ -154,7 +154,8 @@ test "a whole block that's cut off at its foot comes down, and is sand within a 
 type Across = Int where 85 <= it <= 175
 type Up = Int where -5 <= it <= 60
 
-// The claims prove the sums. This also looks for panics, and for fallen rock that's in no boulder.
+// The claims prove the sums. This also looks for panics, and for a cell that the picture would
+// show in the wrong boulder.
 test "whatever the viewer does, every grain is somewhere" (
   touches: List<(Tool, Across, Up, Mood)>,
 ) {
@@ -167,6 +168,9 @@ test "whatever the viewer does, every grain is somewhere" (
     in_boulders = land.rubble.boulders.sum(piece => piece.cells.sum(part => land.rock.fallen[part]))
     sand = land.sand.flying.size + land.sand.heaps.columns.sum() + land.sand.departed
     expect land.rock.standing.sum() + in_boulders + sand == world.block.grains.sum()
+    for piece in land.rubble.boulders {
+      expect piece.cells.all(part => land.rubble.owners[part] == piece.id)
+    }
   }
 }
 
