@@ -89,7 +89,25 @@ pub fn Boulder.floor_at(self, x: F32, sand: Heaps) -> F32 {
   if @is_large() { top - 1 } else { top - random(@id) * (8 + top * 0.8) }
 }
 
+// No point of its rim has sunk into the sand, or is in rock that could catch it.
+pub spec fn Boulder.is_in_midair(self, rock: Grains, sand: Heaps) -> Bool {
+  every point in @rim {
+    at = @motion.pose.at + point.rotate(direction(@motion.pose.angle))
+    not (@floor_at(at.x, sand) - at.y > 0)
+      and not (@is_large() and grid.cell_at(at) is some(cell) and rock[cell] > 0)
+  }
+}
+
+// Gravity has had its full effect on it for this long.
+pub spec fn Boulder.has_dropped_from(self, before: Boulder, seconds: F32) -> Bool {
+  rising = before.motion.velocity.y - gravity * seconds
+  identical(@motion.velocity.y, rising)
+    and identical(@motion.pose.at.y, before.motion.pose.at.y + rising * seconds)
+}
+
 pub fn Boulder.step(edit self, seconds: F32, rock: Grains, sand: Heaps) {
+  claim if (old self).is_in_midair(rock, sand) { @has_dropped_from(old self, seconds) }
+
   @motion.velocity.y -= gravity * seconds
   if @contact(rock, sand) is some(contact) {
     before = @motion.velocity
@@ -128,6 +146,8 @@ fn Contact.pivot(self) -> Vec2 {
 }
 
 fn Boulder.contact(self, rock: Grains, sand: Heaps) -> Contact? {
+  claim if @is_in_midair(rock, sand) { result is none }
+
   turn = direction(@motion.pose.angle)
   var found: Contact? = none
   for point in @rim {

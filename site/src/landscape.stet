@@ -205,6 +205,8 @@ fn crumble(crumbs: [Crumb], edit rock: Rock, edit sand: Sand) {
 
 // Moves whatever is loose.
 pub fn Landscape.step(edit self, seconds: F32, wind: Wind) {
+  claim @rubble.has_dropped_from(old @rubble, seconds, @rock.standing, @sand.heaps)
+
   @sand.step(seconds, wind, @rock.standing)
   @rubble.step(seconds, @rock.standing, @sand.heaps)
 }

@@ -112,12 +112,26 @@ fn take_piece(first: Cell, edit left: Set<Cell>) -> List<Cell> {
   piece
 }
 
+// Every boulder that was in midair has fallen freely for this long.
+pub spec fn Rubble.has_dropped_from(
+  self,
+  before: Rubble,
+  seconds: F32,
+  rock: Grains,
+  sand: Heaps,
+) -> Bool {
+  @boulders.size == before.boulders.size and every at, piece in before.boulders {
+    not piece.is_in_midair(rock, sand) or @boulders[at].has_dropped_from(piece, seconds)
+  }
+}
+
 pub fn Rubble.step(edit self, seconds: F32, rock: Grains, sand: Heaps) {
   claim every cell in 0..cell_count {
     times_held(@boulders, cell) == times_held(old @boulders, cell)
   }
 
   claim @owners == old @owners
+  claim @has_dropped_from(old self, seconds, rock, sand)
 
   for edit piece in @boulders { piece.step(seconds, rock, sand) }
 }

@@ -106,6 +106,9 @@ pub fn World.step(edit self, mood: Mood) {
   claim if mood == :drawing { wear.loosen never called }
   claim if mood == :drawing { @land.rock.wear == old @land.rock.wear }
 
+  // What's loose moves at every step, unless it's in a block that's still being drawn.
+  claim (mood == :drawing and old @is_fresh) or Landscape.step(seconds: step_seconds) called
+
   @steps += 1
   if mood == :breezy { @send_shower() }
   @wind.step(step_seconds, if mood == :breezy { breeze } else { 0 })
