@@ -7,6 +7,10 @@ pub data Block {
   stones: Layer<Stone> = grid.layer(Stone.sandstone),
 }
 
+pub spec fn Block.matches_at(self, other: Block, cell: Cell) -> Bool {
+  @grains[cell] == other.grains[cell] and @stones[cell] == other.stones[cell]
+}
+
 // Builds these cells up to a depth, and turns them to stone of one kind.
 pub fn Block.lay(edit self, cells: [Cell], kind: Stone, depth: Depth = full_depth) {
   for cell in cells {

@@ -21,7 +21,9 @@ pub type Landscape {
 }
   // Standing rock plus loose and departed sand always equals the original block.
   claim @rock.total() + @sand.total() == @original
-  claim every method { @original == old @original }
+  claim every method {
+    @original == old @original and @rock.stones == old @rock.stones
+  }
   // Each cell of fallen rock is in just one boulder, and no other cell is in any.
   claim every cell in 0..cell_count {
     times_held(@rubble.boulders, cell) == Int(@rock.fallen[cell] > 0)
@@ -42,6 +44,7 @@ pub type Landscape {
 
 pub fn Landscape.new(block: Block, similar: Load? = none) -> Landscape {
   claim result.original == block.grains.sum()
+  claim result.rock.is_all_of(block) and result.sand.total() == 0
 
   whole = Rock(block)
   var pieces = Rubble()
@@ -192,6 +195,7 @@ pub fn Landscape.smash(edit self, cells: [Cell]) {
 fn crumble(crumbs: [Crumb], edit rock: Rock, edit sand: Sand) {
   claim rock.total() + sand.total() == old (rock.total() + sand.total())
   claim rock.standing == old rock.standing and rock.wear == old rock.wear
+  claim rock.stones == old rock.stones
   claim every cell in 0..cell_count {
     rock.fallen[cell] == (if times_crumbled(crumbs, cell) > 0 { 0 } else { old rock.fallen[cell] })
   }

@@ -20,10 +20,17 @@ pub type Rock {
 
 pub spec fn Rock.total(self) -> Int { @standing.sum() + @fallen.sum() }
 
+// Every grain of the block is here, under its own cell, and none has taken any weather.
+pub spec fn Rock.is_all_of(self, block: Block) -> Bool {
+  @stones == block.stones and every cell in 0..cell_count {
+    @standing[cell] + @fallen[cell] == block.grains[cell] and @wear[cell] == 0
+  }
+}
+
 // Whatever was drawn in midair starts out as fallen.
 pub fn Rock.new(block: Block) -> Rock {
   claim result.total() == block.grains.sum()
-  claim every cell in 0..cell_count { result.wear[cell] == 0 }
+  claim result.is_all_of(block)
 
   var standing: Grains = copy block.grains, fallen: Grains = grid.layer<Depth>(0)
   drop_unconnected(edit standing, edit fallen)

@@ -31,6 +31,8 @@ pub fn Stroke.cells(self) -> List<Cell> {
 }
 
 pub fn Stroke.draw_on(self, edit block: Block) {
+  claim every cell in 0..grid.cell_count { @cells().has(cell) or block.matches_at(old block, cell) }
+
   for cell in @cells() {
     match @tool {
       :stone => block.lay([cell], :sandstone, @depth_at(cell))

@@ -3,6 +3,7 @@ import shading { Vec2, modulo, vec2 }
 import ./block { Block }
 import ./daylight { Daylight }
 import ./designs { Design, next_after }
+import ./grid { cell_count }
 import ./landscape { Landscape }
 import ./rain { Rain }
 import ./tools { Stroke }
@@ -35,10 +36,20 @@ pub type World {
   steps: Int = 0,
   aim: Vec2 = vec2(1, 0),
 }
+  // The grains that the landscape accounts for are those of this block.
+  claim @land.original == @block.grains.sum() and @land.rock.stones == @block.stones
+  // A fresh block is whole, cell for cell.
+  claim if @is_fresh { @land.rock.is_all_of(@block) and @land.sand.total() == 0 }
 
-pub fn World.new(block: Block) -> World { World { land: Landscape(block), block } }
+pub fn World.new(block: Block) -> World {
+  claim result.has_just_started() and result.block == block
+
+  World { land: Landscape(block), block }
+}
 
 pub fn World.of(design: Design) -> World {
+  claim result.has_just_started() and result.block == design.block(0)
+
   World { ..World(design.block(0)), successor: next_after(design) }
 }
 
@@ -47,41 +58,82 @@ fn World.time(self) -> F32 { F32(@steps) * step_seconds }
 pub fn World.light(self) -> Daylight { Daylight.at(@time()) }
 
 pub fn World.apply(edit self, strokes: [Stroke]) {
+  // Drawing starts a block of the viewer's own. The other tools leave the block as it was drawn.
+  claim if strokes.any(stroke => stroke.tool.draws) {
+    @has_just_started() and @successor is none
+  } else {
+    @block == old @block and @successor == old @successor
+  }
+
   for stroke in strokes {
     match stroke.tool {
       :wind => @blow(stroke)
       :rain => @rain.pour(stroke.to)
       :chisel => @chisel(stroke)
-      :stone | :cap | :seam | :crack | :erase => @draw(stroke)
+      :stone | :cap | :seam | :crack | :erase => {}
     }
   }
 
-  if strokes.any(stroke => stroke.tool.draws) { @start_again() }
+  if strokes.any(stroke => stroke.tool.draws) { @draw(strokes) }
 }
 
 // Swaps the landscape for a ready-made block, which is a little different each time.
 pub fn World.show(edit self, design: Design) {
+  claim @has_just_started() and @block == design.block(@blocks_shown)
+
   @blocks_shown = @blocks_shown +% 1
-  (@block, @successor) = (design.block(@blocks_shown), next_after(design))
-  @start_again()
-  @storm = 1
+  @start(design.block(@blocks_shown))
+  (@successor, @storm) = (next_after(design), 1)
 }
 
-// Puts the block back as it was drawn. Every block starts here, dry and clear of earlier weather.
+// Puts the block back as it was drawn.
 pub fn World.start_again(edit self) {
-  (@land, @is_fresh) = (Landscape(@block, similar: @land.load), true)
+  claim @has_just_started() and @block == old @block and @successor == old @successor
+
+  @start(@block)
+}
+
+// Every block starts here, dry and clear of earlier weather.
+fn World.start(edit self, take block: Block) {
+  claim @has_just_started() and @block == block
+
+  (@land, @is_fresh) = (Landscape(block, similar: @land.load), true)
+  @block = block
   @rain = Rain()
   @wind.drop_gusts()
   @revision += 1
 }
 
+spec fn World.has_just_started(self) -> Bool {
+  @is_fresh
+    and @wind.gusts.is_empty()
+    and @rain.clouds.is_empty()
+    and @rain.drops.is_empty()
+    and every cell in 0..cell_count { @rain.wetness[cell] == 0 and @rain.viewer_wetness[cell] == 0 }
+}
+
 // Drawing on weathered rock starts a new block from what's still standing.
-fn World.draw(edit self, stroke: Stroke) {
-  if not replace(edit @is_fresh, true) {
-    @block = Block { grains: @land.rock.standing, stones: @land.rock.stones }
+fn World.draw(edit self, strokes: [Stroke]) {
+  spec was = old @land.rock
+
+  claim @has_just_started() and @successor is none
+
+  // Away from the strokes, no standing grain is lost and no weathered one comes back.
+  claim every cell in 0..cell_count {
+    strokes.any(stroke => stroke.cells().has(cell))
+      or (@block.stones[cell] == was.stones[cell]
+        and @block.grains[cell]
+          == was.standing[cell] + (if old @is_fresh { was.fallen[cell] } else { 0 }))
   }
 
-  stroke.draw_on(edit @block)
+  var drawn = if @is_fresh {
+    @block
+  } else {
+    Block { grains: @land.rock.standing, stones: @land.rock.stones }
+  }
+
+  for stroke in strokes { stroke.draw_on(edit drawn) }
+  @start(drawn)
   @successor = none
 }
 
@@ -108,6 +160,11 @@ pub fn World.step(edit self, mood: Mood) {
 
   // What's loose moves at every step, unless it's in a block that's still being drawn.
   claim (mood == :drawing and old @is_fresh) or Landscape.step(seconds: step_seconds) called
+
+  // Only the breeze swaps a block, and never one that the viewer has drawn on.
+  claim if mood != :breezy or old @successor is none {
+    @block == old @block and @successor == old @successor
+  }
 
   @steps += 1
   if mood == :breezy { @send_shower() }
