@@ -43,13 +43,7 @@ task play {
       continue
     }
 
-    // The strokes go first, so that those made before a block was asked for don't land on it.
-    cliff.apply(strokes)
-    match controls.take_request() {
-      some(:show(design)) => cliff.show(design)
-      some(:start_again) => cliff.start_again()
-      none => {}
-    }
+    cliff.respond(strokes, controls.take_request())
 
     // Steps are all the same length. A hidden tab gets no frames, so the gap is limited.
     unspent = min(unspent + seconds, 4.25 * step_seconds)

@@ -6,15 +6,13 @@ import ./designs { Design }
 import ./landscape { Tally }
 import ./ledger
 import ./tools { Tool }
-import ./world { Mood }
+import ./world { Mood, Request }
 
 pub var tool = Tool.wind
 pub var shows_load = true
 var is_breezy = true
 
 pub live mood: Mood = if @tool.draws { :drawing } else if @is_breezy { :breezy } else { :calm }
-
-pub type Request = show(Design) | start_again
 
 var request: Request? = none
 

@@ -57,7 +57,26 @@ fn World.time(self) -> F32 { F32(@steps) * step_seconds }
 
 pub fn World.light(self) -> Daylight { Daylight.at(@time()) }
 
-pub fn World.apply(edit self, strokes: [Stroke]) {
+pub type Request = show(Design) | start_again
+
+// Takes all that the viewer has done since the last frame. The strokes go first, so that those made
+// before a block was asked for don't land on it.
+pub fn World.respond(edit self, strokes: [Stroke], request: Request?) {
+  claim if request is not none { @has_just_started() }
+  claim if request is some(:show(design)) { @block == design.block(@blocks_shown) }
+  claim if request is not some(:show(_)) and not strokes.any(stroke => stroke.tool.draws) {
+    @block == old @block
+  }
+
+  @apply(strokes)
+  match request {
+    some(:show(design)) => @show(design)
+    some(:start_again) => @start_again()
+    none => {}
+  }
+}
+
+fn World.apply(edit self, strokes: [Stroke]) {
   // Drawing starts a block of the viewer's own. The other tools leave the block as it was drawn.
   claim if strokes.any(stroke => stroke.tool.draws) {
     @has_just_started() and @successor is none
@@ -78,7 +97,7 @@ pub fn World.apply(edit self, strokes: [Stroke]) {
 }
 
 // Swaps the landscape for a ready-made block, which is a little different each time.
-pub fn World.show(edit self, design: Design) {
+fn World.show(edit self, design: Design) {
   claim @has_just_started() and @block == design.block(@blocks_shown)
 
   @blocks_shown = @blocks_shown +% 1
@@ -87,7 +106,7 @@ pub fn World.show(edit self, design: Design) {
 }
 
 // Puts the block back as it was drawn.
-pub fn World.start_again(edit self) {
+fn World.start_again(edit self) {
   claim @has_just_started() and @block == old @block and @successor == old @successor
 
   @start(@block)

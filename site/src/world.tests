@@ -174,6 +174,22 @@ test "whatever the viewer does, every grain is somewhere" (
   }
 }
 
+test "a stroke in the same frame as Again or New block lands on the old block" {
+  (tool, request) = (each(Tool.all), each(Request.start_again, :show(:plain)))
+  var world = World(gateway())
+  world.respond([Stroke { tool, from: vec2(110, 35), to: vec2(150, 35) }], request)
+  for _ in 0..4 * steps_per_round { world.step(:calm) }
+  expect world.rain.clouds.is_empty() and world.land.rock.wear.sum() == 0
+
+  // Again keeps what has just been drawn, as it keeps the rest of the drawing.
+  if request == :start_again {
+    expect (world.block == gateway()) == not tool.draws
+    expect tool.draws or is_whole(world)
+  } else {
+    expect world.block == Design.plain.block(1) and is_whole(world)
+  }
+}
+
 // Each of the ways in which a block can start.
 type Start = again | new_block | sandstorm | drawing
 
