@@ -1,5 +1,6 @@
 import ./landscape { Tally }
 import ./load { Load }
+import ./rubble { Rubble }
 import ./sketch { cell, gateway, rectangle }
 import ./tools { Tool }
 
@@ -287,13 +288,32 @@ fn pieces_at(world: World, y: Int) -> Int {
   rectangle(1, y, 254, 1).count(part => standing[part] > 0 and standing[part - 1] == 0)
 }
 
+// How many pieces the rock above a level line would be in, if it were cut off there.
+fn bodies_above(world: World, y: Int) -> Int {
+  var above = copy world.land.rock.standing, pieces = Rubble()
+  above[..cell(0, y)].fill(0)
+  pieces.gather(above)
+  pieces.boulders.size
+}
+
 test "left to the breeze, the ready-made blocks become what they're named for" {
   set_time_limit(3m)
-  (design, legs) = each((Design.arch, 2), (:windows, 3), (:hoodoos, 5))
+  (design, legs, bodies) = each((Design.arch, 2, 1), (:windows, 3, 1), (:hoodoos, 5, 5))
   var world = World.of(design)
   run(edit world, 60, :breezy)
-  expect pieces_at(world, 36) == legs
+  expect pieces_at(world, 36) == legs and bodies_above(world, 36) == bodies
   expect pieces_at(world, 74) >= 1 and world.land.tally().standing > world.land.original / 3
+}
+
+// The second seed is the one that follows the page's first Arch.
+test "left to the breeze, the Arcade becomes five pillars that branch into seven under one roof" {
+  set_time_limit(3m)
+  var world = World(Design.arcade.block(each(0, 1)))
+  expect pieces_at(world, 30) == 1 and pieces_at(world, 66) == 1
+
+  run(edit world, 60, :breezy)
+  expect pieces_at(world, 30) == 5 and pieces_at(world, 66) == 7
+  expect bodies_above(world, 66) == 1
 }
 
 test "left to the breeze, a ready-made block lasts from four to ten minutes" {
