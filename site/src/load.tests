@@ -23,6 +23,16 @@ test "what's left beside a notch is squeezed harder" {
   expect load.squeezes[cell(15, 10)] > 3 * before
 }
 
+test "rock that has thinned is squeezed harder, and so is rock under a heavy cap" {
+  var drawn = sandstone(rectangle(9, 0, 1, 21) + rectangle(19, 0, 1, 11))
+  drawn.erase([cell(9, 10)], 4)
+  drawn.lay(rectangle(19, 11, 1, 10), :caprock)
+  load = Load.new(Rock.new(drawn))
+
+  // Four grains carry themselves and 160 more, and sixteen carry themselves and the weight of 240.
+  expect 40 <= load.squeezes[cell(9, 10)] <= 41 and 15 <= load.squeezes[cell(19, 10)] <= 16
+}
+
 test "load steers around a crack, and leaves the rock beneath it slack" {
   var drawn = sandstone(rectangle(9, 0, 40, 40))
   drawn.vein(rectangle(19, 20, 20, 2), :crack)
