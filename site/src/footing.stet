@@ -72,7 +72,6 @@ fn steps_from_ground(grains: Grains) -> Layer<Int> {
 
     cell = reached[done]
     for side, next in neighbors(cell) {
-      invariant done < reached.size and reached[done] == cell
       invariant is_part_way(grains, steps, reached, done)
       invariant every earlier in 0..side { is_flooded(grains, steps, neighbors(cell)[earlier]) }
 

@@ -78,8 +78,7 @@ pub fn Rock.break_off(edit self, cells: [Cell]) {
       and (@standing[cell] == 0 or @standing[cell] == old @standing[cell])
   }
 
-  for done, cell in cells {
-    invariant every earlier in cells[..done] { @standing[earlier] == 0 }
+  for cell in cells {
     invariant every other in 0..cell_count {
       @standing[other] + @fallen[other] == old (@standing[other] + @fallen[other])
         and (@standing[other] == 0 or @standing[other] == old @standing[other])

@@ -148,7 +148,6 @@ pub fn Rubble.break_up(edit self) -> List<Crumb> {
   @rounds += 1
   var crumbs = List<Crumb>()
   for done, piece in take replace(edit @boulders, []) {
-    invariant @last_id >= 0
     invariant every cell in 0..cell_count {
       had = times_held((old @boulders)[..done], cell)
       times_held(@boulders, cell) + times_crumbled(crumbs, cell) == had

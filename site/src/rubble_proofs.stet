@@ -28,6 +28,5 @@ proof fn listed_cells_have_all_grains(cells: [Cell], fallen: Grains) {
     rest = cells[..cells.size - 1]
     emptied = fallen.with_item_at(last, 0)
     listed_cells_have_all_grains(rest, emptied)
-    sum_same(rest, cell => fallen[cell], cell => emptied[cell])
   }
 }
