@@ -63,9 +63,12 @@ pub type Request = show(Design) | start_again
 // before a block was asked for don't land on it.
 pub fn World.respond(edit self, strokes: [Stroke], request: Request?) {
   claim if request is not none { @has_just_started() }
-  claim if request is some(:show(design)) { @block == design.block(@blocks_shown) }
-  claim if request is not some(:show(_)) and not strokes.any(stroke => stroke.tool.draws) {
-    @block == old @block
+  claim if request is some(:show(design)) {
+    @block == design.block(@blocks_shown)
+  } else if strokes.any(stroke => stroke.tool.draws) {
+    @has_just_started() and @successor is none
+  } else {
+    @block == old @block and @successor == old @successor
   }
 
   @apply(strokes)
