@@ -40,6 +40,16 @@ test "load steers around a crack, and leaves the rock beneath it slack" {
   expect 3 * load.squeezes[cell(29, 19)] < load.squeezes[cell(16, 19)]
 }
 
+test "the cell under a tower is the tightest in its beam, though it passes weight both ways" {
+  posts = rectangle(100, 0, 1, 10) + rectangle(110, 0, 1, 10)
+  load =
+    Load.new(Rock.new(sandstone(posts + rectangle(100, 10, 11, 1) + rectangle(105, 11, 1, 60))))
+
+  // It carries all 61 cells, and its neighbors carry about half each.
+  expect load.squeezes[cell(105, 10)] == 27
+  expect [cell(104, 10), cell(106, 10)].all(beside => load.squeezes[beside] == 14)
+}
+
 test "a leg that's been cut through hangs slack at once" {
   var rock = Rock.new(
     sandstone(rectangle(40, 0, 40, 60) + rectangle(140, 0, 90, 60) + rectangle(40, 60, 190, 40))
