@@ -77,3 +77,23 @@ test "all of the weight reaches the ground, whatever the shape" (
   weight = rectangle(9, 0, 12, 12).sum(place => rock.weight(place))
   expect load.received[..width].sum().is_near(weight, 1e-6)
 }
+
+// The claims order grains by their squeeze, and this ties that to the weight that they carry. The
+// least share is that of weight which goes mostly sideways. Rock that hangs is pulled, not
+// squeezed.
+test "a grain that doesn't hang is squeezed by the weight that it carries, whatever the shape" (
+  holes: List<(Near, Near)>,
+  towers: List<(Near, Near)>,
+) {
+  var drawn = sandstone(rectangle(9, 0, 12, 12))
+  for (x, y) in holes { drawn.erase(rectangle(9 + x, y, 2, 1)) }
+  for (x, tall) in towers { drawn.lay(rectangle(9 + x, 12, 1, tall * 8), :sandstone) }
+  rock = Rock.new(drawn)
+  load = Load.new(rock)
+  for place, grains in rock.standing {
+    if grains == 0 { continue }
+    if rock.standing[place + width] > 0 and load.sag[place + width] <= load.sag[place] { continue }
+    carried = (load.received[place] + rock.weight(place)) / F64(grains)
+    expect 0.4 * carried - 1 < F64(load.squeezes[place]) <= carried + 1e-6
+  }
+}
