@@ -48,7 +48,6 @@ fn Load.from_sag(take estimate: Layer<F64>, rock: Rock, joints: Joints) -> Load 
 
   var load = Load { sag: estimate }
   load.pass_weight_on(rock, joints)
-  for cell, grains in rock.standing { load.squeezes[cell] = load.squeeze(cell, grains) }
   load
 }
 
@@ -61,9 +60,9 @@ pub fn Load.flow(self, cell: Cell) -> Vec2 {
 // a flat roof flakes away until it's an arch.
 const sideways_share = 0.45
 
-fn Load.squeeze(self, cell: Cell, grains: stone.Depth) -> Squeeze {
-  if grains == 0 { return 0 }
-  (down, across) = (max(@passed_down[cell], 0), @passed_right[cell] * sideways_share)
+// `aside` is all the weight that goes left or right. Whatever hangs from above doesn't squeeze.
+fn squeeze_of(down: F64, aside: F64, grains: stone.Depth) -> Squeeze {
+  across = aside * sideways_share
   ((down * down + across * across).sqrt() / F64(grains)).to_int_clamped(0, most_squeeze)
 }
 
@@ -132,6 +131,8 @@ fn Load.pass_weight_on(edit self, rock: Rock, joints: Joints) {
     for side, next in neighbors(cell) { @received[next] += shares[side] * per_share }
     @passed_down[cell] = (shares[0] - shares[3]) * per_share
     @passed_right[cell] = (shares[2] - shares[1]) * per_share
+    @squeezes[cell] =
+      squeeze_of(shares[0] * per_share, (shares[1] + shares[2]) * per_share, rock.standing[cell])
     has_passed[cell] = true
   }
 }
