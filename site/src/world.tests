@@ -355,3 +355,11 @@ test "the loads keep up with the rock, through weather, a cut, Again and a new b
   world.show(:hoodoos)
   expect load_error(edit world) <= 2
 }
+
+test "a crack that's drawn near the edge of a sound block crushes nothing" {
+  var world = World.of(:arcade)
+  world.apply([Stroke { tool: :erase, from: vec2(109, 107), to: vec2(134, 63) }])
+  world.apply([Stroke { tool: :crack, from: vec2(24, 73), to: vec2(79, 117) }])
+  run(edit world, 1, :calm)
+  expect is_whole(world)
+}
