@@ -1,3 +1,4 @@
+import ./collapse
 import ./sketch { cell, gateway, rectangle, sandstone }
 
 test "each cell of a pillar carries itself and all that's above it" {
@@ -96,4 +97,33 @@ test "a grain that doesn't hang is squeezed by the weight that it carries, whate
     carried = (load.received[place] + rock.weight(place)) / F64(grains)
     expect 0.4 * carried - 1 < F64(load.squeezes[place]) <= carried + 1e-6
   }
+}
+
+type Thin = Int where 1 <= it <= 3
+
+// A sheet of thin rock with slots in it, beside a wall that has nearly all of the weight.
+fn sheet_and_wall(depth: Thin, slots: [(Near, Near, Bool)]) -> Rock {
+  var drawn = sandstone(rectangle(60, 0, 190, 120))
+  drawn.lay(rectangle(9, 0, 48, 96), :sandstone, depth)
+  for (x, y, is_level) in slots.first_items(6) {
+    (wide, tall) = if is_level { (min(24, 48 - x * 4), 1) } else { (1, 24) }
+    drawn.erase(rectangle(9 + x * 4, y * 8, wide, tall))
+  }
+
+  Rock.new(drawn)
+}
+
+// `is_of` permits any estimate, and being crushed can't be undone.
+test "whatever rock was there before, no load is taken to be crushing unless it is" (
+  depth: Thin,
+  earlier_slots: List<(Near, Near, Bool)>,
+  slots: List<(Near, Near, Bool)>,
+) {
+  set_time_limit(3m)
+  rock = sheet_and_wall(depth, slots)
+  load = Load.new(rock, similar: Load.new(sheet_and_wall(depth, earlier_slots)))
+  var settled = Load.new(rock)
+  for _ in 0..12 { settled.update(rock) }
+  crushed = rectangle(9, 0, 241, 120).filter(at => load.squeezes[at] >= collapse.crushing_squeeze)
+  expect crushed.all(at => (settled.squeezes[at] - load.squeezes[at]).abs() <= 2)
 }
