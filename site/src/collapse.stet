@@ -3,8 +3,7 @@ import shading { noise }
 import ./grid { Cell, width }
 import ./load { Load }
 import ./rock { Rock }
-
-pub const crushing_squeeze = 360
+import ./stone { crushing_squeeze }
 
 // The cells that can't bear what they're carrying.
 pub fn failing_cells(rock: Rock, load: Load) -> List<Cell> {

@@ -7,7 +7,7 @@ import shading { Vec2, vec2 }
 import ./grid { Cell, Layer, cell_count, neighbors, width }
 import ./rock { Rock }
 import ./sag { Joints }
-import ./stone { Squeeze, most_squeeze }
+import ./stone { Squeeze, crushing_squeeze, most_squeeze }
 
 // `sag` is only an estimate, which each update improves. It decides how a cell shares out its load,
 // and never how much there is, so all of the weight reaches the ground even while it's out of date.
@@ -34,13 +34,23 @@ pub fn Load.new(rock: Rock, similar: Load? = none) -> Load {
   load
 }
 
+// The estimate is usually good enough once this share of the weight is out of balance.
+const tolerance = 0.03
+
 pub fn Load.update(edit self, rock: Rock) {
   claim @is_of(rock)
 
   joints = joints_of(rock)
   weights = List.filled_by(cell_count, cell => rock.weight(cell))
-  sag.improve(edit @sag, weights, joints)
+  sag.improve(edit @sag, weights, joints, weights.sum() * tolerance)
   self = Load.from_sag(@sag, rock, joints)
+
+  // All that's out of balance can fall on one thin cell. So before any rock is crushed, that's cut
+  // down to the weight of a grain.
+  if @squeezes.any(squeeze => squeeze >= crushing_squeeze) {
+    sag.improve(edit @sag, weights, joints, 1)
+    self = Load.from_sag(@sag, rock, joints)
+  }
 }
 
 fn Load.from_sag(take estimate: Layer<F64>, rock: Rock, joints: Joints) -> Load {

@@ -1,4 +1,3 @@
-import ./collapse
 import ./sketch { cell, gateway, rectangle, sandstone }
 
 test "each cell of a pillar carries itself and all that's above it" {
@@ -124,6 +123,6 @@ test "whatever rock was there before, no load is taken to be crushing unless it 
   load = Load.new(rock, similar: Load.new(sheet_and_wall(depth, earlier_slots)))
   var settled = Load.new(rock)
   for _ in 0..12 { settled.update(rock) }
-  crushed = rectangle(9, 0, 241, 120).filter(at => load.squeezes[at] >= collapse.crushing_squeeze)
+  crushed = rectangle(9, 0, 241, 120).filter(at => load.squeezes[at] >= crushing_squeeze)
   expect crushed.all(at => (settled.squeezes[at] - load.squeezes[at]).abs() <= 2)
 }

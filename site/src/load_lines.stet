@@ -2,10 +2,10 @@
 import gpu
 import graphics { RenderPass }
 import shading { Quad, Vec2, fract, random, rgb, saturate, smoothstep, vec2 }
-import ./collapse { crushing_squeeze }
 import ./daylight { Daylight }
 import ./grid
 import ./landscape { Landscape }
+import ./stone { crushing_squeeze }
 
 const square_size = 11
 const squares_across = grid.width / square_size + 1

@@ -17,16 +17,13 @@ pub fn Joints.new(width: Int, height: Int) -> Joints {
   }
 }
 
-// The estimate is good enough once this share of the weight is out of balance.
-const tolerance = 0.03
 const most_passes = 14
 
-// Brings an estimate of the sag up to date. One pass is enough after a little weathering. But a
-// coarse copy can't see a thin cut, so the passes are combined by conjugate gradients, which makes
-// up for that in a few more.
-pub fn improve(edit sag: [F64], weights: [F64], joints: Joints) {
+// Brings an estimate of the sag up to date, until no more than the `allowed` weight is out of
+// balance. One pass is enough after a little weathering. But a coarse copy can't see a thin cut, so
+// the passes are combined by conjugate gradients, which makes up for that in a few more.
+pub fn improve(edit sag: [F64], weights: [F64], joints: Joints, allowed: F64) {
   copies = joints.coarser_copies()
-  allowed = weights.sum() * tolerance
   var unbalanced = joints.resistance(sag)
   for cell, weight in weights { unbalanced[cell] = weight - unbalanced[cell] }
 

@@ -26,6 +26,8 @@ pub fn bed_at(at: Vec2) -> F32 {
 pub const most_squeeze = 1000
 pub type Squeeze = Int where 0 <= it <= most_squeeze
 
+pub const crushing_squeeze = 360
+
 // The grip of a grain that carries nothing. It has doubled by a squeeze of about 30.
 const loose_grip = 900
 
