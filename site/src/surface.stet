@@ -1,6 +1,6 @@
 // The rock as the GPU sees it: a smooth surface that runs through the cells.
 import gpu
-import shading { Rgb, Vec2, noise, rgb, smoothstep, vec2 }
+import shading { Rgb, Vec2, mix, noise, rgb, smoothstep, vec2 }
 import ./desert { rough_noise }
 import ./grid { cell_count }
 import ./landscape { Landscape }
@@ -63,9 +63,12 @@ pub fn Surface.sample(self, point: Vec2, owner: u32) -> Sample? {
   sum
 }
 
+// Even a last grain may be holding something up. A line of cells shows if they're this solid.
+const least_solid: F32 = 0.7
+
 fn Surface.cell_sample(self, cell: Int) -> Sample {
   (depth, kind) = (@depths.items()[cell], Int(@stones.items()[cell]))
-  solid = smoothstep(-0.4, 2.6, depth) * shading.step(0.01, depth)
+  solid = mix(least_solid, 1, smoothstep(0, 2.6, depth)) * shading.step(0.01, depth)
   Sample {
     depth,
     solid,
