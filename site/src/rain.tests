@@ -1,7 +1,12 @@
 import ./sketch { rectangle, sandstone }
 
-fn run(edit rain: Rain, seconds: Int, target: Vec2?) {
-  rock = sandstone(rectangle(40, 0, 160, 90)).grains
+fn run(
+  edit rain: Rain,
+  seconds: Int,
+  target: Vec2?,
+  wall: [grid.Cell] = rectangle(40, 0, 160, 90),
+) {
+  rock = sandstone(wall).grains
   for _ in 0..seconds * 60 {
     if target is some(at) { rain.pour(at) }
     rain.step(1.0 / 60, Wind(), rock, Heaps())
@@ -16,6 +21,12 @@ test "rain wets the rock where it's aimed and below, but not above or to the sid
   expect rain.clouds.size == 1
   expect wetness_in(rain, rectangle(95, 35, 10, 20)) > 100
   expect wetness_in(rain, rectangle(40, 70, 160, 20) + rectangle(120, 0, 80, 90)) == 0
+}
+
+test "rain wets the top of the tallest rock" {
+  var rain = Rain()
+  run(edit rain, 2, vec2(100, 122), wall: rectangle(40, 0, 160, 126))
+  expect wetness_in(rain, rectangle(95, 118, 10, 8)) > 20
 }
 
 test "a cloud that's left alone clears, and the rock dries" {
