@@ -38,3 +38,17 @@ test "a cloud that's left alone clears, and the rock dries" {
   rain.dry(7)
   expect rain.wetness.sum() == 0
 }
+
+type Across = Int where 1 <= it < grid.width - 1
+type Up = Int where 0 <= it < grid.height - 2
+
+fn wetness_around(wetness: Layer<F32>, at: Vec2) -> F32 {
+  grid.cells_near(at, 5).sum(cell => wetness[cell])
+}
+
+test "rain wets the rock where it's aimed, wherever rock can be drawn" (x: Across, y: Up) {
+  var rain = Rain()
+  target = vec2(F32(x), F32(y))
+  run(edit rain, 2, target, wall: rectangle(1, 0, grid.width - 2, grid.height - 2))
+  expect wetness_around(rain.wetness, target) > 5
+}
