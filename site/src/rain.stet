@@ -6,12 +6,14 @@ import ./heaps { Heaps }
 import ./stone { Grains }
 import ./wind { Wind }
 
-pub const cloud_height: F32 = 116
 pub const cloud_radius: F32 = 17
 
 // A cloud hangs above `target`, which is where its rain strikes. `strength` grows to 1 while it has
 // `seconds_left`, and then fades. It `is_natural` unless the viewer was the last to pour from it.
 pub data Cloud { target: Vec2, strength: F32 = 0, seconds_left: F32 = 0, is_natural: Bool = false }
+
+// A cloud keeps in sight if it can, but rises to rain on the tallest rock.
+pub fn Cloud.height(self) -> F32 { (@target.y + 16).clamp(116, grid.height + 2) }
 
 // A drop falls in front of the rock until it's as low as `strikes_at`. It then runs down the face
 // until its `water` is used up, or it drips off an edge.
@@ -74,7 +76,7 @@ const falling_speed: F32 = 120
 fn Cloud.new_drop(self, edit dice: Dice) -> Drop {
   x = @target.x + (dice.roll() - dice.roll()) * cloud_radius
   Drop {
-    at: vec2(x, cloud_height - dice.roll() * 3),
+    at: vec2(x, @height() - dice.roll() * 3),
     velocity: vec2(0, -falling_speed),
     strikes_at: @target.y + dice.roll() * 22 - 6,
     is_natural: @is_natural,

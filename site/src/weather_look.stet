@@ -37,15 +37,15 @@ pub fn draw_rain(edit pass: RenderPass, weather: Rain, light: Daylight, pixel_si
     gpu.Buffer.of(weather.clouds),
     :alpha,
     cloud => Quad.rectangle(
-      vec2(cloud.target.x, rain.cloud_height / 2),
-      vec2(rain.cloud_radius * 3, rain.cloud_height),
+      vec2(cloud.target.x, cloud.height() / 2),
+      vec2(rain.cloud_radius * 3, cloud.height()),
       0,
     ),
     (pixel, cloud) => {
       at = pixel.position_2d()
       shafts = 0.5 + noise(vec2(at.x * 0.4, at.y * 0.02 + light.time * 2)) * 0.5
       density =
-        sin(pixel.uv.x * 3.14).powi(2) * smoothstep(cloud.target.y - 45, rain.cloud_height, at.y)
+        sin(pixel.uv.x * 3.14).powi(2) * smoothstep(cloud.target.y - 45, cloud.height(), at.y)
       storm_color(light).with_alpha(density * shafts * cloud.strength * 0.75)
     },
   )
@@ -64,7 +64,7 @@ pub fn draw_rain(edit pass: RenderPass, weather: Rain, light: Daylight, pixel_si
   pass.draw_quads(
     gpu.Buffer.of(weather.clouds),
     :alpha,
-    cloud => Quad.square(vec2(cloud.target.x, rain.cloud_height + 3), rain.cloud_radius * 2.8),
+    cloud => Quad.square(vec2(cloud.target.x, cloud.height() + 3), rain.cloud_radius * 2.8),
     (pixel, cloud) => cloud_at(cloud, pixel.position_2d(), light),
   )
 }
@@ -73,7 +73,7 @@ fn storm_color(light: Daylight) -> Rgb { light.zenith * 0.16 + light.horizon * 0
 
 // A rain cloud has a flat, dark base and a top that billows in the sun.
 fn cloud_at(cloud: Cloud, at: Vec2, light: Daylight) -> Rgba {
-  offset = (at - vec2(cloud.target.x, rain.cloud_height)) / rain.cloud_radius
+  offset = (at - vec2(cloud.target.x, cloud.height())) / rain.cloud_radius
   drifting = vec2(offset.x * 2.2 + cloud.target.x * 0.02 - light.time * 0.2, offset.y * 3.2)
   billow = rough_noise(drifting)
   body = 1 - vec2(offset.x * 0.48, max(offset.y * 1.2, offset.y * -3.2)).length()
