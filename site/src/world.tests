@@ -282,6 +282,15 @@ test "with the breeze off, the viewer's rain wears the rock, even from a shower'
   expect world.rain.clouds.size == 1 and world.land.tally().standing < before - 100
 }
 
+test "a shower that passes doesn't carry off the viewer's rain" {
+  var world = World { ..World(gateway()), steps: 87 * 60 }
+  for _ in 0..4 * 60 {
+    dab(edit world, :rain, vec2(104, 15))
+    world.step(:breezy)
+    expect world.rain.clouds.any(cloud => cloud.target == vec2(104, 15))
+  }
+}
+
 // How many separate pieces of standing rock a level line crosses.
 fn pieces_at(world: World, y: Int) -> Int {
   standing = world.land.rock.standing
