@@ -39,6 +39,13 @@ pub fn Rain.new() -> Rain { Rain {} }
 
 // Keeps it raining on a place for a moment longer.
 pub fn Rain.pour(edit self, target: Vec2, is_natural: Bool = false) {
+  claim @clouds.any(cloud => identical(cloud.target, target) and cloud.is_natural == is_natural)
+
+  // The viewer and the showers never move each other's clouds.
+  claim every at, cloud in old @clouds {
+    cloud.is_natural == is_natural or identical(@clouds[at], cloud)
+  }
+
   if edit @clouds.first_where(cloud => (cloud.target.x - target.x).abs() < cloud_radius * 1.5)
       is some(near) {
     (near.target, near.seconds_left, near.is_natural) = (target, 0.4, is_natural)
