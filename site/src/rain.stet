@@ -9,11 +9,13 @@ import ./wind { Wind }
 pub const cloud_radius: F32 = 17
 
 // A cloud hangs above `target`, which is where its rain strikes. `strength` grows to 1 while it has
-// `seconds_left`, and then fades. It `is_natural` unless the viewer was the last to pour from it.
+// `seconds_left`, and then fades. It `is_natural` if it's a shower's, and not the viewer's.
 pub data Cloud { target: Vec2, strength: F32 = 0, seconds_left: F32 = 0, is_natural: Bool = false }
 
 // A cloud keeps in sight if it can, but rises to rain on the tallest rock.
 pub fn Cloud.height(self) -> F32 { (@target.y + 16).clamp(116, grid.height + 2) }
+
+fn Cloud.is_near(self, point: Vec2) -> Bool { (@target.x - point.x).abs() < cloud_radius * 1.5 }
 
 // A drop falls in front of the rock until it's as low as `strikes_at`. It then runs down the face
 // until its `water` is used up, or it drips off an edge.
@@ -46,9 +48,9 @@ pub fn Rain.pour(edit self, target: Vec2, is_natural: Bool = false) {
     cloud.is_natural == is_natural or identical(@clouds[at], cloud)
   }
 
-  if edit @clouds.first_where(cloud => (cloud.target.x - target.x).abs() < cloud_radius * 1.5)
-      is some(near) {
-    (near.target, near.seconds_left, near.is_natural) = (target, 0.4, is_natural)
+  found = @clouds.find_where(cloud => cloud.is_natural == is_natural and cloud.is_near(target))
+  if found is some(near) {
+    (@clouds[near].target, @clouds[near].seconds_left) = (target, 0.4)
   } else {
     @clouds.push(Cloud { target, seconds_left: 0.4, is_natural })
   }

@@ -270,12 +270,14 @@ test "whenever the breeze is off, rock that the viewer leaves alone takes no wea
   }
 }
 
-test "with the breeze off, the viewer's rain wears the rock, even from a shower's cloud" {
+test "with the breeze off, the viewer's rain wears the rock, even if it starts in a shower" {
   var world = World { ..World(gateway()), steps: 85 * 60 }
   run(edit world, 1, :breezy)
   before = world.land.tally().standing
+  var aim = world.rain.clouds[0].target
   for _ in 0..2 * 60 {
-    dab(edit world, :rain, world.rain.clouds[0].target.mix(vec2(130, 35), 0.2))
+    aim = aim.mix(vec2(130, 35), 0.2)
+    dab(edit world, :rain, aim)
     world.step(:calm)
   }
 
