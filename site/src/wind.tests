@@ -17,3 +17,11 @@ test "the breeze blows from the left everywhere, even far outside the net" (x: i
   wind.step(0.02, 10)
   expect 4.9 <= wind.at(vec2(F32(x), F32(y))).x <= 19.1
 }
+
+test "the breeze still comes in waves when the page has been open for a week" {
+  var wind = Wind { time: 7 * 24 * 3600 }
+  wind.step(1.0 / 60, 10)
+  before = wind.at(vec2(128, 60))
+  for _ in 0..60 { wind.step(1.0 / 60, 10) }
+  expect wind.at(vec2(128, 60)) != before
+}
