@@ -25,3 +25,15 @@ test "the breeze still comes in waves when the page has been open for a week" {
   for _ in 0..60 { wind.step(1.0 / 60, 10) }
   expect wind.at(vec2(128, 60)) != before
 }
+
+type Minutes = Int where 0 <= it <= 365 * 24 * 60
+
+test "however long the page has been open, the breeze keeps changing gently" (minutes: Minutes) {
+  var wind = Wind()
+  wind.step(F32(minutes * 60 + 30), 10)
+  for _ in 0..10 {
+    before = wind.at(vec2(128, 60))
+    wind.step(1.0 / 60, 10)
+    expect 0 < (wind.at(vec2(128, 60)) - before).length() < 1
+  }
+}
