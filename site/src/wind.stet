@@ -1,11 +1,14 @@
 // The wind: a breeze from the left that comes in waves, and the gusts that the viewer adds to it.
-import shading { Vec2, noise, smoothstep, vec2 }
+import shading { Vec2, modulo, noise, smoothstep, vec2 }
 
 // The wind is worked out at the nodes of a coarse net, and blended between them.
 const spacing: F32 = 8
 const net_left: F32 = -64
 const net_width = 49
 const net_height = 22
+
+// The breeze starts over after this long, since an F32 clock that ran for days would stop.
+const repeat_seconds: F32 = 3600
 
 const gust_radius: F32 = 22
 const gust_seconds: F32 = 0.9
@@ -35,7 +38,7 @@ pub fn Wind.drop_gusts(edit self) {
 
 // `breeze` is the breeze's usual speed, in cells a second.
 pub fn Wind.step(edit self, seconds: F32, breeze: F32) {
-  @time += seconds
+  @time = modulo(@time + seconds, repeat_seconds)
   for edit gust in @gusts {
     gust.at += gust.velocity * (seconds * 0.3)
     gust.strength -= seconds / gust_seconds
