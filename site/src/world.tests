@@ -31,6 +31,21 @@ test "drawing on weathered rock makes a new block of what's standing" {
   expect world.land.rock.stones[cell(130, 35)] == :seam
 }
 
+test "a stroke that misses the rock doesn't lose the block as it was drawn" {
+  var world = World(gateway())
+  run(edit world, 2, :breezy)
+  (tool, at) = each(
+    (Tool.seam, vec2(130, 90)),
+    (Tool.crack, vec2(130, 10)),
+    (Tool.erase, vec2(30, 60)),
+    (Tool.stone, vec2(130, -25)),
+    (Tool.cap, vec2(-20, 60)),
+  )
+  dab(edit world, tool, at)
+  world.start_again()
+  expect world.land.rock.standing == gateway().grains
+}
+
 test "in a calm, rock only wears where the viewer blows" {
   var world = World(gateway())
   for _ in 0..4 {
