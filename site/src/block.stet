@@ -11,6 +11,20 @@ pub spec fn Block.matches_at(self, other: Block, cell: Cell) -> Bool {
   @grains[cell] == other.grains[cell] and @stones[cell] == other.stones[cell]
 }
 
+// The kind of stone in an empty cell makes no difference.
+pub fn Block.has_same_rock(self, other: Block) -> Bool {
+  claim result == every cell in 0..grid.cell_count {
+    @matches_at(other, cell) or (@grains[cell] == 0 and other.grains[cell] == 0)
+  }
+
+  for cell, grains in @grains {
+    if grains != other.grains[cell] { return false }
+    if grains > 0 and @stones[cell] != other.stones[cell] { return false }
+  }
+
+  true
+}
+
 // Builds these cells up to a depth, and turns them to stone of one kind.
 pub fn Block.lay(edit self, cells: [Cell], kind: Stone, depth: Depth = full_depth) {
   for cell in cells {

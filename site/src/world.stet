@@ -135,10 +135,21 @@ spec fn World.has_just_started(self) -> Bool {
 }
 
 // Drawing on weathered rock starts a new block from what's still standing.
+fn World.block_to_draw_on(self) -> Block {
+  if @is_fresh {
+    @block
+  } else {
+    Block { grains: @land.rock.standing, stones: @land.rock.stones }
+  }
+}
+
 fn World.draw(edit self, strokes: [Stroke]) {
   spec was = old @land.rock
 
   claim @has_just_started() and @successor is none
+
+  // Only a stroke that changes the rock costs the viewer the block that they had.
+  claim @block == old @block or not @block.has_same_rock(old @block_to_draw_on())
 
   // Away from the strokes, no standing grain is lost and no weathered one comes back.
   claim every cell in 0..cell_count {
@@ -148,12 +159,7 @@ fn World.draw(edit self, strokes: [Stroke]) {
           == was.standing[cell] + (if old @is_fresh { was.fallen[cell] } else { 0 }))
   }
 
-  var drawn = if @is_fresh {
-    @block
-  } else {
-    Block { grains: @land.rock.standing, stones: @land.rock.stones }
-  }
-
+  var drawn = @block_to_draw_on()
   for stroke in strokes { stroke.draw_on(edit drawn) }
   @start(drawn)
   @successor = none
