@@ -65,10 +65,8 @@ pub fn World.respond(edit self, strokes: [Stroke], request: Request?) {
   claim if request is not none { @has_just_started() }
   claim if request is some(:show(design)) {
     @block == design.block(@blocks_shown)
-  } else if strokes.any(stroke => stroke.tool.draws) {
-    @has_just_started() and @successor is none
   } else {
-    @block == old @block and @successor == old @successor
+    @keeps_block_of(old self) or (strokes.any(stroke => stroke.tool.draws) and @was_just_drawn())
   }
 
   @apply(strokes)
@@ -80,12 +78,9 @@ pub fn World.respond(edit self, strokes: [Stroke], request: Request?) {
 }
 
 fn World.apply(edit self, strokes: [Stroke]) {
-  // Drawing starts a block of the viewer's own. The other tools leave the block as it was drawn.
-  claim if strokes.any(stroke => stroke.tool.draws) {
-    @has_just_started() and @successor is none
-  } else {
-    @block == old @block and @successor == old @successor
-  }
+  // Only drawing changes the block, and that starts one of the viewer's own.
+  claim @keeps_block_of(old self)
+    or (strokes.any(stroke => stroke.tool.draws) and @was_just_drawn())
 
   for stroke in strokes {
     match stroke.tool {
@@ -110,7 +105,7 @@ fn World.show(edit self, design: Design) {
 
 // Puts the block back as it was drawn.
 fn World.start_again(edit self) {
-  claim @has_just_started() and @block == old @block and @successor == old @successor
+  claim @has_just_started() and @keeps_block_of(old self)
 
   @start(@block)
 }
@@ -134,6 +129,12 @@ spec fn World.has_just_started(self) -> Bool {
     and every cell in 0..cell_count { @rain.wetness[cell] == 0 and @rain.viewer_wetness[cell] == 0 }
 }
 
+spec fn World.was_just_drawn(self) -> Bool { @has_just_started() and @successor is none }
+
+spec fn World.keeps_block_of(self, before: World) -> Bool {
+  @block == before.block and @successor == before.successor
+}
+
 // Drawing on weathered rock starts a new block from what's still standing.
 fn World.block_to_draw_on(self) -> Block {
   if @is_fresh {
@@ -146,13 +147,12 @@ fn World.block_to_draw_on(self) -> Block {
 fn World.draw(edit self, strokes: [Stroke]) {
   spec was = old @land.rock
 
-  claim @has_just_started() and @successor is none
-
   // Only a stroke that changes the rock costs the viewer the block that they had.
-  claim @block == old @block or not @block.has_same_rock(old @block_to_draw_on())
+  claim identical(self, old self)
+    or (@was_just_drawn() and not @block.has_same_rock(old @block_to_draw_on()))
 
   // Away from the strokes, no standing grain is lost and no weathered one comes back.
-  claim every cell in 0..cell_count {
+  claim identical(self, old self) or every cell in 0..cell_count {
     strokes.any(stroke => stroke.cells().has(cell))
       or (@block.stones[cell] == was.stones[cell]
         and @block.grains[cell]
@@ -161,6 +161,7 @@ fn World.draw(edit self, strokes: [Stroke]) {
 
   var drawn = @block_to_draw_on()
   for stroke in strokes { stroke.draw_on(edit drawn) }
+  if drawn.has_same_rock(@block_to_draw_on()) { return }
   @start(drawn)
   @successor = none
 }
@@ -190,9 +191,7 @@ pub fn World.step(edit self, mood: Mood) {
   claim (mood == :drawing and old @is_fresh) or Landscape.step(seconds: step_seconds) called
 
   // Only the breeze swaps a block, and never one that the viewer has drawn on.
-  claim if mood != :breezy or old @successor is none {
-    @block == old @block and @successor == old @successor
-  }
+  claim if mood != :breezy or old @successor is none { @keeps_block_of(old self) }
 
   @steps += 1
   if mood == :breezy { @send_shower() }

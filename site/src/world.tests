@@ -1,7 +1,7 @@
 import ./landscape { Tally }
 import ./load { Load }
 import ./rubble { Rubble }
-import ./sketch { cell, gateway, rectangle }
+import ./sketch { cell, gateway, rectangle, sandstone }
 import ./tools { Tool }
 
 fn run(edit world: World, seconds: Int, mood: Mood) {
@@ -66,8 +66,9 @@ test "starting again puts back the block as it was drawn" {
 }
 
 test "a ready-made block that has worn away gives way to the next, but the viewer's own doesn't" {
-  var ready_made = World { ..World(Block {}), successor: :hoodoos }, drawn = copy ready_made
-  dab(edit drawn, :erase, vec2(0, 0))
+  var ready_made = World { ..World(Block {}), successor: :hoodoos }
+  var drawn = World { ..World(sandstone([cell(9, 0)])), successor: :hoodoos }
+  dab(edit drawn, :erase, vec2(9, 0))
   run(edit ready_made, 4, :breezy)
   expect ready_made.storm > 0.7 and ready_made.land.original == 0
 
@@ -227,7 +228,7 @@ test "however a block starts, no weather from before then touches it" (
   match start {
     :again => world.start_again()
     :new_block => world.show(:arch)
-    :drawing => dab(edit world, :seam, vec2(130, 35))
+    :drawing => dab(edit world, :stone, vec2(30, 0))
     :sandstorm => {
       (world.successor, world.storm) = (:arch, 1)
       for _ in 0..steps_per_round { world.step(:breezy) }
