@@ -7,14 +7,19 @@ const window_width = 640
 const window_height = 400
 
 // Drawing is slow without a real GPU, so it's only turned on to look.
-// The lines of load are hidden, so that they don't tint the rock.
-fn open_world() -> BrowserTab {
+fn open_page() -> BrowserTab {
   tab = open_blank_tab()
   tab.add_gpu()
   tab.resize(window_width, window_height)
   tab.visit("/")
   tab.set_gpu_drawing(false)
   wait(50ms)
+  tab
+}
+
+// The lines of load are hidden, so that they don't tint the rock.
+fn open_world() -> BrowserTab {
+  tab = open_page()
   tab.click("Load")
   tab
 }
@@ -409,4 +414,21 @@ test "the tool's ring, its gusts and its raindrops show against the sky" {
   let_pass(tab, 2s)
   look(tab)
   expect contrast(colors_along(tab, 236, 80, 1, 0)) > 40
+}
+
+test "with only the keyboard, the viewer can aim the chisel and cut through a leg" {
+  set_time_limit(10m)
+  tab = open_page()
+  tab.press("3")
+  tab.press("tab")
+  expect tab.is_focused(css("canvas"))
+
+  // The ring starts in the middle. It goes down into the window, and then across the left leg.
+  for _ in 0..4 { tab.press("shift+down") }
+  expect ledger(tab)[1] < 1000
+  tab.key_down("space")
+  for _ in 0..11 { tab.press("shift+left") }
+  tab.key_up("space")
+  let_pass(tab, 1s)
+  expect ledger(tab)[0] * 10 < ledger(tab)[3] * 7
 }
