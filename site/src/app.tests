@@ -1,5 +1,6 @@
 import test_tabs { BrowserTab, TestColor, css, open_blank_tab, open_tab, wait }
 import ./designs { Design }
+import ./tools { Tool }
 
 with test_tabs
 
@@ -431,4 +432,33 @@ test "with only the keyboard, the viewer can aim the chisel and cut through a le
   tab.key_up("space")
   let_pass(tab, 1s)
   expect ledger(tab)[0] * 10 < ledger(tab)[3] * 7
+}
+
+test "every tool works for as long as Space is held, and stops when the focus leaves" {
+  set_time_limit(20m)
+  tab = open_plain_block()
+  tab.focus(css("canvas"))
+
+  // Each of these changes what the last one left. Drawing shows in the ledger as a new block.
+  order = [Tool.wind, :seam, :rain, :crack, :chisel, :stone, :erase, :cap]
+  expect Tool.all.all(tool => order.has(tool))
+  for tool in order {
+    tab.press(tool.key)
+    tab.press("shift+left")
+    before = ledger(tab)
+    tab.key_down("space")
+    let_pass(tab, if tool == :wind or tool == :rain { 1500ms } else { 200ms })
+    tab.key_up("space")
+    after = ledger(tab)
+    expect if tool.draws { after[3] != before[3] } else { after[0] < before[0] }
+  }
+
+  tab.press("3")
+  tab.key_down("space")
+  tab.press("tab")
+  tab.key_up("space")
+  tab.focus(css("canvas"))
+  before = ledger(tab)[0]
+  for _ in 0..3 { tab.press("shift+right") }
+  expect ledger(tab)[0] == before
 }
