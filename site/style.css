@@ -4,6 +4,7 @@
 html, body { margin: 0; height: 100%; overflow: hidden; background: #1a120d; }
 main { color: #fff7ee; user-select: none; }
 canvas { position: fixed; inset: 0; width: 100%; height: 100%; touch-action: none; cursor: crosshair; }
+canvas:focus-visible { outline: 2px solid #f6d3a4; outline-offset: -2px; }
 
 /* Only the buttons take the pointer, so a stroke can begin anywhere else. */
 header, footer { position: fixed; inset-inline: 0; display: flex; gap: 0.5rem; padding: 1rem; pointer-events: none; }
@@ -24,6 +25,8 @@ h1 { margin: 0; font: 400 1.2rem/1.3 Georgia, "Times New Roman", serif; letter-s
 .ledger dd { margin: 0; font-variant-numeric: tabular-nums; }
 
 .hint { margin: 0; text-align: center; text-shadow: 0 1px 3px #2a1206, 0 0 12px #2a1206; }
+.keys { display: none; }
+canvas:focus-visible ~ footer .keys { display: block; }
 .toolbar { display: flex; flex-wrap: wrap; justify-content: center; gap: 0.5rem; }
 
 .glass { display: flex; gap: 2px; padding: 4px; border-radius: 12px; background: #24140cc0; backdrop-filter: blur(10px); pointer-events: auto; }

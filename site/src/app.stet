@@ -66,14 +66,18 @@ task play {
 view Page() {
   <main class="dark" on.keydown={controls.press_key(event)}>
     <canvas
-      role="img"
-      aria-label="A sandstone cliff in a desert, wearing into pillars and arches. Drag across it to use the chosen tool."
+      role="application"
+      tabindex="0"
+      aria-label="A sandstone cliff in a desert, wearing into pillars and arches. Drag across it to use the chosen tool, or aim with the arrow keys and hold Space."
       on.mount={@screen = element}
       on.pointerdown={pointer.press(event)}
       on.pointermove={pointer.move(event)}
       on.pointerup={pointer.lift(event)}
       on.pointercancel={pointer.lift(event)}
       on.pointerleave={pointer.leave()}
+      on.keydown={pointer.press_key(event)}
+      on.keyup={if event.key == " " { pointer.lift_space() }}
+      on.blur={pointer.lift_space()}
     ></canvas>
     if @has_gpu == false {
       <p class="no-gpu">"This page needs WebGPU."</p>

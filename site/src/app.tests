@@ -422,16 +422,21 @@ test "with only the keyboard, the viewer can aim the chisel and cut through a le
   tab = open_page()
   tab.press("3")
   tab.press("tab")
-  expect tab.is_focused(css("canvas"))
+  expect tab.is_focused(css("canvas")) and tab.has_text(css(".hint"), "arrow keys")
+  tab.press_in("Breeze", "enter")
+  tab.focus(css("canvas"))
+  before = ledger(tab)[0]
 
   // The ring starts in the middle. It goes down into the window, and then across the left leg.
   for _ in 0..4 { tab.press("shift+down") }
-  expect ledger(tab)[1] < 1000
+  expect ledger(tab)[0] == before
   tab.key_down("space")
   for _ in 0..11 { tab.press("shift+left") }
   tab.key_up("space")
-  let_pass(tab, 1s)
-  expect ledger(tab)[0] * 10 < ledger(tab)[3] * 7
+  let_pass(tab, 4s)
+  look(tab)
+  expect before - ledger(tab)[0] > 4000
+  expect not is_red_rock(color_at(tab, 60, 24)) and is_red_rock(color_at(tab, 60, 32))
 }
 
 test "every tool works for as long as Space is held, and stops when the focus leaves" {

@@ -90,6 +90,7 @@ pub view Toolbar() {
   <footer>
     <p class="hint" role="status">
       {@tool.hint} if @tool.draws { " The weather waits until you pick Wind, Rain or Chisel." }
+      <span class="keys">"Aim with the arrow keys, or faster with Shift, and hold Space."</span>
     </p>
     <div class="toolbar">
       <ToolGroup name="Weather" choices={Tool.all.filter(choice => not choice.draws)}/>

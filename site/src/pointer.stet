@@ -1,13 +1,17 @@
-// Follows the pointer over the canvas, and keeps its strokes until the next frame takes them.
+// Follows the pointer over the canvas, and keeps its strokes until the next frame takes them. The
+// arrow keys move it too, and Space presses it.
 import shading { Vec2, vec2 }
+import ./grid
 import ./scene
 import ./tools { Stroke, Tool }
 
 // Where the pointer is in the world, unless it's off the canvas.
 pub var at: Vec2? = none
 
-// Only the first finger down is followed, or a second would draw a line across to it.
-var pressed_id: Int? = none
+type Presser = pointer(id: Int) | keyboard
+
+// Only the first to press is followed, or a second finger would draw a line across to it.
+var pressed_by: Presser? = none
 var moves: List<(Vec2, Vec2)> = []
 
 fn in_world(event: PointerEvent) -> Vec2 {
@@ -17,29 +21,58 @@ fn in_world(event: PointerEvent) -> Vec2 {
 }
 
 pub fn press(event: PointerEvent) {
-  if event.button != 0 or @pressed_id is not none { return }
-  (@pressed_id, @at) = (event.id, in_world(event))
+  if event.button != 0 or @pressed_by is not none { return }
+  (@pressed_by, @at) = (:pointer(event.id), in_world(event))
   move(event)
 }
 
 pub fn move(event: PointerEvent) {
-  if @pressed_id is some(id) and id != event.id { return }
-  to = in_world(event)
-  if @pressed_id is not none { @moves.push((@at else to, to)) }
+  if @pressed_by is some(presser) and presser != :pointer(event.id) { return }
+  move_to(in_world(event))
+}
+
+fn move_to(to: Vec2) {
+  if @pressed_by is not none { @moves.push((@at else to, to)) }
   @at = to
 }
 
 pub fn lift(event: PointerEvent) {
-  if @pressed_id == event.id { @pressed_id = none }
+  if @pressed_by == Presser.pointer(event.id) { @pressed_by = none }
 }
 
 pub fn leave() {
-  if @pressed_id is none { @at = none }
+  if @pressed_by is none { @at = none }
+}
+
+table way_of(name: Str) -> Vec2? {
+  "ArrowLeft"  => vec2(-1, 0)
+  "ArrowRight" => vec2(1, 0)
+  "ArrowUp"    => vec2(0, 1)
+  "ArrowDown"  => vec2(0, -1)
+  else         => none
+}
+
+pub fn press_key(event: KeyEvent) {
+  if event.ctrl or event.alt or event.meta or @pressed_by is some(:pointer(_)) { return }
+  from = @at else vec2(grid.width / 2, grid.height / 2)
+  if way_of(event.key) is some(way) {
+    to = from + way * (if event.shift { 10 } else { 2 })
+    move_to(vec2(to.x.clamp(0, grid.width), to.y.clamp(0, grid.height)))
+    event.prevent_default()
+  } else if event.key == " " {
+    @pressed_by = :keyboard
+    move_to(from)
+    event.prevent_default()
+  }
+}
+
+pub fn lift_space() {
+  if @pressed_by == Presser.keyboard { @pressed_by = none }
 }
 
 // A pointer that's held still goes on making strokes where it is.
 pub fn take_strokes(tool: Tool) -> List<Stroke> {
-  if @moves.is_empty() and @pressed_id is not none and @at is some(held) {
+  if @moves.is_empty() and @pressed_by is not none and @at is some(held) {
     @moves.push((held, held))
   }
 
