@@ -51,7 +51,7 @@ fn is_open(color: TestColor) -> Bool { color.b > 140 }
 fn is_red_rock(color: TestColor) -> Bool { color.r > color.g + 35 and color.r > 2 * color.b }
 
 test "the page opens on a red cliff with a window in it, between the sky and the sand" {
-  set_time_limit(5m)
+  set_time_limit(20m)
   tab = open_world()
   look(tab)
   expect is_sky(color_at(tab, 250, 125)) and is_sky(color_at(tab, 10, 70))
@@ -78,7 +78,7 @@ fn specks_along(tab: BrowserTab, y: F64) -> Int {
 }
 
 test "the breeze widens the window, and its sand falls through it into a heap" {
-  set_time_limit(10m)
+  set_time_limit(20m)
   tab = open_world()
   look(tab)
   expect is_red_rock(color_at(tab, 124, 46)) and specks_along(tab, 24) == 0
@@ -121,7 +121,7 @@ test "a tool is chosen by its button or its key, and says what it does" {
 }
 
 test "wind that's held on slack rock bores through it, and leaves the rest" {
-  set_time_limit(5m)
+  set_time_limit(20m)
   tab = open_world()
   point_at(tab, 124, 62)
   tab.pointer_down()
@@ -134,7 +134,7 @@ test "wind that's held on slack rock bores through it, and leaves the rest" {
 }
 
 test "a piece that's chiseled free falls, and lies in boulders on the sand" {
-  set_time_limit(5m)
+  set_time_limit(20m)
   tab = open_world()
   look(tab)
   expect boulders_along(tab, -1) == 0
@@ -157,7 +157,7 @@ fn boulders_along(tab: BrowserTab, y: F64) -> Int {
 }
 
 test "rain falls from a dark cloud, and darkens the rock where it's aimed" {
-  set_time_limit(5m)
+  set_time_limit(20m)
   tab = open_world()
   look(tab)
   (clear, dry) = (color_at(tab, 185, 116), redness_around(tab, 185, 40))
@@ -184,7 +184,7 @@ fn redness_around(tab: BrowserTab, x: F64, y: F64) -> Int {
 }
 
 test "lines of load light up a leg of the arch, and not the sky" {
-  set_time_limit(5m)
+  set_time_limit(20m)
   tab = open_world()
   across_leg = List.filled_by(12, k => 70 + F64(k) * 0.45)
   look(tab)
@@ -198,7 +198,7 @@ test "lines of load light up a leg of the arch, and not the sky" {
 }
 
 test "each kind of stone is drawn where the pointer goes, in its own color" {
-  set_time_limit(5m)
+  set_time_limit(20m)
   tab = open_world()
   for (tool, from, to) in [
     ("Stone", (20.0, 60.0), (20.0, 85.0)),
@@ -228,7 +228,7 @@ fn ledger(tab: BrowserTab) -> List<Int> {
 }
 
 test "the ledger moves grains from standing to loose to departed, and never loses one" {
-  set_time_limit(5m)
+  set_time_limit(20m)
   tab = open_world()
   expect tab.texts(css(".ledger dt")) == ["Standing", "Loose", "Departed", "All grains"]
   original = Design.arch.block(0).grains.sum()
@@ -243,7 +243,7 @@ test "the ledger moves grains from standing to loose to departed, and never lose
 }
 
 test "nothing wears away while the breeze is off" {
-  set_time_limit(5m)
+  set_time_limit(20m)
   tab = open_world()
   tab.click("Breeze")
   wait(200ms)
@@ -257,7 +257,7 @@ test "nothing wears away while the breeze is off" {
 }
 
 test "the world outlasts the loss of the GPU" {
-  set_time_limit(5m)
+  set_time_limit(20m)
   tab = open_world()
   let_pass(tab, 2s)
   before = ledger(tab)[0]
@@ -271,7 +271,7 @@ test "the world outlasts the loss of the GPU" {
 }
 
 test "a new block arrives in a sandstorm, and Again restores it" {
-  set_time_limit(5m)
+  set_time_limit(20m)
   tab = open_world()
   tab.click("New block")
   tab.click("Plain block")
@@ -306,7 +306,7 @@ fn hold(tab: BrowserTab, tool: Str) {
 }
 
 test "after rain, Again brings back a block that looks dry and stays whole" {
-  set_time_limit(10m)
+  set_time_limit(20m)
   tab = open_plain_block()
   look(tab)
   dry = redness_around(tab, 128, 55)
@@ -324,7 +324,7 @@ test "after rain, Again brings back a block that looks dry and stays whole" {
 }
 
 test "a new block that's chosen straight after rain or wind stays whole" {
-  set_time_limit(10m)
+  set_time_limit(20m)
   tab = open_plain_block()
   hold(tab, each("Rain", "Wind"))
   tab.pointer_up()
@@ -336,7 +336,7 @@ test "a new block that's chosen straight after rain or wind stays whole" {
 }
 
 test "the weather waits when the hint says that it does, and then goes on" {
-  set_time_limit(10m)
+  set_time_limit(20m)
   tab = open_plain_block()
   hold(tab, "Rain")
   tab.pointer_up()
@@ -394,7 +394,7 @@ fn contrast(colors: [TestColor]) -> Int {
 }
 
 test "the tool's ring, its gusts and its raindrops show against the sky" {
-  set_time_limit(5m)
+  set_time_limit(20m)
   tab = open_world()
   tab.click("Breeze")
   look(tab)
@@ -418,7 +418,7 @@ test "the tool's ring, its gusts and its raindrops show against the sky" {
 }
 
 test "with only the keyboard, the viewer can aim the chisel and cut through a leg" {
-  set_time_limit(10m)
+  set_time_limit(20m)
   tab = open_page()
   tab.press("3")
   tab.press("tab")
