@@ -390,3 +390,25 @@ test "a crack that's drawn near the edge of a sound block crushes nothing" {
   run(edit world, 1, :calm)
   expect is_whole(world)
 }
+
+fn chisel(edit world: World, from: Vec2, to: Vec2) {
+  world.apply([Stroke { tool: :chisel, from, to }])
+}
+
+test "a piece that's chiseled out, but for a thin neck at its top, is loose within two seconds" {
+  var world = World(Design.plain.block(1))
+  chisel(edit world, vec2(108, 55), vec2(124.5, 55))
+  chisel(edit world, vec2(148, 55), vec2(131.5, 55))
+  chisel(edit world, vec2(108, 15), vec2(108, 55))
+  chisel(edit world, vec2(148, 15), vec2(148, 55))
+  chisel(edit world, vec2(108, 15), vec2(148, 15))
+  piece = rectangle(112, 19, 32, 32)
+  expect piece.all(at => world.land.rock.standing[at] == 16)
+
+  run(edit world, 2, :calm)
+  expect piece.all(at => world.land.rock.standing[at] == 0)
+  expect rectangle(108, 58, 40, 20).all(at => world.land.rock.standing[at] == 16)
+
+  Tally { standing, loose, departed } = world.land.tally()
+  expect loose > 18_000 and standing + loose + departed == Design.plain.block(1).grains.sum()
+}
