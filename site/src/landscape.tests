@@ -1,5 +1,5 @@
 import shading { vec2 }
-import ./sketch { cell, gateway, rectangle, sandstone, wall }
+import ./sketch { cell, gateway, great_gateway, rectangle, sandstone, wall }
 import ./wind { even }
 
 fn weather_for(edit land: Landscape, rounds: Int, breeze: F32) {
@@ -100,4 +100,35 @@ test "of the equally exposed grains of any wall, the less loaded loosen first" (
 
     face = left_over.filter(at => grid.neighbors(at).all(next => standing[next] == 16))
   }
+}
+
+type Neck = Int where 1 <= it <= 16
+type Reach = Int where 0 <= it <= 5
+type Drop = Int where 1 <= it <= 30
+
+// All of the piece's weight has to go up through the one cell, so its pull needs no estimate. This
+// counts in halves of a sandstone grain's weight.
+test "a piece that hangs from one cell falls just when it pulls that at 120 or more" (
+  neck: Neck,
+  neck_kind: stone.Stone,
+  kind: stone.Stone,
+  reach: Reach,
+  drop: Drop,
+  is_paused: Bool,
+) {
+  set_time_limit(2m)
+  piece = rectangle(128 - reach, 79 - drop, 2 * reach + 1, drop)
+  var drawn = great_gateway()
+  drawn.lay([cell(128, 79)], neck_kind, neck)
+  drawn.lay(piece, kind)
+  var land = Landscape(drawn)
+  for _ in 0..3 { land.weather(Wind(), grid.layer<F32>(0), is_paused) }
+
+  weight = piece.size * 16 * halves_in(kind) + neck * halves_in(neck_kind)
+  loose = if weight >= 240 * neck { piece.size * 16 + neck } else { 0 }
+  expect land.tally() == Tally { standing: drawn.grains.sum() - loose, loose, departed: 0 }
+}
+
+fn halves_in(kind: stone.Stone) -> Int {
+  if kind == :caprock { 3 } else { 2 }
 }

@@ -20,5 +20,10 @@ pub fn gateway() -> Block {
   sandstone(rectangle(100, 0, 8, 30) + rectangle(152, 0, 8, 30) + rectangle(100, 30, 60, 10))
 }
 
+// Two legs, in columns 68 to 97 and 158 to 187, under a lintel that starts 80 cells up.
+pub fn great_gateway() -> Block {
+  sandstone(rectangle(68, 0, 30, 80) + rectangle(158, 0, 30, 80) + rectangle(68, 80, 120, 30))
+}
+
 // A flat wall of sandstone, in columns 60 to 199 and 60 cells high.
 pub fn wall() -> Block { sandstone(rectangle(60, 0, 140, 60)) }
