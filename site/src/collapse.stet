@@ -1,18 +1,33 @@
-// Where standing rock gives way: it's crushed by too much load, and snaps if it's too lopsided.
+// Where standing rock gives way: it's crushed by too much load, and snaps if it's too lopsided or
+// too much hangs from it.
 import shading { noise }
 import ./grid { Cell, width }
 import ./load { Load }
 import ./rock { Rock }
-import ./stone { crushing_squeeze }
+import ./stone { crushing_squeeze, snapping_pull }
 
-// The cells that can't bear what they're carrying.
+// The cells that can't bear what's standing on them, or reaching out from them.
 pub fn failing_cells(rock: Rock, load: Load) -> List<Cell> {
   var failing = snapping_foot(rock)
   for cell, squeeze in load.squeezes {
-    if squeeze >= crushing_squeeze { failing.push(cell) }
+    if load.is_settled and squeeze >= crushing_squeeze { failing.push(cell) }
   }
 
   failing
+}
+
+// The cells that can't bear what's hanging from them.
+pub fn torn_cells(load: Load) -> List<Cell> {
+  claim every cell in 0..grid.cell_count {
+    result.has(cell) == (load.is_settled and load.pulls[cell] >= snapping_pull)
+  }
+
+  var torn = List<Cell>()
+  for cell, pull in load.pulls {
+    if load.is_settled and pull >= snapping_pull { torn.push(cell) }
+  }
+
+  torn
 }
 
 // Rock doesn't break along a ruled line, so some of the cells around a break go with it.

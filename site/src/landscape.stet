@@ -83,7 +83,8 @@ pub fn Landscape.update_load(edit self) {
 }
 
 // One round of weathering. Rock that can't bear its load gives way first, and the weather waits for
-// the next round, so that it never goes by loads that are out of date.
+// the next round, so that it never goes by loads that are out of date. It also waits for loads that
+// would break rock to settle, or it could keep them from ever doing so.
 //
 // While the weather `is_paused`, rock only breaks. It isn't enough to give it no wind or rain,
 // since a worn grain also comes loose when its load eases.
@@ -131,8 +132,25 @@ pub fn Landscape.weather(
     }
   }
 
+  // Once the loads have settled, no cell that's pulled at 120 or more is left standing.
+  claim every cell in 0..cell_count {
+    if @load.is_settled and @load.pulls[cell] >= 120 { @rock.standing[cell] == 0 }
+  }
+
+  // None snaps by a lesser pull, or by one that hasn't settled. Unless rock is crushed or leans
+  // too far, any other cell that goes has weathered away or been cut off.
+  claim if collapse.failing_cells(was, @load).is_empty() {
+    every cell in 0..cell_count {
+      if was.standing[cell] > 0 and @rock.standing[cell] == 0 {
+        (@load.is_settled and @load.pulls[cell] >= 120)
+          or result.has(cell)
+          or @rock.is_cut_off(cell)
+      }
+    }
+  }
+
   // Unless the weather is waiting, a grain goes just when all that it has taken reaches its grip.
-  claim if is_paused or not collapse.failing_cells(was, @load).is_empty() {
+  claim if is_paused or @load.is_too_much() or not collapse.failing_cells(was, @load).is_empty() {
     result.is_empty() and @rock.wear == was.wear
   } else {
     every cell in 0..cell_count {
@@ -145,8 +163,8 @@ pub fn Landscape.weather(
   @update_load()
   var loosened = List<Cell>()
   failing = collapse.failing_cells(@rock, @load)
-  if not failing.is_empty() {
-    @smash(collapse.ragged(failing))
+  if not failing.is_empty() or @load.is_too_much() {
+    @smash(collapse.ragged(failing) + collapse.torn_cells(@load))
   } else if not is_paused {
     doses = exposure.doses(@rock.standing, @sand.heaps, wind, wetness)
     loosened = @rock.weather(@load.squeezes, doses)
@@ -184,6 +202,14 @@ fn blow_from(cells: [Cell], standing: Grains, wind: Wind, edit sand: Sand) {
 
 // Turns these cells to sand, and lets fall whatever they were holding up.
 pub fn Landscape.smash(edit self, cells: [Cell]) {
+  claim every cell in cells { @rock.standing[cell] == 0 }
+  claim every cell in 0..cell_count {
+    old @rock.standing[cell] == 0
+      or @rock.standing[cell] > 0
+      or cells.has(cell)
+      or @rock.is_cut_off(cell)
+  }
+
   struck = cells.filter(cell => @rock.standing[cell] > 0)
   @rock.break_off(struck)
   @is_load_stale = true

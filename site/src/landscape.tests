@@ -122,13 +122,33 @@ test "a piece that hangs from one cell falls just when it pulls that at 120 or m
   drawn.lay([cell(128, 79)], neck_kind, neck)
   drawn.lay(piece, kind)
   var land = Landscape(drawn)
+
+  // A heavy piece pulls too hard on the lintel just above its neck as well.
+  torn_above = rectangle(68, 80, 120, 30).count(at => land.load.pulls[at] >= 120)
   for _ in 0..3 { land.weather(Wind(), grid.layer<F32>(0), is_paused) }
 
   weight = piece.size * 16 * halves_in(kind) + neck * halves_in(neck_kind)
-  loose = if weight >= 240 * neck { piece.size * 16 + neck } else { 0 }
+  loose = if weight >= 240 * neck { (piece.size + torn_above) * 16 + neck } else { 0 }
   expect land.tally() == Tally { standing: drawn.grains.sum() - loose, loose, departed: 0 }
 }
 
 fn halves_in(kind: stone.Stone) -> Int {
   if kind == :caprock { 3 } else { 2 }
+}
+
+test "a pull of exactly 120 snaps a cell, and one grain less doesn't" {
+  (neck, short) = (each(1, 2, 5), each(0, 1))
+  var drawn = great_gateway()
+  drawn.lay([cell(128, 79)], :sandstone, neck)
+
+  // The rows are three wide, so that the weight is shared out on its way up.
+  var left = 119 * neck - short
+  for at in rectangle(127, 59, 3, 20).reversed() {
+    drawn.lay([at], :sandstone, min(left, 16))
+    left -= min(left, 16)
+  }
+
+  var land = Landscape(drawn)
+  weather_for(edit land, 3, 0)
+  expect land.tally().loose == (if short == 0 { 120 * neck } else { 0 })
 }

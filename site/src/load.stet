@@ -7,16 +7,19 @@ import shading { Vec2, vec2 }
 import ./grid { Cell, Layer, cell_count, neighbors, width }
 import ./rock { Rock }
 import ./sag { Joints }
-import ./stone { Squeeze, crushing_squeeze, most_squeeze }
+import ./stone { Pull, Squeeze, crushing_squeeze, most_squeeze, snapping_pull }
 
 // `sag` is only an estimate, which each update improves. It decides how a cell shares out its load,
 // and never how much there is, so all of the weight reaches the ground even while it's out of date.
+// The loads have settled once it's too close for more work to change them.
 pub type Load {
   sag: Layer<F64> = grid.layer(0.0),
   received: Layer<F64> = grid.layer(0.0),
   passed_down: Layer<F64> = grid.layer(0.0),
   passed_right: Layer<F64> = grid.layer(0.0),
   pub readonly squeezes: Layer<Squeeze> = grid.layer<Squeeze>(0),
+  pub readonly pulls: Layer<Pull> = grid.layer<Pull>(0),
+  pub readonly is_settled: Bool = false,
 }
 
 // Whether these loads were worked out for exactly this rock. Nothing but the estimate of the sag is
@@ -37,26 +40,35 @@ pub fn Load.new(rock: Rock, similar: Load? = none) -> Load {
 // The estimate is usually good enough once this share of the weight is out of balance.
 const tolerance = 0.03
 
+// But all that's out of balance can fall on one thin cell. So rock doesn't break under its load
+// until that's been cut down to the weight of a grain.
+const settled_imbalance = 1.0
+
 pub fn Load.update(edit self, rock: Rock) {
   claim @is_of(rock)
 
   joints = joints_of(rock)
-  weights = List.filled_by(cell_count, cell => rock.weight(cell))
+  weights = weights_of(rock)
   sag.improve(edit @sag, weights, joints, weights.sum() * tolerance)
   self = Load.from_sag(@sag, rock, joints)
 
-  // All that's out of balance can fall on one thin cell. So before any rock is crushed, that's cut
-  // down to the weight of a grain.
-  if @squeezes.any(squeeze => squeeze >= crushing_squeeze) {
-    sag.improve(edit @sag, weights, joints, 1)
+  // In a maze of cuts, this can take several updates.
+  if not @is_settled and @is_too_much() {
+    sag.improve(edit @sag, weights, joints, settled_imbalance)
     self = Load.from_sag(@sag, rock, joints)
   }
+}
+
+// Whether any cell would be crushed or snap, if the estimate is right.
+pub fn Load.is_too_much(self) -> Bool {
+  @squeezes.any(squeeze => squeeze >= crushing_squeeze) or @pulls.any(pull => pull >= snapping_pull)
 }
 
 fn Load.from_sag(take estimate: Layer<F64>, rock: Rock, joints: Joints) -> Load {
   claim identical(result.sag, estimate)
 
-  var load = Load { sag: estimate }
+  is_settled = sag.imbalance(estimate, weights_of(rock), joints) <= settled_imbalance
+  var load = Load { sag: estimate, is_settled }
   load.pass_weight_on(rock, joints)
   load
 }
@@ -75,6 +87,13 @@ fn squeeze_of(down: F64, aside: F64, grains: stone.Depth) -> Squeeze {
   across = aside * sideways_share
   ((down * down + across * across).sqrt() / F64(grains)).to_int_clamped(0, most_squeeze)
 }
+
+// Sharing out the weight can leave a whole number a hair short, which mustn't be rounded down.
+fn pull_of(up: F64, grains: stone.Depth) -> Pull {
+  (up / F64(grains) + 1e-6).to_int_clamped(0, most_squeeze)
+}
+
+fn weights_of(rock: Rock) -> List<F64> { List.filled_by(cell_count, cell => rock.weight(cell)) }
 
 fn joints_of(rock: Rock) -> Joints {
   var stiffness = grid.layer(F64(stone.full_depth))
@@ -143,6 +162,7 @@ fn Load.pass_weight_on(edit self, rock: Rock, joints: Joints) {
     @passed_right[cell] = (shares[2] - shares[1]) * per_share
     @squeezes[cell] =
       squeeze_of(shares[0] * per_share, (shares[1] + shares[2]) * per_share, rock.standing[cell])
+    @pulls[cell] = pull_of(shares[3] * per_share, rock.standing[cell])
     has_passed[cell] = true
   }
 }

@@ -1,4 +1,5 @@
-import ./sketch { cell, gateway, rectangle, sandstone }
+import ./collapse
+import ./sketch { cell, gateway, great_gateway, rectangle, sandstone }
 
 test "each cell of a pillar carries itself and all that's above it" {
   load = Load.new(Rock.new(sandstone(rectangle(9, 0, 1, 20))))
@@ -125,4 +126,48 @@ test "whatever rock was there before, no load is taken to be crushing unless it 
   for _ in 0..12 { settled.update(rock) }
   crushed = rectangle(9, 0, 241, 120).filter(at => load.squeezes[at] >= crushing_squeeze)
   expect crushed.all(at => (settled.squeezes[at] - load.squeezes[at]).abs() <= 2)
+}
+
+test "a hanging column pulls by all that's below, for each grain, and that gives it no grip" {
+  var drawn = great_gateway()
+  drawn.lay([cell(128, 79)], :sandstone, 1)
+  drawn.lay(rectangle(128, 75, 1, 4), :caprock)
+  load = Load.new(Rock.new(drawn))
+  expect rectangle(128, 75, 1, 5).map(at => load.pulls[at]) == [1, 3, 4, 6, 97]
+  expect rectangle(128, 75, 1, 5).all(at => load.squeezes[at] == 0)
+  expect rectangle(68, 0, 30, 60).all(at => load.pulls[at] == 0)
+}
+
+type Gap = Int where 3 <= it <= 12
+
+// A wall that's slit from the top and the bottom by turns, so that all of its weight has to wind up
+// and down to one end. The estimate is slowest to settle on rock like this.
+fn maze(gap: Gap) -> Rock {
+  var drawn = sandstone(rectangle(20, 0, 210, 110))
+  for k in 0..200 / gap { drawn.erase(rectangle(22 + k * gap, k % 2, 1, 109)) }
+  drawn.erase(rectangle(22, 0, 208, 1))
+  Rock.new(drawn)
+}
+
+test "however long the loads take to settle, rock waits for them, and then breaks where they say" {
+  set_time_limit(5m)
+  rock = maze(each(3, 6, 12))
+  var load = Load.new(rock)
+  expect load.is_too_much() and not load.is_settled
+  for _ in 0..12 {
+    if load.is_settled { break }
+    expect collapse.torn_cells(load).is_empty()
+    expect collapse.failing_cells(rock, load) == collapse.failing_cells(rock, Load {})
+    load.update(rock)
+  }
+
+  var exact = copy load
+  for _ in 0..10 {
+    sag.improve(edit exact.sag, weights_of(rock), joints_of(rock), 0)
+  }
+
+  exact.pass_weight_on(rock, joints_of(rock))
+  wall = rectangle(20, 0, 210, 110)
+  expect collapse.torn_cells(load) == wall.filter(at => exact.pulls[at] >= 120)
+  expect wall.all(at => (exact.squeezes[at] - load.squeezes[at]).abs() <= 1)
 }

@@ -27,6 +27,15 @@ pub spec fn Rock.is_all_of(self, block: Block) -> Bool {
   }
 }
 
+// Neither the ground nor any standing rock is next to this cell.
+pub spec fn Rock.is_cut_off(self, cell: Cell) -> Bool {
+  not grid.is_on_ground(cell)
+    and @standing[cell - grid.width] == 0
+    and @standing[cell - 1] == 0
+    and @standing[cell + 1] == 0
+    and @standing[cell + grid.width] == 0
+}
+
 // Whatever was drawn in midair starts out as fallen.
 pub fn Rock.new(block: Block) -> Rock {
   claim result.total() == block.grains.sum()
@@ -64,6 +73,10 @@ pub fn Rock.weather(edit self, squeezes: Layer<Squeeze>, doses: Layer<Dose>) -> 
       and (@standing[cell] == 0 or @standing[cell] == was.standing[cell] - Int(result.has(cell)))
   }
 
+  claim every cell in 0..cell_count {
+    was.standing[cell] == 0 or @standing[cell] > 0 or result.has(cell) or @is_cut_off(cell)
+  }
+
   loosened = wear.loosen(edit @standing, edit @wear, @stones, squeezes, doses)
   drop_unconnected(edit @standing, edit @fallen)
   loosened
@@ -73,6 +86,10 @@ pub fn Rock.weather(edit self, squeezes: Layer<Squeeze>, doses: Layer<Dose>) -> 
 pub fn Rock.break_off(edit self, cells: [Cell]) {
   claim @total() == old @total()
   claim every cell in cells { @standing[cell] == 0 }
+  claim every cell in 0..cell_count {
+    old @standing[cell] == 0 or @standing[cell] > 0 or cells.has(cell) or @is_cut_off(cell)
+  }
+
   claim every cell in 0..cell_count {
     @standing[cell] + @fallen[cell] == old (@standing[cell] + @fallen[cell])
       and (@standing[cell] == 0 or @standing[cell] == old @standing[cell])

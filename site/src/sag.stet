@@ -38,6 +38,13 @@ pub fn improve(edit sag: [F64], weights: [F64], joints: Joints, allowed: F64) {
   }
 }
 
+// How much of the weight is out of balance, when the rock sags like this.
+pub fn imbalance(sag: [F64], weights: [F64], joints: Joints) -> F64 {
+  var sum = 0.0
+  for cell, held in joints.resistance(sag) { sum += (weights[cell] - held).abs() }
+  sum
+}
+
 // A change to the sag, the force with which the rock resists it, and the product of the two.
 data Move { shape: List<F64>, resistance: List<F64>, work: F64 }
 

@@ -28,6 +28,12 @@ pub type Squeeze = Int where 0 <= it <= most_squeeze
 
 pub const crushing_squeeze = 360
 
+// The weight that each of a cell's grains passes up to the cell above, in the same units. It gives
+// no grip.
+pub type Pull = Int where 0 <= it <= most_squeeze
+
+pub const snapping_pull = 120
+
 // The grip of a grain that carries nothing. It has doubled by a squeeze of about 30.
 const loose_grip = 900
 

@@ -1,7 +1,8 @@
 import ./landscape { Tally }
 import ./load { Load }
 import ./rubble { Rubble }
-import ./sketch { cell, gateway, rectangle, sandstone }
+import ./sketch { cell, gateway, great_gateway, rectangle, sandstone }
+import ./stone
 import ./tools { Tool }
 
 fn run(edit world: World, seconds: Int, mood: Mood) {
@@ -405,10 +406,60 @@ test "a piece that's chiseled out, but for a thin neck at its top, is loose with
   piece = rectangle(112, 19, 32, 32)
   expect piece.all(at => world.land.rock.standing[at] == 16)
 
+  world.land.update_load()
+  pulls = copy world.land.load.pulls
   run(edit world, 2, :calm)
   expect piece.all(at => world.land.rock.standing[at] == 0)
-  expect rectangle(108, 58, 40, 20).all(at => world.land.rock.standing[at] == 16)
+  for at in rectangle(108, 58, 40, 20) {
+    expect world.land.rock.standing[at] == (if pulls[at] >= 120 { 0 } else { 16 })
+  }
 
   Tally { standing, loose, departed } = world.land.tally()
   expect loose > 18_000 and standing + loose + departed == Design.plain.block(1).grains.sum()
+}
+
+// A column that hangs from a single grain, under the middle of the great gateway's lintel.
+fn pendant(kind: stone.Stone, length: Int) -> Block {
+  var block = great_gateway()
+  block.lay([cell(128, 79)], :sandstone, 1)
+  block.lay(rectangle(128, 79 - length, 1, length), kind)
+  block
+}
+
+// A square that hangs in the same place, on a neck 3 cells wide and 4 long.
+fn hanging_square(side: Int) -> Block {
+  var block = great_gateway()
+  block.lay(rectangle(127, 76, 3, 4) + rectangle(128 - side / 2, 76 - side, side, side), :sandstone)
+  block
+}
+
+test "what hangs by a pull of less than 120 stays" {
+  set_time_limit(3m)
+  var world = World(each(pendant(:sandstone, 7), pendant(:caprock, 4), hanging_square(10)))
+  run(edit world, 10, :calm)
+  expect is_whole(world)
+}
+
+test "what hangs by a greater pull waits while it's being drawn, and then falls within a second" {
+  set_time_limit(3m)
+  var world = World(each(pendant(:sandstone, 8), pendant(:caprock, 6), hanging_square(30)))
+  run(edit world, 2, :drawing)
+  expect is_whole(world)
+
+  // Once the block isn't fresh, picking a drawing tool doesn't save it.
+  world.step(:calm)
+  run(edit world, 1, each(Mood.calm, :drawing))
+  expect rectangle(98, 0, 60, 79).all(at => world.land.rock.standing[at] == 0)
+  expect rectangle(68, 82, 120, 28).all(at => world.land.rock.standing[at] == 16)
+  Tally { standing, loose, departed } = world.land.tally()
+  expect standing + loose + departed == world.block.grains.sum()
+}
+
+test "a fresh Arch still stands with one leg cut through" {
+  set_time_limit(3m)
+  var world = World.of(:arch)
+  chisel(edit world, vec2(0, 20), vec2(128, 20))
+  standing = world.land.tally().standing
+  run(edit world, 5, :calm)
+  expect world.land.tally().standing == standing and world.land.rock.standing[cell(60, 30)] > 0
 }
