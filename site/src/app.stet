@@ -11,6 +11,20 @@ import ./world { World }
 
 const step_seconds = F64(world.step_seconds)
 
+// Gives the time of the next frame, in milliseconds. It's a port so that a test can do several
+// things between two frames, as a person can on a slow device.
+port Frames {
+  next() within forever -> F64
+}
+
+type BrowserFrames {}
+
+BrowserFrames is Frames {
+  fn next(self) -> Frames.next { :ok(await Window.next_frame()) }
+}
+
+with Frames = BrowserFrames {}
+
 var screen: HTMLCanvasElement? = none
 var has_gpu: Bool? = none
 var tally = Tally { standing: 0, loose: 0, departed: 0 }
@@ -35,7 +49,7 @@ task play {
   var cliff = World.of(:arch), upload: Upload? = none
   var last_frame = await Window.next_frame(), unspent = step_seconds / 4
   loop {
-    now = await Window.next_frame()
+    :ok(now) = await Frames.next() else panic("the frames have stopped")
     seconds = (now - replace(edit last_frame, now)) / 1000
     strokes = pointer.take_strokes(controls.tool)
     if @has_gpu != true {

@@ -467,3 +467,37 @@ test "every tool works for as long as Space is held, and stops when the focus le
   for _ in 0..3 { tab.press("shift+right") }
   expect ledger(tab)[0] == before
 }
+
+// A test's tab gives the page a frame after every step. These come only as time passes, and not at
+// all while they're held.
+shared type SlowFrames { last_ms: Int = 0, is_held: Bool = false }
+
+SlowFrames is Frames {
+  fn next(edit self) -> Frames.next {
+    // From a fake, this means that there's nothing yet.
+    if @is_held or Clock.now().ms() < @last_ms + 50 { return :timed_out }
+    @last_ms = Clock.now().ms()
+    :ok(F64(@last_ms))
+  }
+}
+
+test "a stroke in the same frame as Again or New block doesn't land on the block that they start"
+    with Frames = SlowFrames {} {
+  set_time_limit(20m)
+  tab = open_world()
+  (tool, is_again) = (each("Chisel", "Wind", "Rain"), each(true, false))
+  for label in ["Breeze", tool] { tab.click(label) }
+  wait(300ms)
+
+  Frames.is_held = true
+  before = ledger(tab)
+  drag(tab, (10, 50), (200, 50))
+  tab.click(if is_again { "Again" } else { "New block" })
+  if not is_again { tab.click("Arch") }
+  expect ledger(tab) == before
+
+  Frames.is_held = false
+  wait(3s)
+  all = Design.arch.block(if is_again { 0 } else { 1 }).grains.sum()
+  expect ledger(tab) == [all, 0, 0, all]
+}
