@@ -11,6 +11,8 @@ pub spec fn Block.matches_at(self, other: Block, cell: Cell) -> Bool {
   @grains[cell] == other.grains[cell] and @stones[cell] == other.stones[cell]
 }
 
+pub fn Block.is_empty(self) -> Bool { @grains.all(grains => grains == 0) }
+
 // The kind of stone in an empty cell makes no difference.
 pub fn Block.has_same_rock(self, other: Block) -> Bool {
   claim result == every cell in 0..grid.cell_count {

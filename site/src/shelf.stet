@@ -1,0 +1,70 @@
+// The blocks that the viewer has drawn.
+import ./block { Block }
+
+const most_drawings = 10
+
+// `changed` is greater for a drawing that was changed later. It's a count, since a clock can be set
+// back.
+pub data Drawing { key number: Int, changed: Int, block: Block }
+
+// The last changed comes first. `last_number` is the highest that any drawing has ever had.
+pub type Shelf { pub readonly drawings: List<Drawing> = [], pub readonly last_number: Int = 0 }
+  claim @drawings.size <= 10
+  claim every drawing in @drawings { not drawing.block.is_empty() }
+  // No number is used twice.
+  claim every drawing in @drawings { drawing.number <= @last_number }
+  claim every later in 0..@drawings.size {
+    every earlier in 0..later { @drawings[earlier].number != @drawings[later].number }
+  }
+  claim every method { @last_number >= old @last_number }
+
+pub fn Shelf.new() -> Shelf { Shelf {} }
+
+pub spec fn Shelf.holds(self, number: Int, block: Block) -> Bool {
+  any drawing in @drawings { drawing.number == number and drawing.block == block }
+}
+
+pub fn Shelf.block_of(self, number: Int) -> Block? {
+  claim if result is some(block) {
+    @holds(number, block)
+  } else {
+    every drawing in @drawings { drawing.number != number }
+  }
+
+  @drawings.first_where(drawing => drawing.number == number)?.block
+}
+
+// Keeps a block in place of the drawing that has this number, or else as a new one. Returns its
+// number, which is none if it has been erased to nothing.
+pub fn Shelf.keep(edit self, number: Int?, block: Block) -> Int? {
+  spec others = (old @drawings).filter(drawing => drawing.number != number)
+
+  claim if block.is_empty() {
+    result is none and @drawings == others
+  } else {
+    result == (number else old @last_number + 1)
+      and @drawings.size > 0
+      and @drawings[0].number == result
+      and @drawings[0].block == block
+      and @drawings[1..] == others[..min(others.size, 9)]
+  }
+
+  changed = (@drawings.first()?.changed else 0) + 1
+  if block.is_empty() {
+    @drawings.retain(drawing => drawing.number != number)
+    return none
+  }
+
+  kept = number else @last_number + 1
+  @put_first(Drawing { number: kept, changed, block })
+  kept
+}
+
+fn Shelf.put_first(edit self, take first: Drawing) {
+  proved require not first.block.is_empty()
+
+  @last_number = max(@last_number, first.number)
+  @drawings.retain(drawing => drawing.number != first.number)
+  @drawings.insert(0, first)
+  @drawings.truncate(most_drawings)
+}
