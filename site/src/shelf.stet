@@ -24,12 +24,24 @@ pub spec fn Shelf.holds(self, number: Int, block: Block) -> Bool {
   any drawing in @drawings { drawing.number == number and drawing.block == block }
 }
 
+pub spec fn Shelf.has(self, number: Int) -> Bool {
+  any drawing in @drawings { drawing.number == number }
+}
+
+// Every other drawing is just as it was, except that a new one may have pushed out the tenth.
+pub spec fn Shelf.only_differs_in(self, changed: Int?, before: Shelf) -> Bool {
+  (every drawing in @drawings {
+    before.drawings.has(drawing) or drawing.number == changed or drawing.number > before.last_number
+  })
+    and (every place, drawing in before.drawings {
+      @drawings.has(drawing)
+        or drawing.number == changed
+        or (place == 9 and @has(before.last_number + 1))
+    })
+}
+
 pub fn Shelf.block_of(self, number: Int) -> Block? {
-  claim if result is some(block) {
-    @holds(number, block)
-  } else {
-    every drawing in @drawings { drawing.number != number }
-  }
+  claim if result is some(block) { @holds(number, block) } else { not @has(number) }
 
   @drawings.first_where(drawing => drawing.number == number)?.block
 }
@@ -37,6 +49,7 @@ pub fn Shelf.block_of(self, number: Int) -> Block? {
 // Keeps a block in place of the drawing that has this number, or else as a new one. Returns its
 // number, which is none if it has been erased to nothing.
 pub fn Shelf.keep(edit self, number: Int?, block: Block) -> Int? {
+  proved require if number is some(kept) { @has(kept) }
   spec others = (old @drawings).filter(drawing => drawing.number != number)
 
   claim if block.is_empty() {
@@ -48,6 +61,8 @@ pub fn Shelf.keep(edit self, number: Int?, block: Block) -> Int? {
       and @drawings[0].block == block
       and @drawings[1..] == others[..min(others.size, 9)]
   }
+
+  claim @only_differs_in(number, old self)
 
   changed = (@drawings.first()?.changed else 0) + 1
   if block.is_empty() {

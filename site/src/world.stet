@@ -6,6 +6,7 @@ import ./designs { Design, next_after }
 import ./grid { cell_count }
 import ./landscape { Landscape }
 import ./rain { Rain }
+import ./shelf { Shelf }
 import ./tools { Stroke }
 import ./wear
 import ./wind { Wind }
@@ -22,15 +23,18 @@ const gust_speed: F32 = 95
 // `block` is the landscape's block as it was drawn, and `is_fresh` is true until the weather starts
 // on it. `revision` changes whenever the rock may have, so that the page knows when to copy it to
 // the GPU. When a ready-made block has worn away, a sandstorm thickens until `storm` is 1, and its
-// `successor` is there when that clears.
+// `successor` is there when that clears. If the block is on the viewer's shelf, `drawing` is its
+// number.
 pub type World {
   pub readonly land: Landscape,
   pub readonly wind: Wind = Wind(),
   pub readonly rain: Rain = Rain(),
   pub readonly revision: Int = 0,
   pub readonly storm: F32 = 0,
+  pub readonly shelf: Shelf = Shelf(),
   block: Block,
   successor: Design? = none,
+  drawing: Int? = none,
   blocks_shown: u16 = 0,
   is_fresh: Bool = true,
   steps: Int = 0,
@@ -40,6 +44,10 @@ pub type World {
   claim @land.original == @block.grains.sum() and @land.rock.stones == @block.stones
   // A fresh block is whole, cell for cell.
   claim if @is_fresh { @land.rock.is_all_of(@block) and @land.sand.total() == 0 }
+  // A drawing is on the shelf just as it was drawn, and is never swapped for the next block.
+  claim if @drawing is some(number) { @shelf.holds(number, @block) and @successor is none }
+  // Only the viewer changes what's on the shelf.
+  claim every pub method except [respond] { @shelf == old @shelf }
 
 pub fn World.new(block: Block) -> World {
   claim result.has_just_started() and result.block == block
@@ -57,21 +65,29 @@ fn World.time(self) -> F32 { F32(@steps) * step_seconds }
 
 pub fn World.light(self) -> Daylight { Daylight.at(@time()) }
 
-pub type Request = show(Design) | start_again
+pub type Request = show(Design) | bring_back(number: Int) | start_again
 
 // Takes all that the viewer has done since the last frame. The strokes go first, so that those made
 // before a block was asked for don't land on it.
 pub fn World.respond(edit self, strokes: [Stroke], request: Request?) {
-  claim if request is not none { @has_just_started() }
-  claim if request is some(:show(design)) {
-    @block == design.block(@blocks_shown)
-  } else {
-    @keeps_block_of(old self) or (strokes.any(stroke => stroke.tool.draws) and @was_just_drawn())
+  spec has_drawn = strokes.any(stroke => stroke.tool.draws)
+
+  claim match request {
+    some(:show(design)) => @has_just_started() and @block == design.block(@blocks_shown)
+    some(:bring_back(number)) if @shelf.has(number) => @was_just_drawn() and @drawing == number
+    else => @keeps_block_of(old self) or (has_drawn and @was_just_drawn())
   }
+
+  claim if request is some(:start_again) { @has_just_started() }
+
+  // Only drawing changes a drawing, and only the one that's there and fresh.
+  claim has_drawn or @shelf == old @shelf
+  claim @shelf.only_differs_in(old @fresh_drawing(), old @shelf)
 
   @apply(strokes)
   match request {
     some(:show(design)) => @show(design)
+    some(:bring_back(number)) => @bring_back(number)
     some(:start_again) => @start_again()
     none => {}
   }
@@ -82,7 +98,13 @@ fn World.apply(edit self, strokes: [Stroke]) {
   claim @keeps_block_of(old self)
     or (strokes.any(stroke => stroke.tool.draws) and @was_just_drawn())
 
+  claim strokes.any(stroke => stroke.tool.draws) or @shelf == old @shelf
+  claim @shelf.only_differs_in(old @fresh_drawing(), old @shelf)
+
   for stroke in strokes {
+    invariant identical(@shelf, old @shelf)
+    invariant @fresh_drawing() is none or @fresh_drawing() == old @fresh_drawing()
+
     match stroke.tool {
       :wind => @blow(stroke)
       :rain => @rain.pour(stroke.to)
@@ -103,19 +125,27 @@ fn World.show(edit self, design: Design) {
   (@successor, @storm) = (next_after(design), 1)
 }
 
+// A stroke in the same frame may have taken the drawing off the shelf, and then nothing happens.
+fn World.bring_back(edit self, number: Int) {
+  block = @shelf.block_of(number) else return
+  (@successor, @storm) = (none, 1)
+  @start(block, drawing: number)
+}
+
 // Puts the block back as it was drawn.
 fn World.start_again(edit self) {
   claim @has_just_started() and @keeps_block_of(old self)
 
-  @start(@block)
+  @start(@block, drawing: @drawing)
 }
 
 // Every block starts here, dry and clear of earlier weather.
-fn World.start(edit self, take block: Block) {
-  claim @has_just_started() and @block == block
+fn World.start(edit self, take block: Block, drawing: Int? = none) {
+  proved require if drawing is some(number) { @shelf.holds(number, block) and @successor is none }
+  claim @has_just_started() and @block == block and @drawing == drawing
 
   (@land, @is_fresh) = (Landscape(block, similar: @land.load), true)
-  @block = block
+  (@block, @drawing) = (block, drawing)
   @rain = Rain()
   @wind.drop_gusts()
   @revision += 1
@@ -129,10 +159,13 @@ spec fn World.has_just_started(self) -> Bool {
     and every cell in 0..cell_count { @rain.wetness[cell] == 0 and @rain.viewer_wetness[cell] == 0 }
 }
 
-spec fn World.was_just_drawn(self) -> Bool { @has_just_started() and @successor is none }
+// Whatever the viewer draws is on the shelf, unless there's nothing left of it.
+spec fn World.was_just_drawn(self) -> Bool {
+  @has_just_started() and @successor is none and (@drawing is none) == @block.is_empty()
+}
 
 spec fn World.keeps_block_of(self, before: World) -> Bool {
-  @block == before.block and @successor == before.successor
+  @block == before.block and @successor == before.successor and @drawing == before.drawing
 }
 
 // Drawing on weathered rock starts a new block from what's still standing.
@@ -144,12 +177,24 @@ fn World.block_to_draw_on(self) -> Block {
   }
 }
 
+// The drawing that a stroke would change. If there's none, it begins a new one.
+fn World.fresh_drawing(self) -> Int? {
+  if @is_fresh { @drawing } else { none }
+}
+
 fn World.draw(edit self, strokes: [Stroke]) {
   spec was = old @land.rock
 
   // Only a stroke that changes the rock costs the viewer the block that they had.
   claim identical(self, old self)
     or (@was_just_drawn() and not @block.has_same_rock(old @block_to_draw_on()))
+
+  // It changes a fresh drawing, or else begins one with the next number.
+  claim identical(self, old self)
+    or @block.is_empty()
+    or @drawing == (old @fresh_drawing() else old @shelf.last_number + 1)
+
+  claim @shelf.only_differs_in(old @fresh_drawing(), old @shelf)
 
   // Away from the strokes, no standing grain is lost and no weathered one comes back.
   claim identical(self, old self) or every cell in 0..cell_count {
@@ -162,8 +207,10 @@ fn World.draw(edit self, strokes: [Stroke]) {
   var drawn = @block_to_draw_on()
   for stroke in strokes { stroke.draw_on(edit drawn) }
   if drawn.has_same_rock(@block_to_draw_on()) { return }
-  @start(drawn)
-  @successor = none
+  changed = @fresh_drawing()
+  (@successor, @drawing) = (none, none)
+  number = @shelf.keep(changed, drawn)
+  @start(drawn, drawing: number)
 }
 
 fn World.chisel(edit self, stroke: Stroke) {

@@ -463,3 +463,128 @@ test "a fresh Arch still stands with one leg cut through" {
   run(edit world, 5, :calm)
   expect world.land.tally().standing == standing and world.land.rock.standing[cell(60, 30)] > 0
 }
+
+fn listed(world: World) -> List<Int> { world.shelf.drawings.map(drawing => drawing.number) }
+
+test "a drawing changes while it's fresh, and a stroke on its remains begins another" {
+  set_time_limit(2m)
+  var world = World(Block {})
+  for (tool, at) in [
+    (Tool.stone, vec2(100, 8)),
+    (Tool.cap, vec2(100, 20)),
+    (Tool.seam, vec2(96, 6)),
+    (Tool.crack, vec2(104, 6)),
+    (Tool.stone, vec2(180, 80)),
+  ] {
+    dab(edit world, tool, at)
+    world.step(:drawing)
+  }
+
+  first = copy world.block
+  expect listed(world) == [1] and world.land.rock.fallen.sum() > 0
+
+  dab(edit world, :chisel, vec2(108, 8))
+  run(edit world, 3, :breezy)
+  dab(edit world, :seam, vec2(100, 20))
+  expect listed(world) == [2, 1] and world.shelf.block_of(1) == first
+
+  second = copy world.block
+  run(edit world, 1, :breezy)
+  dab(edit world, :seam, vec2(30, 110))
+  world.start_again()
+  expect listed(world) == [2, 1] and world.shelf.block_of(2) == second
+
+  dab(edit world, :stone, vec2(40, 5))
+  expect listed(world) == [2, 1]
+    and world.shelf.block_of(2) == world.block
+    and world.block != second
+
+  dab(edit world, :rain, vec2(100, 20))
+  run(edit world, 2, :breezy)
+  world.respond([], :bring_back(1))
+  expect listed(world) == [2, 1] and world.block == first and world.land.rock.wear.sum() == 0
+  expect world.rain.wetness.sum() == 0 and world.land.sand.loose() == 0
+}
+
+test "a drawing that's brought back is never swapped for the next block" {
+  var world = World(sandstone([cell(9, 0)]))
+  dab(edit world, :seam, vec2(9, 0))
+  world.show(:arch)
+  world.respond([], :bring_back(1))
+  run(edit world, 8, :breezy)
+  expect world.storm == 0 and world.land.original == 16
+}
+
+test "a stroke in the same frame as picking a drawing is kept, and doesn't land on another" {
+  var world = World(Block {})
+  dab(edit world, :stone, vec2(50, 5))
+  first = copy world.block
+  world.show(:bare)
+  dab(edit world, :stone, vec2(100, 5))
+
+  picked = each(1, 2)
+  world.respond([Stroke { tool: :cap, from: vec2(200, 5), to: vec2(200, 5) }], :bring_back(picked))
+  expect world.shelf.block_of(1) == first and world.block == world.shelf.block_of(picked)
+  expect world.shelf.block_of(2)?.grains[cell(200, 5)] == 16
+}
+
+// Three places on the ground, where one dab lays a few cells of rock and another erases them.
+type Pebble = left | middle | right
+type Number = Int where 1 <= it <= 14
+type Move = lay(Pebble) | erase(Pebble) | weather | again | bare | pick(Number)
+
+test "the list of drawings agrees with a plain one" (moves: List<Move>, starts_full: Bool) {
+  set_time_limit(5m)
+  var world = World(Block {})
+  var kept = List<(Int, Set<Pebble>)>(), made = 0
+  var shown = Set<Pebble>(), current: Int? = none, is_fresh = true
+  ten = List.filled_by(if starts_full { 20 } else { 0 }, k => [Move.lay(:left), :bare][k % 2])
+  for move in ten + moves.first_items(12) {
+    before = copy shown
+    match move {
+      :lay(pebble) => {
+        dab(edit world, :cap, vec2(F32(60 + 60 * Int(pebble)), -6))
+        shown.add(pebble)
+      }
+      :erase(pebble) => {
+        dab(edit world, :erase, vec2(F32(60 + 60 * Int(pebble)), 0))
+        shown.swap_remove(pebble)
+      }
+      :weather => {
+        world.step(:calm)
+        is_fresh = false
+      }
+      :again => {
+        world.respond([], :start_again)
+        is_fresh = true
+      }
+      :bare => {
+        world.start(Block {})
+        (shown, current, is_fresh) = (Set(), none, true)
+      }
+      :pick(number) => {
+        world.respond([], :bring_back(number))
+        if kept.first_where(entry => entry.0 == number) is some((_, pebbles)) {
+          (shown, current, is_fresh) = (pebbles, number, true)
+        }
+      }
+    }
+
+    if move is :lay(_) | :erase(_) and shown != before {
+      if not is_fresh { current = none }
+      kept.retain(entry => entry.0 != current)
+      if current is none and not shown.is_empty() { made += 1 }
+      current = if shown.is_empty() { none } else { current else made }
+      if current is some(number) { kept.insert(0, (number, shown)) }
+      if kept.size > 10 { _ = kept.pop() }
+      is_fresh = true
+    }
+
+    expect world.shelf.drawings.map(drawing => (drawing.number, pebbles_in(drawing.block))) == kept
+    expect pebbles_in(world.block) == shown
+  }
+}
+
+fn pebbles_in(block: Block) -> Set<Pebble> {
+  Set.of(Pebble.all.filter(pebble => block.grains[cell(60 + 60 * Int(pebble), 0)] > 0))
+}
