@@ -28,6 +28,7 @@ with Frames = BrowserFrames {}
 var screen: HTMLCanvasElement? = none
 var has_gpu: Bool? = none
 var tally = Tally { standing: 0, loose: 0, departed: 0 }
+var drawings = List<Int>()
 
 // A browser may take its GPU away, as after a long sleep, and then have none for a while.
 task find_gpu {
@@ -58,6 +59,7 @@ task play {
     }
 
     cliff.respond(strokes, controls.take_request())
+    @drawings = cliff.shelf.numbers()
 
     // Steps are all the same length. A hidden tab gets no frames, so the gap is limited.
     unspent = min(unspent + seconds, 4.25 * step_seconds)
@@ -96,7 +98,7 @@ view Page() {
     if @has_gpu == false {
       <p class="no-gpu">"This page needs WebGPU."</p>
     } else {
-      <controls.Header tally={@tally}/>
+      <controls.Header tally={@tally} drawings={@drawings}/>
       <controls.Toolbar/>
     }
     <tooltips.Tooltips/>

@@ -1,4 +1,4 @@
-import test_tabs { BrowserTab, TestColor, css, open_blank_tab, open_tab, wait }
+import test_tabs { BrowserTab, TestColor, css, open_blank_tab, open_tab, role, wait }
 import ./designs { Design }
 import ./tools { Tool }
 
@@ -500,4 +500,92 @@ test "a stroke in the same frame as Again or New block doesn't land on the block
   wait(3s)
   all = Design.arch.block(if is_again { 0 } else { 1 }).grains.sum()
   expect ledger(tab) == [all, 0, 0, all]
+}
+
+fn pick(tab: BrowserTab, block: Str) {
+  tab.click("New block")
+  tab.click(block)
+}
+
+// The numbers of the drawings that New block lists, which have to follow the ready-made blocks.
+fn listed(tab: BrowserTab) -> List<Int> {
+  tab.click("New block")
+  labels = tab.texts(role(:menuitem))
+  tab.press("escape")
+  expect labels[..Design.all.size] == Design.all.map(design => Text(design.label))
+  labels[Design.all.size..].map(label => {
+    label.strip_prefix("Drawing ")?.to_int() else panic("not a drawing")
+  })
+}
+
+fn dab(tab: BrowserTab, x: F64, y: F64) {
+  point_at(tab, x, y)
+  tab.pointer_down()
+  tab.pointer_up()
+}
+
+// Makes a drawing of one dab on bare ground, and returns how many grains it has.
+fn draw_mound(tab: BrowserTab, height: Int) -> ignorable Int {
+  pick(tab, "Bare ground")
+  dab(tab, 128, F64(height))
+  wait(50ms)
+  ledger(tab)[3]
+}
+
+test "New block lists the drawings, and picking one leaves the tool as it was" {
+  set_time_limit(20m)
+  tab = open_world()
+  tab.click("Breeze")
+  expect listed(tab) == []
+  (first, second) = (draw_mound(tab, 2), draw_mound(tab, 6))
+  expect listed(tab) == [2, 1] and first < second
+
+  tab.click("Rain")
+  pick(tab, "Drawing 1")
+  wait(100ms)
+  expect ledger(tab) == [first, 0, 0, first] and listed(tab) == [2, 1]
+  expect tab.texts(css(".toolbar [aria-pressed=true]")) == ["Rain"]
+}
+
+test "all ten drawings can be reached by keyboard, and on a phone either way up" {
+  set_time_limit(20m)
+  tab = open_world()
+  grains = List.filled_by(10, height => draw_mound(tab, height))
+
+  // The list opens on the Arch, and six ready-made blocks come before Drawing 10.
+  tab.press_in("New block", "enter")
+  for number in [0, 0, 0, 0, 0, 10, 9, 8, 7, 6, 5, 4, 3, 2, 1] {
+    tab.press("down")
+    expect number == 0 or tab.is_focused("Drawing {number}")
+  }
+
+  tab.press("enter")
+  wait(100ms)
+  expect ledger(tab)[3] == grains[0]
+
+  for (across, down, number) in [(390, 800, 2), (700, 340, 1)] {
+    tab.resize(across, down)
+    tab.tap("New block")
+    menu = tab.bounding_box(role(:menu))
+    expect menu.x >= 0 and menu.x + menu.width <= F64(across)
+    expect menu.y >= 0 and menu.y + menu.height <= F64(down)
+
+    tab.scroll_by(role(:menu), 0, 1000)
+    item = tab.bounding_box("Drawing {number}")
+    expect item.y >= menu.y and item.y + item.height <= menu.y + menu.height
+    tab.tap("Drawing {number}")
+    wait(100ms)
+    expect ledger(tab)[3] == grains[number - 1]
+  }
+}
+
+test "typing a drawing's name in the list doesn't pick the tool that has its number" {
+  set_time_limit(20m)
+  tab = open_world()
+  for height in 0..2 { draw_mound(tab, height) }
+  tab.press_in("New block", "enter")
+  for key in ["d", "r", "a", "w", "i", "n", "g", "space", "1"] { tab.press(key) }
+  expect tab.is_focused("Drawing 1")
+  tab.press("enter")
+  expect tab.texts(css(".toolbar [aria-pressed=true]")) == ["Stone"]
 }

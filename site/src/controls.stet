@@ -42,7 +42,8 @@ table icon_of(choice: Tool) -> icons.Drawing {
   :erase  => icons.eraser
 }
 
-pub view Header(tally: Tally) {
+// `drawings` has the numbers of the viewer's own.
+pub view Header(tally: Tally, drawings: [Int]) {
   <header>
     <div class="title">
       <h1>"Weathering an Arch"</h1>
@@ -53,6 +54,12 @@ pub view Header(tally: Tally) {
         view label() { <Icon name={icons.box}/> "New block" }
         for design in Design.all {
           <menus.MenuItem on.click={choose(design)}>{design.label}</menus.MenuItem>
+        }
+        if not drawings.is_empty() { <hr/> }
+        for number in drawings {
+          <menus.MenuItem on.click={@request = :bring_back(number)}>
+            "Drawing {number}"
+          </menus.MenuItem>
         }
       </menus.Menu>
       <button

@@ -20,6 +20,8 @@ pub type Shelf { pub readonly drawings: List<Drawing> = [], pub readonly last_nu
 
 pub fn Shelf.new() -> Shelf { Shelf {} }
 
+pub fn Shelf.numbers(self) -> List<Int> { @drawings.map(drawing => drawing.number) }
+
 pub spec fn Shelf.holds(self, number: Int, block: Block) -> Bool {
   any drawing in @drawings { drawing.number == number and drawing.block == block }
 }

@@ -464,8 +464,6 @@ test "a fresh Arch still stands with one leg cut through" {
   expect world.land.tally().standing == standing and world.land.rock.standing[cell(60, 30)] > 0
 }
 
-fn listed(world: World) -> List<Int> { world.shelf.drawings.map(drawing => drawing.number) }
-
 test "a drawing changes while it's fresh, and a stroke on its remains begins another" {
   set_time_limit(2m)
   var world = World(Block {})
@@ -481,28 +479,30 @@ test "a drawing changes while it's fresh, and a stroke on its remains begins ano
   }
 
   first = copy world.block
-  expect listed(world) == [1] and world.land.rock.fallen.sum() > 0
+  expect world.shelf.numbers() == [1] and world.land.rock.fallen.sum() > 0
 
   dab(edit world, :chisel, vec2(108, 8))
   run(edit world, 3, :breezy)
   dab(edit world, :seam, vec2(100, 20))
-  expect listed(world) == [2, 1] and world.shelf.block_of(1) == first
+  expect world.shelf.numbers() == [2, 1] and world.shelf.block_of(1) == first
 
   second = copy world.block
   run(edit world, 1, :breezy)
   dab(edit world, :seam, vec2(30, 110))
   world.start_again()
-  expect listed(world) == [2, 1] and world.shelf.block_of(2) == second
+  expect world.shelf.numbers() == [2, 1] and world.shelf.block_of(2) == second
 
   dab(edit world, :stone, vec2(40, 5))
-  expect listed(world) == [2, 1]
+  expect world.shelf.numbers() == [2, 1]
     and world.shelf.block_of(2) == world.block
     and world.block != second
 
   dab(edit world, :rain, vec2(100, 20))
   run(edit world, 2, :breezy)
   world.respond([], :bring_back(1))
-  expect listed(world) == [2, 1] and world.block == first and world.land.rock.wear.sum() == 0
+  expect world.shelf.numbers() == [2, 1]
+    and world.block == first
+    and world.land.rock.wear.sum() == 0
   expect world.rain.wetness.sum() == 0 and world.land.sand.loose() == 0
 }
 
