@@ -25,6 +25,7 @@ h1 { margin: 0; font: 400 1.2rem/1.3 Georgia, "Times New Roman", serif; letter-s
 .ledger dd { margin: 0; font-variant-numeric: tabular-nums; }
 
 .hint { margin: 0; text-align: center; text-shadow: 0 1px 3px #2a1206, 0 0 12px #2a1206; }
+.unkept { margin: 0; padding: 0.2rem 0.7rem; border-radius: 12px; color: #f6d3a4; background: #24140cc0; }
 .keys { display: none; }
 canvas:focus-visible ~ footer .keys { display: block; }
 .toolbar { display: flex; flex-wrap: wrap; justify-content: center; gap: 0.5rem; }

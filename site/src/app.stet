@@ -4,6 +4,7 @@ import gpu
 import graphics
 import widgets/tooltips
 import ./controls
+import ./keeping
 import ./landscape { Tally }
 import ./pointer
 import ./scene { Cursor, Upload }
@@ -58,7 +59,14 @@ task play {
       continue
     }
 
+    // A tab can miss the news of another's drawing, so it always looks before it draws.
+    is_drawing = strokes.any(stroke => stroke.tool.draws)
+    if (is_drawing or keeping.may_have_changed) and keeping.load() is some(shelf) {
+      cliff.restock(shelf)
+    }
+
     cliff.respond(strokes, controls.take_request())
+    if is_drawing { keeping.save(cliff.shelf) }
     @drawings = cliff.shelf.numbers()
 
     // Steps are all the same length. A hidden tab gets no frames, so the gap is limited.

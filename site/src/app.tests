@@ -1,5 +1,9 @@
 import test_tabs { BrowserTab, TestColor, css, open_blank_tab, open_tab, role, wait }
+import ./block { Block }
 import ./designs { Design }
+import ./drawing_text
+import ./shelf { Drawing }
+import ./sketch { cell, rectangle }
 import ./tools { Tool }
 
 with test_tabs
@@ -588,4 +592,178 @@ test "typing a drawing's name in the list doesn't pick the tool that has its num
   expect tab.is_focused("Drawing 1")
   tab.press("enter")
   expect tab.texts(css(".toolbar [aria-pressed=true]")) == ["Stone"]
+}
+
+fn reload(tab: BrowserTab) {
+  tab.reload()
+  tab.set_gpu_drawing(false)
+  wait(50ms)
+}
+
+fn stored_block(tab: BrowserTab, number: Int) -> Block {
+  text = tab.stored(:unsent, "drawing/{number}") else panic("it isn't stored")
+  drawing_text.read(number, text)?.block else panic("it's damaged")
+}
+
+test "a drawing outlasts the weather, a reload and a dab on its remains" {
+  set_time_limit(20m)
+  tab = open_world()
+  pick(tab, "Bare ground")
+  for (tool, from, to) in [
+    ("Stone", (100.0, 5.0), (100.0, 40.0)),
+    ("Cap", (95.0, 48.0), (105.0, 48.0)),
+    ("Seam", (85.0, 25.0), (95.0, 25.0)),
+    ("Crack", (104.0, 5.0), (104.0, 15.0)),
+    ("Stone", (180.0, 70.0), (180.0, 70.0)),
+  ] {
+    tab.click(tool)
+    drag(tab, from, to)
+  }
+
+  wait(100ms)
+  (drawn, as_drawn) = (stored_block(tab, 1), ledger(tab))
+  expect [cell(100, 35), cell(100, 48), cell(92, 25), cell(104, 10)].map(at => drawn.stones[at])
+    == [:sandstone, :caprock, :seam, :crack]
+  expect drawn.grains[cell(180, 70)] == 16 and drawn.grains.sum() == as_drawn[3]
+
+  tab.click("Wind")
+  let_pass(tab, 30s)
+  expect ledger(tab)[0] < as_drawn[0]
+  reload(tab)
+  expect ledger(tab)[3] == Design.arch.block(0).grains.sum() and listed(tab) == [1]
+  expect tab.browser_messages() == [] and not tab.is_visible(css(".unkept"))
+
+  // The only loose grains are those of the piece in midair.
+  tab.click("Stone")
+  pick(tab, "Drawing 1")
+  let_pass(tab, 1500ms)
+  look(tab)
+  expect ledger(tab) == as_drawn and is_red_rock(color_at(tab, 180, 70))
+
+  tab.click("Wind")
+  let_pass(tab, 3s)
+  tab.click("Seam")
+  dab(tab, 100, 35)
+  expect listed(tab) == [2, 1] and stored_block(tab, 1) == drawn
+
+  second = stored_block(tab, 2)
+  tab.click("Wind")
+  let_pass(tab, 3s)
+  for label in ["Stone", "Again"] { tab.click(label) }
+  dab(tab, 40, 5)
+  third = stored_block(tab, 2)
+  expect listed(tab) == [2, 1] and third.grains[cell(40, 5)] == 16
+  expect rectangle(60, 0, 190, 120).all(at => third.grains[at] == second.grains[at])
+
+  tab.click("Wind")
+  tab.click("Seam")
+  dab(tab, 220, 60)
+  expect listed(tab) == [2, 1] and stored_block(tab, 2) == third and stored_block(tab, 1) == drawn
+}
+
+test "ten drawings are kept, and the number of one that's erased isn't used again" {
+  set_time_limit(20m)
+  tab = open_world()
+  for height in 0..10 { draw_mound(tab, height) }
+  pick(tab, "Drawing 1")
+  dab(tab, 60, 5)
+  draw_mound(tab, -9)
+  expect listed(tab) == [11, 1, 10, 9, 8, 7, 6, 5, 4, 3]
+  reload(tab)
+  expect listed(tab) == [11, 1, 10, 9, 8, 7, 6, 5, 4, 3]
+
+  tab.click("Erase")
+  pick(tab, "Drawing 11")
+  drag(tab, (110, 1), (146, 1))
+  expect listed(tab) == [1, 10, 9, 8, 7, 6, 5, 4, 3]
+  if each(false, true) { reload(tab) }
+  draw_mound(tab, 0)
+  expect listed(tab) == [12, 1, 10, 9, 8, 7, 6, 5, 4, 3]
+  expect tab.stored_keys(:unsent).count(key => key.starts_with("drawing/")) == 10
+}
+
+test "a damaged drawing is left out, and the other still opens" {
+  set_time_limit(20m)
+  tab = open_world()
+  first = draw_mound(tab, 2)
+  draw_mound(tab, 6)
+  text = tab.stored(:unsent, "drawing/2") else panic("it isn't stored")
+  tab.store(:unsent, "drawing/2", text[..text.size / 2], is_heard: false)
+  reload(tab)
+  wait(1s)
+  expect listed(tab) == [1]
+
+  pick(tab, "Drawing 1")
+  wait(100ms)
+  expect ledger(tab)[3] == first
+  draw_mound(tab, 4)
+  expect listed(tab) == [3, 1]
+}
+
+test "drawings that the browser refuses last until the page is closed, and the page says so" {
+  set_time_limit(20m)
+  tab = open_world()
+  tab.set_storage_full(true)
+  expect not tab.is_visible(css(".unkept"))
+  grains = draw_mound(tab, 2)
+  pick(tab, "Arch")
+  expect tab.texts(css(".unkept")) == ["Not saved: drawings won't outlast this page."]
+
+  pick(tab, "Drawing 1")
+  wait(100ms)
+  expect ledger(tab) == [grains, 0, 0, grains]
+
+  // If there's room later, the next stroke saves them all.
+  has_room = each(false, true)
+  tab.set_storage_full(not has_room)
+  draw_mound(tab, 4)
+  expect listed(tab) == [2, 1] and tab.is_visible(css(".unkept")) != has_room
+  reload(tab)
+  expect listed(tab).size == (if has_room { 2 } else { 0 })
+}
+
+test "an eleventh drawing that the browser refuses doesn't cost a kept one" {
+  set_time_limit(20m)
+  tab = open_world()
+  for height in 0..10 { draw_mound(tab, height) }
+  tab.set_storage_full(true)
+  draw_mound(tab, 10)
+  expect listed(tab) == [11, 10, 9, 8, 7, 6, 5, 4, 3, 2]
+  reload(tab)
+  expect listed(tab) == [10, 9, 8, 7, 6, 5, 4, 3, 2, 1]
+}
+
+test "two tabs share the drawings, and neither overwrites the other's strokes" {
+  set_time_limit(20m)
+  (one, other) = (open_world(), open_world())
+  draw_mound(one, 2)
+  expect listed(other) == [1]
+  draw_mound(other, 6)
+  expect listed(one) == [2, 1]
+
+  // Both have Drawing 1 open, and the second to draw on it gets a new one.
+  pick(other, "Drawing 1")
+  dab(one, 60, 5)
+  dab(other, 200, 5)
+  expect listed(one) == [3, 1, 2] and listed(other) == [3, 1, 2]
+  places = [cell(60, 5), cell(128, 2), cell(200, 5)]
+  expect places.map(at => stored_block(one, 1).grains[at]) == [16, 16, 0]
+  expect places.map(at => stored_block(one, 3).grains[at]) == [0, 16, 16]
+}
+
+test "a drawing that this tab never heard of isn't overwritten, even by one that had to wait" {
+  set_time_limit(20m)
+  tab = open_world()
+  had_to_wait = each(false, true)
+  if had_to_wait {
+    tab.set_storage_full(true)
+    draw_mound(tab, 2)
+    tab.set_storage_full(false)
+  }
+
+  theirs = Drawing { number: 1, changed: 1, block: Design.hoodoos.block(0) }
+  tab.store(:unsent, "drawing/1", drawing_text.write(theirs), is_heard: false)
+  draw_mound(tab, 4)
+  expect listed(tab) == [2, 1] and stored_block(tab, 1) == theirs.block
+  expect tab.is_visible(css(".unkept")) == had_to_wait
 }

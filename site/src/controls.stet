@@ -3,6 +3,7 @@ import icons { Icon }
 import widgets/menus
 import widgets/shortcuts { Command }
 import ./designs { Design }
+import ./keeping
 import ./landscape { Tally }
 import ./ledger
 import ./tools { Tool }
@@ -95,6 +96,9 @@ view Switch(label: Str, tip: Str, icon: icons.Drawing, edit is_on: Bool) {
 
 pub view Toolbar() {
   <footer>
+    if keeping.is_refused {
+      <p class="unkept" role="alert">"Not saved: drawings won't outlast this page."</p>
+    }
     <p class="hint" role="status">
       {@tool.hint} if @tool.draws { " The weather waits until you pick Wind, Rain or Chisel." }
       <span class="keys">"Aim with the arrow keys, or faster with Shift, and hold Space."</span>

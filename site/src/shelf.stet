@@ -20,6 +20,19 @@ pub type Shelf { pub readonly drawings: List<Drawing> = [], pub readonly last_nu
 
 pub fn Shelf.new() -> Shelf { Shelf {} }
 
+// The ten of these that were changed last.
+pub fn Shelf.of(drawings: [Drawing], last_number: Int) -> Shelf {
+  claim result.last_number >= last_number
+  claim every drawing in result.drawings { drawings.has(drawing) }
+
+  var shelf = Shelf { last_number }
+  for drawing in drawings.sorted_by(drawing => drawing.changed) {
+    if not drawing.block.is_empty() { shelf.put_first(drawing) }
+  }
+
+  shelf
+}
+
 pub fn Shelf.numbers(self) -> List<Int> { @drawings.map(drawing => drawing.number) }
 
 pub spec fn Shelf.holds(self, number: Int, block: Block) -> Bool {

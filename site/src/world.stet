@@ -46,8 +46,8 @@ pub type World {
   claim if @is_fresh { @land.rock.is_all_of(@block) and @land.sand.total() == 0 }
   // A drawing is on the shelf just as it was drawn, and is never swapped for the next block.
   claim if @drawing is some(number) { @shelf.holds(number, @block) and @successor is none }
-  // Only the viewer changes what's on the shelf.
-  claim every pub method except [respond] { @shelf == old @shelf }
+  // Only the viewer changes what's on the shelf, here or in another tab.
+  claim every pub method except [respond, restock] { @shelf == old @shelf }
 
 pub fn World.new(block: Block) -> World {
   claim result.has_just_started() and result.block == block
@@ -64,6 +64,15 @@ pub fn World.of(design: Design) -> World {
 fn World.time(self) -> F32 { F32(@steps) * step_seconds }
 
 pub fn World.light(self) -> Daylight { Daylight.at(@time()) }
+
+// Takes the shelf as the browser has it. If another tab has changed the drawing that's here, a
+// stroke on this copy begins a new one, so that neither tab's strokes are lost.
+pub fn World.restock(edit self, take shelf: Shelf) {
+  claim @shelf == shelf and @block == old @block and identical(@land, old @land)
+
+  if @drawing is some(number) and shelf.block_of(number) != @block { @drawing = none }
+  @shelf = shelf
+}
 
 pub type Request = show(Design) | bring_back(number: Int) | start_again
 
