@@ -44,6 +44,20 @@ task find_gpu {
   }
 }
 
+// It's none if the page is hidden or closed first, since there may then be no next frame.
+fn next_frame() -> F64? {
+  await race(
+    () => {
+      :ok(now) = await Frames.next() else panic("the frames have stopped")
+      some(now)
+    },
+    () => {
+      await Window.wait_for(["pagehide", "visibilitychange"])
+      none
+    },
+  )
+}
+
 // The world doesn't live on the GPU, so it waits unharmed while there is none.
 task play {
   run while @screen is some(canvas)
@@ -51,8 +65,7 @@ task play {
   var cliff = World.of(:arch), upload: Upload? = none
   var last_frame = await Window.next_frame(), unspent = step_seconds / 4
   loop {
-    :ok(now) = await Frames.next() else panic("the frames have stopped")
-    seconds = (now - replace(edit last_frame, now)) / 1000
+    frame = await next_frame()
     strokes = pointer.take_strokes(controls.tool)
     if @has_gpu != true {
       upload = none
@@ -68,6 +81,9 @@ task play {
     cliff.respond(strokes, controls.take_request())
     if is_drawing { keeping.save(cliff.shelf) }
     @drawings = cliff.shelf.numbers()
+
+    now = frame else continue
+    seconds = (now - replace(edit last_frame, now)) / 1000
 
     // Steps are all the same length. A hidden tab gets no frames, so the gap is limited.
     unspent = min(unspent + seconds, 4.25 * step_seconds)

@@ -767,3 +767,22 @@ test "a drawing that this tab never heard of isn't overwritten, even by one that
   expect listed(tab) == [2, 1] and stored_block(tab, 1) == theirs.block
   expect tab.is_visible(css(".unkept")) == had_to_wait
 }
+
+test "a stroke is kept if the page is closed, reloaded or hidden before its next frame"
+    with Frames = SlowFrames {} {
+  set_time_limit(20m)
+  tab = open_world()
+  pick(tab, "Bare ground")
+  wait(300ms)
+
+  Frames.is_held = true
+  point_at(tab, 60, 5)
+  tab.pointer_down()
+  point_at(tab, 200, 5)
+  if each(true, false) { tab.pointer_up() }
+  expect tab.stored(:unsent, "drawing/1") is none
+  each(tab.close(), tab.reload(), tab.hide())
+
+  kept = stored_block(open_tab("/"), 1)
+  expect rectangle(60, 5, 140, 1).all(at => kept.grains[at] == 16)
+}
