@@ -66,7 +66,7 @@ task play {
   var last_frame = await Window.next_frame(), unspent = step_seconds / 4
   loop {
     frame = await next_frame()
-    strokes = pointer.take_strokes(controls.tool)
+    strokes = pointer.take_strokes()
     if @has_gpu != true {
       upload = none
       continue

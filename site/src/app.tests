@@ -786,3 +786,19 @@ test "a stroke is kept if the page is closed, reloaded or hidden before its next
   kept = stored_block(open_tab("/"), 1)
   expect rectangle(60, 5, 140, 1).all(at => kept.grains[at] == 16)
 }
+
+test "a stroke keeps its tool, though another is picked before the next frame"
+    with Frames = SlowFrames {} {
+  set_time_limit(20m)
+  tab = open_world()
+  (tool, next, begun) = each(("Stone", "Wind", 1), ("Chisel", "Stone", 0))
+  tab.click(tool)
+  wait(300ms)
+
+  Frames.is_held = true
+  drag(tab, (10, 50), (200, 50))
+  tab.click(next)
+  Frames.is_held = false
+  wait(300ms)
+  expect listed(tab).size == begun
+}

@@ -1,6 +1,7 @@
 // Follows the pointer over the canvas, and keeps its strokes until the next frame takes them. The
 // arrow keys move it too, and Space presses it.
 import shading { Vec2, vec2 }
+import ./controls
 import ./grid
 import ./scene
 import ./tools { Stroke, Tool }
@@ -13,6 +14,9 @@ type Presser = pointer(id: Int) | keyboard
 // Only the first to press is followed, or a second finger would draw a line across to it.
 var pressed_by: Presser? = none
 var moves: List<(Vec2, Vec2)> = []
+
+// The tool that was picked when the first of those moves was made.
+var tool = Tool.wind
 
 fn in_world(event: PointerEvent) -> Vec2 {
   size = vec2(F32(max(event.width, 1)), F32(max(event.height, 1)))
@@ -32,7 +36,11 @@ pub fn move(event: PointerEvent) {
 }
 
 fn move_to(to: Vec2) {
-  if @pressed_by is not none { @moves.push((@at else to, to)) }
+  if @pressed_by is not none {
+    if @moves.is_empty() { @tool = controls.tool }
+    @moves.push((@at else to, to))
+  }
+
   @at = to
 }
 
@@ -71,10 +79,7 @@ pub fn lift_space() {
 }
 
 // A pointer that's held still goes on making strokes where it is.
-pub fn take_strokes(tool: Tool) -> List<Stroke> {
-  if @moves.is_empty() and @pressed_by is not none and @at is some(held) {
-    @moves.push((held, held))
-  }
-
-  replace(edit @moves, []).map(((from, to)) => Stroke { tool, from, to })
+pub fn take_strokes() -> List<Stroke> {
+  if @moves.is_empty() and @at is some(held) { move_to(held) }
+  replace(edit @moves, []).map(((from, to)) => Stroke { tool: @tool, from, to })
 }
