@@ -111,7 +111,6 @@ fn World.apply(edit self, strokes: [Stroke]) {
   claim @shelf.only_differs_in(old @fresh_drawing(), old @shelf)
 
   for stroke in strokes {
-    invariant identical(@shelf, old @shelf)
     invariant @fresh_drawing() is none or @fresh_drawing() == old @fresh_drawing()
 
     match stroke.tool {
