@@ -221,7 +221,15 @@ fn World.draw(edit self, strokes: [Stroke]) {
   @start(drawn, drawing: number)
 }
 
+pub fn World.is_struck_by(self, stroke: Stroke) -> Bool {
+  stroke.cells().any(cell => @land.rock.standing[cell] > 0)
+}
+
 fn World.chisel(edit self, stroke: Stroke) {
+  claim old @is_struck_by(stroke) or identical(self, old self)
+
+  // Even working the loads out once more would change how the rock wears.
+  if not @is_struck_by(stroke) { return }
   @land.smash(stroke.cells())
   @is_fresh = false
   @revision += 1

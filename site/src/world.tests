@@ -47,6 +47,17 @@ test "a stroke that misses the rock doesn't lose the block as it was drawn" {
   expect world.land.rock.standing == gateway().grains
 }
 
+test "a chisel that takes no rock doesn't change how the block wears" {
+  var left_alone = World(gateway()), clicked = World(gateway())
+  for _ in 0..60 {
+    dab(edit clicked, :chisel, vec2(130, 90))
+    clicked.step(:breezy)
+    left_alone.step(:breezy)
+  }
+
+  expect clicked.land == left_alone.land
+}
+
 test "in a calm, rock only wears where the viewer blows" {
   var world = World(gateway())
   for _ in 0..4 {
