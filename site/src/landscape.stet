@@ -3,10 +3,10 @@ import ./block { Block }
 import ./collapse
 import ./exposure
 import ./grid { Cell, Layer, cell_count }
-import ./load { Load }
-import ./rock { Rock }
-import ./rubble { Crumb, Rubble, grains_in, times_crumbled, times_held }
-import ./sand { Sand }
+import ./load { Load, PackedLoad }
+import ./rock { PackedRock, Rock }
+import ./rubble { Crumb, PackedRubble, Rubble, grains_in, times_crumbled, times_held }
+import ./sand { PackedSand, Sand }
 import ./stone { Grains }
 import ./wind { Wind }
 
@@ -250,4 +250,44 @@ pub fn Landscape.is_leveled(self) -> Bool {
   }
 
   @rubble.boulders.is_empty()
+}
+
+// A landscape in little room. It shares whatever it can with the `earlier` one that it was given.
+pub type PackedLandscape {
+  pub readonly source: ProofOnly<Landscape>,
+  rock: PackedRock,
+  sand: PackedSand,
+  rubble: PackedRubble,
+  load: PackedLoad,
+  grains: Int,
+}
+  claim identical(@rock.source, @source.rock) and identical(@sand.source, @source.sand)
+  claim identical(@rubble.source, @source.rubble) and identical(@load.source, @source.load)
+  claim @grains == @source.original and (@load.whole is not none) == @source.is_load_stale
+
+pub fn Landscape.packed(self, earlier: read PackedLandscape?) -> PackedLandscape {
+  claim identical(result.source, self)
+
+  PackedLandscape {
+    source: proof_only(self),
+    rock: @rock.packed(earlier?.rock),
+    sand: @sand.packed(),
+    rubble: @rubble.packed(earlier?.rubble),
+    load: @load.packed(@is_load_stale, earlier?.load),
+    grains: @original,
+  }
+}
+
+pub fn PackedLandscape.unpacked(self) -> Landscape {
+  claim identical(result, @source)
+
+  standing = @rock.unpacked()
+  Landscape {
+    load: @load.unpacked(standing),
+    rock: standing,
+    sand: @sand.unpacked(),
+    rubble: @rubble.unpacked(),
+    original: @grains,
+    is_load_stale: @load.whole is not none,
+  }
 }

@@ -152,3 +152,16 @@ test "a pull of exactly 120 snaps a cell, and one grain less doesn't" {
   weather_for(edit land, 3, 0)
   expect land.tally().loose == (if short == 0 { 120 * neck } else { 0 })
 }
+
+test "a landscape that's packed comes back just as it was, though it shares with earlier ones" {
+  var land = Landscape(gateway()), kept = List<(PackedLandscape, Landscape)>()
+  for round in 0..12 {
+    if round == 4 { land.smash(grid.cells_near(vec2(104, 10), 5)) }
+    if round % 2 == 0 { land.update_load() }
+    kept.push((land.packed(kept.last()?.0), land))
+    weather_for(edit land, 2, 40)
+  }
+
+  expect land.rubble.boulders.size > 0 and land.sand.flying.size > 0 and land.sand.heaps.total() > 0
+  for (packed, as_it_was) in kept { expect packed.unpacked() == as_it_was }
+}

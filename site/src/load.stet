@@ -5,6 +5,7 @@
 // steers around cracks and hollows, and crowds into whatever is left beside them.
 import shading { Vec2, vec2 }
 import ./grid { Cell, Layer, cell_count, neighbors, width }
+import ./patch { Patch }
 import ./rock { Rock }
 import ./sag { Joints }
 import ./stone { Pull, Squeeze, crushing_squeeze, most_squeeze, snapping_pull }
@@ -165,4 +166,31 @@ fn Load.pass_weight_on(edit self, rock: Rock, joints: Joints) {
     @pulls[cell] = pull_of(shares[3] * per_share, rock.standing[cell])
     has_passed[cell] = true
   }
+}
+
+// All the rest follows from the sag and the rock. But once the rock has changed, the loads have to
+// be kept `whole`, which takes far more room.
+pub type PackedLoad {
+  pub readonly source: ProofOnly<Load>,
+  pub readonly whole: Load?,
+  sag: Patch<F64>,
+}
+  claim identical(@sag.source, @source.sag)
+  claim if @whole is some(load) { identical(load, @source) }
+
+pub fn Load.packed(self, is_stale: Bool, earlier: read PackedLoad?) -> PackedLoad {
+  claim identical(result.source, self) and (result.whole is not none) == is_stale
+
+  PackedLoad {
+    source: proof_only(self),
+    whole: if is_stale { self } else { none },
+    sag: Patch(@sag, earlier?.sag, (a, b) => a.bits() == b.bits()),
+  }
+}
+
+pub fn PackedLoad.unpacked(self, rock: Rock) -> Load {
+  proved require @whole is not none or @source.is_of(rock)
+  claim identical(result, @source)
+
+  @whole else Load.from_sag(@sag.unpacked(), rock, joints_of(rock))
 }

@@ -2,6 +2,7 @@
 import ./block { Block }
 import ./footing { drop_unconnected, is_connected }
 import ./grid { Cell, Layer, cell_count }
+import ./patch { Patch }
 import ./stone { Depth, Grains, Squeeze, Stone, grip }
 import ./wear { Dose, Wear }
 
@@ -113,4 +114,37 @@ pub fn Rock.crumble(edit self, cell: Cell) -> Depth {
   claim @total() + result == old @total()
 
   replace(edit @fallen[cell], 0)
+}
+
+pub type PackedRock {
+  pub readonly source: ProofOnly<Rock>,
+  standing: Patch<Depth>,
+  fallen: Patch<Depth>,
+  stones: Patch<Stone>,
+  wear: Patch<Int>,
+}
+  claim @standing.source == @source.standing and @fallen.source == @source.fallen
+  claim @stones.source == @source.stones and @wear.source == @source.wear
+
+pub fn Rock.packed(self, earlier: read PackedRock?) -> PackedRock {
+  claim identical(result.source, self)
+
+  PackedRock {
+    source: proof_only(self),
+    standing: Patch(@standing, earlier?.standing, (a, b) => a == b),
+    fallen: Patch(@fallen, earlier?.fallen, (a, b) => a == b),
+    stones: Patch(@stones, earlier?.stones, (a, b) => a == b),
+    wear: Patch(@wear, earlier?.wear, (a, b) => a == b),
+  }
+}
+
+pub fn PackedRock.unpacked(self) -> Rock {
+  claim identical(result, @source)
+
+  Rock {
+    standing: @standing.unpacked(),
+    fallen: @fallen.unpacked(),
+    stones: @stones.unpacked(),
+    wear: @wear.unpacked(),
+  }
 }

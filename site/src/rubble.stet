@@ -3,6 +3,7 @@ import shading { Vec2, direction, noise, random, vec2 }
 import ./boulder { Boulder, Motion, Pose }
 import ./grid { Cell, Layer, cell_count }
 import ./heaps { Heaps }
+import ./patch { Patch }
 import ./stone { Grains }
 
 part rubble_proofs
@@ -202,3 +203,31 @@ fn crumb_of(piece: Boulder, cell: Cell) -> Crumb {
 
 // The velocity at which sand spurts from a cell that's broken by force.
 pub fn spray(cell: Cell) -> Vec2 { vec2(random(cell) * 36 - 18, random(-cell) * 22) }
+
+pub type PackedRubble {
+  pub readonly source: ProofOnly<Rubble>,
+  boulders: List<Boulder>,
+  owners: Patch<Int>,
+  last_id: Int,
+  rounds: Int,
+}
+  claim identical(@boulders, @source.boulders) and @owners.source == @source.owners
+  claim @last_id == @source.last_id and @rounds == @source.rounds
+
+pub fn Rubble.packed(self, earlier: read PackedRubble?) -> PackedRubble {
+  claim identical(result.source, self)
+
+  PackedRubble {
+    source: proof_only(self),
+    boulders: @boulders,
+    owners: Patch(@owners, earlier?.owners, (a, b) => a == b),
+    last_id: @last_id,
+    rounds: @rounds,
+  }
+}
+
+pub fn PackedRubble.unpacked(self) -> Rubble {
+  claim identical(result, @source)
+
+  Rubble { boulders: @boulders, owners: @owners.unpacked(), last_id: @last_id, rounds: @rounds }
+}

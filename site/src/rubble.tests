@@ -67,17 +67,17 @@ test "a great block that lands too softly to shatter still breaks up where it li
 
 type Place = Int where 0 <= it <= 60
 type Side = Int where 1 <= it <= 40
-type Patch = (Place, Place, Side, Side)
+type Slab = (Place, Place, Side, Side)
 
-fn cells_of(patches: [Patch]) -> List<Cell> {
-  Set.of(patches.flat_map(((x, y, wide, tall)) => rectangle(80 + x, y, wide, tall))).keys()
+fn cells_of(slabs: [Slab]) -> List<Cell> {
+  Set.of(slabs.flat_map(((x, y, wide, tall)) => rectangle(80 + x, y, wide, tall))).keys()
 }
 
 // The standing rock may be under a piece, or all around it.
 test "whatever its shape and whatever is in its way, a piece comes down and crumbles to sand" (
-  first: Patch,
-  others: List<Patch>,
-  obstacles: List<Patch>,
+  first: Slab,
+  others: List<Slab>,
+  obstacles: List<Slab>,
 ) {
   set_time_limit(2m)
   fallen = Set.of(cells_of([first] + others.first_items(2)))

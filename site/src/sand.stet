@@ -3,6 +3,7 @@ import shading { Vec2, vec2 }
 import ./dice { Dice }
 import ./grid
 import ./heaps { Column, Heaps }
+import ./points { Points }
 import ./stone { Grains }
 import ./wind { Wind }
 
@@ -101,4 +102,50 @@ fn Sand.scour(edit self, column: Column, seconds: F32, wind: Wind) {
     hop = vec2(blowing.x * 1.3, 6 + blowing.length() * @dice.roll() * 0.8)
     @release(top, hop, stone.full_depth)
   }
+}
+
+// `rest` is the sand without its flying grains.
+pub type PackedSand {
+  pub readonly source: ProofOnly<Sand>,
+  rest: Sand,
+  places: Points,
+  velocities: Points,
+  depths: List<F32>,
+  finenesses: List<F32>,
+  ages: List<F32>,
+}
+  claim identical(@rest, Sand { ..@source, flying: [] })
+  claim identical(@places.source, @source.flying.map(grain => grain.at))
+  claim identical(@velocities.source, @source.flying.map(grain => grain.velocity))
+  claim identical(@depths, @source.flying.map(grain => grain.depth))
+  claim identical(@finenesses, @source.flying.map(grain => grain.fineness))
+  claim identical(@ages, @source.flying.map(grain => grain.age))
+
+pub fn Sand.packed(self) -> PackedSand {
+  claim identical(result.source, self)
+
+  PackedSand {
+    source: proof_only(self),
+    rest: Sand { ..self, flying: [] },
+    places: Points(@flying.map(grain => grain.at)),
+    velocities: Points(@flying.map(grain => grain.velocity)),
+    depths: @flying.map(grain => grain.depth),
+    finenesses: @flying.map(grain => grain.fineness),
+    ages: @flying.map(grain => grain.age),
+  }
+}
+
+pub fn PackedSand.unpacked(self) -> Sand {
+  claim identical(result, @source)
+
+  (places, velocities) = (@places.unpacked(), @velocities.unpacked())
+  flying = List.filled_by(places.size, k => Grain {
+    at: places[k],
+    velocity: velocities[k],
+    depth: @depths[k],
+    fineness: @finenesses[k],
+    age: @ages[k],
+  })
+
+  Sand { ..@rest, flying }
 }
