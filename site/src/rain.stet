@@ -3,6 +3,7 @@ import shading { Vec2, vec2 }
 import ./dice { Dice }
 import ./grid { Layer }
 import ./heaps { Heaps }
+import ./patch { Patch }
 import ./stone { Grains }
 import ./wind { Wind }
 
@@ -112,4 +113,41 @@ pub fn Rain.dry(edit self, seconds: F32) {
   lost = seconds / drying_seconds
   for edit wet in @wetness { wet = max(wet - lost, 0) }
   for edit wet in @viewer_wetness { wet = max(wet - lost, 0) }
+}
+
+pub type PackedRain {
+  pub readonly source: ProofOnly<Rain>,
+  clouds: List<Cloud>,
+  drops: List<Drop>,
+  wetness: Patch<F32>,
+  viewer_wetness: Patch<F32>,
+  dice: Dice,
+}
+  claim identical(@clouds, @source.clouds) and identical(@drops, @source.drops)
+  claim identical(@wetness.source, @source.wetness)
+  claim identical(@viewer_wetness.source, @source.viewer_wetness) and @dice == @source.dice
+
+pub fn Rain.packed(self, earlier: read PackedRain?) -> PackedRain {
+  claim identical(result.source, self)
+
+  PackedRain {
+    source: proof_only(self),
+    clouds: @clouds,
+    drops: @drops,
+    wetness: Patch(@wetness, earlier?.wetness, (a, b) => a.bits() == b.bits()),
+    viewer_wetness: Patch(@viewer_wetness, earlier?.viewer_wetness, (a, b) => a.bits() == b.bits()),
+    dice: @dice,
+  }
+}
+
+pub fn PackedRain.unpacked(self) -> Rain {
+  claim identical(result, @source)
+
+  Rain {
+    clouds: @clouds,
+    drops: @drops,
+    wetness: @wetness.unpacked(),
+    viewer_wetness: @viewer_wetness.unpacked(),
+    dice: @dice,
+  }
 }

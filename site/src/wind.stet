@@ -1,5 +1,6 @@
 // The wind: a breeze from the left that comes in waves, and the gusts that the viewer adds to it.
 import shading { Vec2, modulo, noise, smoothstep, vec2 }
+import ./points { Points }
 
 // The wind is worked out at the nodes of a coarse net, and blended between them.
 const spacing: F32 = 8
@@ -80,4 +81,20 @@ pub fn Wind.at(self, point: Vec2) -> Vec2 {
   lower = @net[node].mix(@net[node + 1], x - F32(column))
   upper = @net[node + net_width].mix(@net[node + net_width + 1], x - F32(column))
   lower.mix(upper, y - F32(row))
+}
+
+// `rest` is the wind without its net.
+pub type PackedWind { pub readonly source: ProofOnly<Wind>, rest: Wind, net: Points }
+  claim identical(@rest, Wind { ..@source, net: [] }) and identical(@net.source, @source.net)
+
+pub fn Wind.packed(self) -> PackedWind {
+  claim identical(result.source, self)
+
+  PackedWind { source: proof_only(self), rest: Wind { ..self, net: [] }, net: Points(@net) }
+}
+
+pub fn PackedWind.unpacked(self) -> Wind {
+  claim identical(result, @source)
+
+  Wind { ..@rest, net: @net.unpacked() }
 }

@@ -4,12 +4,12 @@ import ./block { Block }
 import ./daylight { Daylight }
 import ./designs { Design, next_after }
 import ./grid { cell_count }
-import ./landscape { Landscape }
-import ./rain { Rain }
+import ./landscape { Landscape, PackedLandscape }
+import ./rain { PackedRain, Rain }
 import ./shelf { Shelf }
 import ./tools { Stroke }
 import ./wear
-import ./wind { Wind }
+import ./wind { PackedWind, Wind }
 
 pub const step_seconds: F32 = 1.0 / 60
 
@@ -32,6 +32,7 @@ pub type World {
   pub readonly revision: Int = 0,
   pub readonly storm: F32 = 0,
   pub readonly shelf: Shelf = Shelf(),
+  pub readonly blocks_started: Int = 0,
   block: Block,
   successor: Design? = none,
   drawing: Int? = none,
@@ -156,6 +157,7 @@ fn World.start(edit self, take block: Block, drawing: Int? = none) {
   (@block, @drawing) = (block, drawing)
   @rain = Rain()
   @wind.drop_gusts()
+  @blocks_started += 1
   @revision += 1
 }
 
@@ -287,4 +289,59 @@ fn World.move_storm(edit self, mood: Mood) {
 fn World.send_shower(edit self) {
   x = (modulo(@time(), 130) - 85) * 24
   if -60 < x < 320 { @rain.pour(vec2(x, 95), is_natural: true) }
+}
+
+// All that time and the weather change, as it was at one moment.
+pub type Snapshot {
+  pub readonly source: ProofOnly<World>,
+  land: PackedLandscape,
+  wind: PackedWind,
+  rain: PackedRain,
+  storm: F32,
+  is_fresh: Bool,
+  steps: Int,
+  aim: Vec2,
+}
+  claim identical(@land.source, @source.land)
+  claim identical(@wind.source, @source.wind) and identical(@rain.source, @source.rain)
+  claim identical(@storm, @source.storm) and identical(@aim, @source.aim)
+  claim @is_fresh == @source.is_fresh and @steps == @source.steps
+
+// It shares what it can with the `earlier` one.
+pub fn World.snapshot(self, earlier: read Snapshot?) -> Snapshot {
+  claim identical(result.source, self)
+
+  Snapshot {
+    source: proof_only(self),
+    land: @land.packed(earlier?.land),
+    wind: @wind.packed(),
+    rain: @rain.packed(earlier?.rain),
+    storm: @storm,
+    is_fresh: @is_fresh,
+    steps: @steps,
+    aim: @aim,
+  }
+}
+
+// Goes to another moment of this block. The drawings stay as they are.
+pub fn World.restore(edit self, snapshot: Snapshot) {
+  proved require @has_block_of(snapshot.source)
+  claim @is_same_moment_as(snapshot.source) and @drawing == old @drawing
+
+  (@land, @is_fresh) = (snapshot.land.unpacked(), snapshot.is_fresh)
+  (@wind, @rain) = (snapshot.wind.unpacked(), snapshot.rain.unpacked())
+  (@storm, @steps, @aim) = (snapshot.storm, snapshot.steps, snapshot.aim)
+  @revision += 1
+}
+
+pub spec fn World.has_block_of(self, other: World) -> Bool {
+  @block == other.block
+    and @successor == other.successor
+    and @blocks_shown == other.blocks_shown
+    and @blocks_started == other.blocks_started
+}
+
+// Whether these two differ only in the drawings that are kept, and in what the page has drawn.
+pub spec fn World.is_same_moment_as(self, other: World) -> Bool {
+  identical(self, World { ..other, shelf: @shelf, drawing: @drawing, revision: @revision })
 }
