@@ -11,10 +11,12 @@ import ./tools { Stroke }
 import ./wear
 import ./wind { PackedWind, Wind }
 
-pub const step_seconds: F32 = 1.0 / 60
+pub const steps_per_second = 60
+pub const step_seconds: F32 = 1.0 / steps_per_second
 
 // Loose things move at every step, but the rock changes slowly enough to be weathered less often.
-const steps_per_round = 5
+pub const steps_per_round = 5
+const load_step = 2
 const round_seconds = step_seconds * steps_per_round
 
 const breeze: F32 = 13
@@ -33,11 +35,11 @@ pub type World {
   pub readonly storm: F32 = 0,
   pub readonly shelf: Shelf = Shelf(),
   pub readonly blocks_started: Int = 0,
+  pub readonly is_fresh: Bool = true,
   block: Block,
   successor: Design? = none,
   drawing: Int? = none,
   blocks_shown: u16 = 0,
-  is_fresh: Bool = true,
   steps: Int = 0,
   aim: Vec2 = vec2(1, 0),
 }
@@ -114,15 +116,30 @@ fn World.apply(edit self, strokes: [Stroke]) {
   for stroke in strokes {
     invariant @fresh_drawing() is none or @fresh_drawing() == old @fresh_drawing()
 
-    match stroke.tool {
-      :wind => @blow(stroke)
-      :rain => @rain.pour(stroke.to)
-      :chisel => @chisel(stroke)
-      :stone | :cap | :seam | :crack | :erase => {}
-    }
+    @use(stroke)
   }
 
   if strokes.any(stroke => stroke.tool.draws) { @draw(strokes) }
+}
+
+// Whether this is wind, rain or a cut that takes rock.
+pub fn World.is_touched_by(self, stroke: Stroke) -> Bool {
+  if stroke.tool != :chisel { return not stroke.tool.draws }
+  stroke.cells().any(cell => @land.rock.standing[cell] > 0)
+}
+
+// Blows, rains or cuts.
+pub fn World.use(edit self, stroke: Stroke) {
+  claim old @is_touched_by(stroke) or identical(self, old self)
+
+  // After a cut that takes no rock, even working the loads out again would change how it wears.
+  if not @is_touched_by(stroke) { return }
+  match stroke.tool {
+    :wind => @blow(stroke)
+    :rain => @rain.pour(stroke.to)
+    :chisel => @chisel(stroke)
+    :stone | :cap | :seam | :crack | :erase => {}
+  }
 }
 
 // Swaps the landscape for a ready-made block, which is a little different each time.
@@ -223,15 +240,7 @@ fn World.draw(edit self, strokes: [Stroke]) {
   @start(drawn, drawing: number)
 }
 
-pub fn World.is_struck_by(self, stroke: Stroke) -> Bool {
-  stroke.cells().any(cell => @land.rock.standing[cell] > 0)
-}
-
 fn World.chisel(edit self, stroke: Stroke) {
-  claim old @is_struck_by(stroke) or identical(self, old self)
-
-  // Even working the loads out once more would change how the rock wears.
-  if not @is_struck_by(stroke) { return }
   @land.smash(stroke.cells())
   @is_fresh = false
   @revision += 1
@@ -267,7 +276,7 @@ pub fn World.step(edit self, mood: Mood) {
 
   @is_fresh = false
   @land.step(step_seconds, @wind)
-  if @steps % steps_per_round == 2 { @land.update_load() }
+  if @steps % steps_per_round == load_step { @land.update_load() }
   if @steps % steps_per_round == 0 {
     wetness = if mood == :breezy { @rain.wetness } else { @rain.viewer_wetness }
     @land.weather(@wind, wetness, is_paused: mood == :drawing)
@@ -306,6 +315,9 @@ pub type Snapshot {
   claim identical(@wind.source, @source.wind) and identical(@rain.source, @source.rain)
   claim identical(@storm, @source.storm) and identical(@aim, @source.aim)
   claim @is_fresh == @source.is_fresh and @steps == @source.steps
+
+// Whether the last step worked the loads out, so that a snapshot needn't hold them.
+pub fn World.packs_small(self) -> Bool { @steps % steps_per_round == load_step }
 
 // It shares what it can with the `earlier` one.
 pub fn World.snapshot(self, earlier: read Snapshot?) -> Snapshot {
