@@ -73,3 +73,226 @@ test "a cut at the furthest moment has a notch of its own, after the second that
   if each(true, false) { go(edit time, second + 1) } else { time.step(false) }
   expect are_same_moment(time.world, cut) and not time.is_in_past()
 }
+
+fn hold(edit time: Timeline, tool: Tool, seconds: Int) {
+  for _ in 0..seconds * 60 {
+    dab(edit time, tool, vec2(128, 80))
+    time.step(false)
+  }
+}
+
+test "wind, rain, a wait and the Breeze switch are all replayed, whichever tool is picked" {
+  set_time_limit(5m)
+  var time = Timeline(World.of(:arch)), seconds = List<World>()
+  for second in 0..41 {
+    seconds.push(time.world)
+    if second == 25 { time.respond([:switch_breeze], none) }
+    match second {
+      5..=7 => hold(edit time, :wind, 1)
+      10..=12 => hold(edit time, :rain, 1)
+      else => play(edit time, 1, is_drawing: 15 <= second < 20)
+    }
+  }
+
+  go(edit time, 12)
+  expect time.world.rain.clouds.size == 1 and time.world.rain.wetness.sum() > 10 and time.is_breezy
+  dab(edit time, :chisel, vec2(20, 120))
+  dab(edit time, :seam, vec2(20, 120))
+  for second in 12..=40 {
+    expect are_same_moment(time.world, seconds[second]) and time.is_breezy == (second <= 25)
+    expect time.is_in_past() and time.dial().second() == second
+    play(edit time, 1, is_drawing: true)
+  }
+
+  expect not time.is_in_past()
+  for second in reverse 0..=40 {
+    go(edit time, second)
+    expect are_same_moment(time.world, seconds[second]) and time.is_breezy == (second <= 25)
+  }
+
+  go(edit time, 12)
+  time.respond([:switch_breeze], none)
+  expect time.dial().furthest == 12 and not time.is_breezy
+}
+
+test "a drawing is fresh again at 0:00, and a stroke at a later moment begins another" {
+  set_time_limit(2m)
+  var time = Timeline(World(Block {}))
+  drag(edit time, :stone, vec2(100, 5), vec2(100, 40))
+  dab(edit time, :stone, vec2(180, 70))
+  play(edit time, 2, is_drawing: true)
+  expect time.dial() == Dial {}
+
+  drawn = copy time.world
+  play(edit time, 20)
+  go(edit time, 0)
+  expect are_same_moment(time.world, drawn) and time.world.shelf == drawn.shelf
+  dab(edit time, :stone, vec2(40, 5))
+  expect time.world.shelf.numbers() == [1] and time.dial() == Dial {}
+
+  first = time.world.shelf.block_of(1) else panic("it isn't kept")
+  expect first.grains[cell(40, 5)] == 16 and first.grains[cell(180, 70)] == 16
+  play(edit time, 20)
+  go(edit time, 10)
+  standing = ledger(time)[0]
+  dab(edit time, :seam, vec2(100, 20))
+  expect time.world.shelf.numbers() == [2, 1] and time.world.shelf.block_of(1) == first
+  expect ledger(time) == [standing, 0, 0] and time.dial() == Dial {} and not time.is_in_past()
+}
+
+test "going back doesn't undo what another tab has done to the drawings" {
+  var time = Timeline(World(Block {}))
+  dab(edit time, :stone, vec2(100, 5))
+  play(edit time, 2)
+  var theirs = copy time.world.shelf
+  _ = theirs.keep(1, gateway())
+  time.restock(theirs)
+
+  go(edit time, 0)
+  expect time.world.shelf == theirs
+  dab(edit time, :stone, vec2(40, 5))
+  expect time.world.shelf.numbers() == [2, 1] and time.world.shelf.block_of(1) == gateway()
+}
+
+test "the sandstorm's swap starts an empty timeline, and its block is the same after going back" {
+  set_time_limit(5m)
+  var time = Timeline(World.of(:hoodoos)), left_alone = World.of(:hoodoos)
+  while left_alone.storm < 0.5 {
+    left_alone.step(:breezy)
+    time.step(false)
+  }
+
+  go(edit time, time.dial().furthest - 10)
+  while left_alone.blocks_started == 0 { left_alone.step(:breezy) }
+  while time.world.blocks_started == 0 { time.step(false) }
+  expect time.dial() == Dial {} and are_same_moment(time.world, left_alone)
+
+  play(edit time, 2)
+  go(edit time, 0)
+  all = Design.windows.block(1).grains.sum()
+  expect ledger(time) == [all, 0, 0] and are_same_moment(time.world, left_alone)
+}
+
+test "the timeline reaches back ten minutes, and holds no more than that" {
+  set_time_limit(10m)
+  var time = Timeline(World(Design.plain.block(1)))
+  play(edit time, 2 * 60)
+  at_two = copy time.world
+  for second in 121..=720 {
+    play(edit time, 1)
+    expect time.dial().first == max(second - 600, 0)
+    expect time.marks.size <= 601 and time.turns.size < 600 * 60 + steps_per_round
+  }
+
+  for _ in 0..37 { time.step(false) }
+  as_left = copy time.world
+  go(edit time, 0)
+  expect time.dial() == Dial { first: 120, furthest: 720, last: 721, notch: 120 }
+  expect are_same_moment(time.world, at_two)
+  go(edit time, 721)
+  expect are_same_moment(time.world, as_left) and not time.is_in_past()
+
+  // No second is more than a few steps from a snapshot.
+  for at, mark in time.marks { expect 0 <= (120 + at) * 60 - mark.age < 5 }
+}
+
+type Across = Int where 90 <= it <= 170
+type Up = Int where 0 <= it <= 45
+type Notch = Int where -1 <= it <= 4
+type Steps = Int where 1 <= it <= 70
+
+type Deed =
+  | touch(Tool, Across, Up)
+  | switch_breeze
+  | go_to(Notch)
+  | watch(Steps, is_drawing: Bool)
+  | again
+
+// A plain timeline. `script` is all that has happened to the block since its `start`, `shown` is
+// how much of that has been played, and any moment is found by playing it from the start.
+data Plain { start: (World, Bool), now: (World, Bool), script: List<Deed> = [], shown: Int = 0 }
+
+fn steps_in(script: [Deed]) -> Int { script.count(deed => deed is :watch(_, _)) }
+
+fn Plain.play_line(edit self) {
+  match @script[@shown] {
+    :touch(tool, x, y) => @now.0.respond([stroke_at(tool, x, y)], none)
+    :switch_breeze => @now.1 = not @now.1
+    :watch(_, true) => @now.0.step(:drawing)
+    else => @now.0.step(if @now.1 { :breezy } else { :calm })
+  }
+
+  @shown += 1
+}
+
+fn stroke_at(tool: Tool, x: Int, y: Int) -> Stroke {
+  Stroke { tool, from: vec2(F32(x), F32(y)), to: vec2(F32(x), F32(y)) }
+}
+
+fn Plain.write(edit self, deed: Deed) {
+  @script.truncate(@shown)
+  @script.push(deed)
+  @play_line()
+}
+
+fn Plain.step(edit self, is_drawing: Bool) {
+  if @shown < @script.size {
+    age = steps_in(@script[..@shown])
+    while @shown < @script.size
+        and (steps_in(@script[..@shown]) == age or steps_in(@script[@shown..]) == 0) {
+      @play_line()
+    }
+  } else if is_drawing and @now.0.is_fresh {
+    @now.0.step(:drawing)
+    self = Plain { start: @now, now: @now }
+  } else {
+    @write(:watch(1, is_drawing))
+  }
+}
+
+fn Plain.follow(edit self, deed: Deed) {
+  match deed {
+    :touch(tool, x, y) => {
+      var after = copy @now.0
+      after.respond([stroke_at(tool, x, y)], none)
+      if after == @now.0 and tool != :rain { return }
+      if tool.draws {
+        self = Plain { start: (after, @now.1), now: (after, @now.1) }
+      } else {
+        @write(deed)
+      }
+    }
+    :switch_breeze => @write(deed)
+    :go_to(notch) => {
+      (@now, @shown) = (@start, 0)
+      while @shown < @script.size and steps_in(@script[..@shown]) < notch * 60 { @play_line() }
+    }
+    :watch(steps, is_drawing) => for _ in 0..steps { @step(is_drawing) }
+    :again => {
+      @now.0.respond([], :start_again)
+      self = Plain { start: @now, now: @now }
+    }
+  }
+}
+
+test "the timeline agrees with a plain one that always plays from the start" (deeds: List<Deed>) {
+  set_time_limit(10m)
+  var time = Timeline(World(gateway()))
+  var plain = Plain { start: (time.world, true), now: (time.world, true) }
+  for deed in [Deed.watch(65, false)] + deeds.first_items(10) {
+    plain.follow(deed)
+    match deed {
+      :touch(tool, x, y) => time.respond([:strokes([stroke_at(tool, x, y)])], none)
+      :switch_breeze => time.respond([:switch_breeze], none)
+      :go_to(notch) => go(edit time, notch)
+      :watch(steps, is_drawing) => for _ in 0..steps { time.step(is_drawing) }
+      :again => time.respond([], :start_again)
+    }
+
+    expect are_same_moment(time.world, plain.now.0) and time.world.shelf == plain.now.0.shelf
+    expect time.is_breezy == plain.now.1 and time.is_in_past() == (plain.shown < plain.script.size)
+    expect time.age == steps_in(plain.script[..plain.shown])
+    expect time.dial().furthest == steps_in(plain.script) / 60
+    expect ledger(time).sum() == time.world.land.original
+  }
+}
