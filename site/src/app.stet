@@ -4,10 +4,12 @@ import gpu
 import graphics
 import widgets/tooltips
 import ./controls
+import ./inbox
 import ./keeping
 import ./landscape { Tally }
 import ./pointer
 import ./scene { Cursor, Upload }
+import ./timeline { Timeline }
 import ./world { World }
 
 const step_seconds = F64(world.step_seconds)
@@ -30,6 +32,7 @@ var screen: HTMLCanvasElement? = none
 var has_gpu: Bool? = none
 var tally = Tally { standing: 0, loose: 0, departed: 0 }
 var drawings = List<Int>()
+var is_breezy = true
 
 // A browser may take its GPU away, as after a long sleep, and then have none for a while.
 task find_gpu {
@@ -62,25 +65,28 @@ fn next_frame() -> F64? {
 task play {
   run while @screen is some(canvas)
 
-  var cliff = World.of(:arch), upload: Upload? = none
+  var time = Timeline(World.of(:arch)), upload: Upload? = none
   var last_frame = await Window.next_frame(), unspent = step_seconds / 4
   loop {
     frame = await next_frame()
-    strokes = pointer.take_strokes()
     if @has_gpu != true {
+      inbox.drop_strokes()
       upload = none
       continue
     }
 
+    pointer.repeat_stroke()
+    moves = inbox.take_moves()
+
     // A tab can miss the news of another's drawing, so it always looks before it draws.
-    is_drawing = strokes.any(stroke => stroke.tool.draws)
+    is_drawing = moves.any(move => move.draws())
     if (is_drawing or keeping.may_have_changed) and keeping.load() is some(shelf) {
-      cliff.restock(shelf)
+      time.restock(shelf)
     }
 
-    cliff.respond(strokes, controls.take_request())
-    if is_drawing { keeping.save(cliff.shelf) }
-    @drawings = cliff.shelf.numbers()
+    time.respond(moves, controls.take_request())
+    if is_drawing { keeping.save(time.world.shelf) }
+    @drawings = time.world.shelf.numbers()
 
     now = frame else continue
     seconds = (now - replace(edit last_frame, now)) / 1000
@@ -88,18 +94,21 @@ task play {
     // Steps are all the same length. A hidden tab gets no frames, so the gap is limited.
     unspent = min(unspent + seconds, 4.25 * step_seconds)
     while unspent >= step_seconds {
-      cliff.step(controls.mood)
+      time.step(controls.tool.draws)
       unspent -= step_seconds
     }
 
-    if upload?.revision != cliff.revision {
-      upload = Upload.of(cliff)
-      @tally = cliff.land.tally()
+    @is_breezy = time.is_breezy
+    if upload?.revision != time.world.revision {
+      upload = Upload.of(time.world)
+      @tally = time.world.land.tally()
     }
 
     graphics.resize_to_display(canvas, most_pixels: 2_500_000)
     cursor = pointer.at.map(at => Cursor { at, radius: controls.tool.radius })
-    if upload is some(held) { scene.draw(canvas, cliff, held, cursor, controls.shows_load) }
+    if upload is some(held) {
+      scene.draw(canvas, time.world, held, cursor, controls.shows_load)
+    }
   }
 }
 
@@ -122,7 +131,7 @@ view Page() {
     if @has_gpu == false {
       <p class="no-gpu">"This page needs WebGPU."</p>
     } else {
-      <controls.Header tally={@tally} drawings={@drawings}/>
+      <controls.Header tally={@tally} drawings={@drawings} is_breezy={@is_breezy}/>
       <controls.Toolbar/>
     }
     <tooltips.Tooltips/>

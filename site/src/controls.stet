@@ -3,17 +3,15 @@ import icons { Icon }
 import widgets/menus
 import widgets/shortcuts { Command }
 import ./designs { Design }
+import ./inbox
 import ./keeping
 import ./landscape { Tally }
 import ./ledger
 import ./tools { Tool }
-import ./world { Mood, Request }
+import ./world { Request }
 
 pub var tool = Tool.wind
 pub var shows_load = true
-var is_breezy = true
-
-pub live mood: Mood = if @tool.draws { :drawing } else if @is_breezy { :breezy } else { :calm }
 
 var request: Request? = none
 
@@ -44,7 +42,7 @@ table icon_of(choice: Tool) -> icons.Drawing {
 }
 
 // `drawings` has the numbers of the viewer's own.
-pub view Header(tally: Tally, drawings: [Int]) {
+pub view Header(tally: Tally, drawings: [Int], is_breezy: Bool) {
   <header>
     <div class="title">
       <h1>"Weathering an Arch"</h1>
@@ -75,20 +73,22 @@ pub view Header(tally: Tally, drawings: [Int]) {
         label="Breeze"
         tip="Let the weather work by itself"
         icon={icons.cloud_sun}
-        is_on={edit @is_breezy}
+        is_on={is_breezy}
+        on.flip={inbox.switch_breeze()}
       />
       <Switch
         label="Load"
         tip="Show the lines of load"
         icon={icons.spline}
-        is_on={edit @shows_load}
+        is_on={@shows_load}
+        on.flip={@shows_load = not @shows_load}
       />
     </div>
   </header>
 }
 
-view Switch(label: Str, tip: Str, icon: icons.Drawing, edit is_on: Bool) {
-  <button class="ghost" aria-pressed={@is_on} data-tip={tip} on.click={@is_on = not @is_on}>
+view Switch(label: Str, tip: Str, icon: icons.Drawing, is_on: Bool, on.flip) {
+  <button class="ghost" aria-pressed={is_on} data-tip={tip} on.click={on.flip()}>
     <Icon name={icon}/>
     {label}
   </button>

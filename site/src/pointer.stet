@@ -1,10 +1,11 @@
-// Follows the pointer over the canvas, and keeps its strokes until the next frame takes them. The
+// Follows the pointer over the canvas, and leaves its strokes for the next frame to take. The
 // arrow keys move it too, and Space presses it.
 import shading { Vec2, vec2 }
 import ./controls
 import ./grid
+import ./inbox
 import ./scene
-import ./tools { Stroke, Tool }
+import ./tools { Stroke }
 
 // Where the pointer is in the world, unless it's off the canvas.
 pub var at: Vec2? = none
@@ -13,10 +14,6 @@ type Presser = pointer(id: Int) | keyboard
 
 // Only the first to press is followed, or a second finger would draw a line across to it.
 var pressed_by: Presser? = none
-var moves: List<(Vec2, Vec2)> = []
-
-// The tool that was picked when the first of those moves was made.
-var tool = Tool.wind
 
 fn in_world(event: PointerEvent) -> Vec2 {
   size = vec2(F32(max(event.width, 1)), F32(max(event.height, 1)))
@@ -37,8 +34,7 @@ pub fn move(event: PointerEvent) {
 
 fn move_to(to: Vec2) {
   if @pressed_by is not none {
-    if @moves.is_empty() { @tool = controls.tool }
-    @moves.push((@at else to, to))
+    inbox.add_stroke(Stroke { tool: controls.tool, from: @at else to, to })
   }
 
   @at = to
@@ -79,7 +75,6 @@ pub fn lift_space() {
 }
 
 // A pointer that's held still goes on making strokes where it is.
-pub fn take_strokes() -> List<Stroke> {
-  if @moves.is_empty() and @at is some(held) { move_to(held) }
-  replace(edit @moves, []).map(((from, to)) => Stroke { tool: @tool, from, to })
+pub fn repeat_stroke() {
+  if not inbox.has_strokes() and @at is some(held) { move_to(held) }
 }

@@ -58,6 +58,10 @@ pub fn Timeline.restock(edit self, take shelf: Shelf) { @world.restock(shelf) }
 
 pub type Move = strokes(List<Stroke>) | switch_breeze | go_to(notch: Int)
 
+pub fn Move.draws(self) -> Bool {
+  self is :strokes(strokes) and strokes.any(stroke => stroke.tool.draws)
+}
+
 // Takes all that the viewer has done since the last frame. A block that they've asked for comes
 // last, so that no stroke lands on it.
 pub fn Timeline.respond(edit self, moves: [Move], request: Request?) {
