@@ -28,7 +28,7 @@ h1 { margin: 0; font: 400 1.2rem/1.3 Georgia, "Times New Roman", serif; letter-s
 .unkept { margin: 0; padding: 0.2rem 0.7rem; border-radius: 12px; color: #f6d3a4; background: #24140cc0; }
 .keys { display: none; }
 canvas:focus-visible ~ footer .keys { display: block; }
-.toolbar { display: flex; flex-wrap: wrap; justify-content: center; gap: 0.5rem; }
+.dock, .toolbar { display: flex; flex-wrap: wrap; justify-content: center; gap: 0.5rem; }
 
 .glass { display: flex; gap: 2px; padding: 4px; border-radius: 12px; background: #24140cc0; backdrop-filter: blur(10px); pointer-events: auto; }
 .glass > button { color: inherit; }

@@ -1,4 +1,4 @@
-// The page: it steps the world 60 times a second, and draws it on each frame.
+// The page: it steps the world 60 times for each second of age, and draws it on each frame.
 import browser
 import gpu
 import graphics
@@ -9,6 +9,7 @@ import ./keeping
 import ./landscape { Tally }
 import ./pointer
 import ./scene { Cursor, Upload }
+import ./time_controls
 import ./timeline { Timeline }
 import ./world { World }
 
@@ -84,23 +85,28 @@ task play {
       time.restock(shelf)
     }
 
-    time.respond(moves, controls.take_request())
+    time.respond(moves, controls.take_request(), is_paused: time_controls.is_paused)
     if is_drawing { keeping.save(time.world.shelf) }
     @drawings = time.world.shelf.numbers()
 
     now = frame else continue
     seconds = (now - replace(edit last_frame, now)) / 1000
 
-    // Steps are all the same length. A hidden tab gets no frames, so the gap is limited.
-    unspent = min(unspent + seconds, 4.25 * step_seconds)
+    // Steps are all the same length, at any speed. A hidden tab gets no frames, and a slow device
+    // gets few, so the gap is limited.
+    (is_paused, pace) = (time_controls.is_paused, time_controls.speed.factor)
+    if not is_paused {
+      unspent = min(unspent + seconds * pace, 4.25 * max(pace, 1) * step_seconds)
+    }
+
     while unspent >= step_seconds {
-      time.step(controls.tool.draws)
+      time.step(controls.tool.draws, held: pointer.held_stroke())
       unspent -= step_seconds
     }
 
     @is_breezy = time.is_breezy
-    if upload?.revision != time.world.revision {
-      upload = Upload.of(time.world)
+    if upload?.revision != time.world.revision or upload?.is_paused != is_paused {
+      upload = Upload.of(time.world, is_paused)
       @tally = time.world.land.tally()
     }
 

@@ -364,7 +364,7 @@ test "the controls fit on a phone either way up, and don't overlap" {
   (across, down) = each((390, 800), (700, 340))
   tab.resize(across, down)
   panels = tab.bounding_boxes(css(".glass, .title, .hint"))
-  expect panels.size == 5
+  expect panels.size == 6
   for number, panel in panels {
     expect panel.x >= 0 and panel.x + panel.width <= F64(across)
     expect not panels[..number].any(other => other.overlaps(panel))
@@ -801,4 +801,119 @@ test "a stroke keeps its tool, though another is picked before the next frame"
   Frames.is_held = false
   wait(300ms)
   expect listed(tab).size == begun
+}
+
+// Colors from all over the picture, but away from the ring of a tool that's on the block's middle.
+fn picture(tab: BrowserTab) -> List<TestColor> {
+  look(tab)
+  places = [(10, 120), (60, 10), (70, 30), (110, 3), (124, 24), (150, 7), (185, 50), (240, 100)]
+  places.flat_map(((x, y)) => List.filled_by(4, k => color_at(tab, F64(x + k), F64(y))))
+}
+
+test "Pause stops the picture and the ledger, though Wind and Rain are held" {
+  set_time_limit(20m)
+  tab = open_page()
+  let_pass(tab, 2s)
+  tab.press("p")
+  expect tab.is_visible("Play") and not tab.is_visible("Pause")
+  (before, still) = (ledger(tab), picture(tab))
+  for tool in ["Wind", "Rain"] {
+    hold(tab, tool)
+    tab.pointer_up()
+    expect tab.has_text(css(".hint"), "{tool} does nothing until you press Play.")
+    expect ledger(tab) == before and picture(tab) == still
+  }
+
+  tab.click("Play")
+  let_pass(tab, 1s)
+  expect ledger(tab)[0] < before[0] and picture(tab) != still
+}
+
+test "wind or rain that's used while it's paused does nothing, though Play comes before a frame"
+    with Frames = SlowFrames {} {
+  set_time_limit(20m)
+  tab = open_world()
+  for label in ["Breeze", "Again", each("Wind", "Rain")] { tab.click(label) }
+  wait(300ms)
+
+  Frames.is_held = true
+  tab.click("Pause")
+  drag(tab, (100, 50), (150, 50))
+  tab.click("Play")
+  Frames.is_held = false
+  wait(2s)
+  expect ledger(tab) == [216_754, 0, 0, 216_754]
+}
+
+// How much the lines of load light up a level line across the Arch's right leg.
+fn glow_of_leg(tab: BrowserTab) -> Int {
+  look(tab)
+  List.filled_by(60, k => color_at(tab, 165 + F64(k) * 0.45, 30).g).sum()
+}
+
+test "a cut shows in the ledger and the lines of load while it's paused, and falls at Play" {
+  set_time_limit(20m)
+  tab = open_page()
+  for label in ["Pause", "Again", "Chisel"] { tab.click(label) }
+  before = glow_of_leg(tab)
+  drag(tab, (0, 20), (128, 20))
+  cut = ledger(tab)
+  expect cut[0] < 216_754 - 3000 and glow_of_leg(tab) > before + 100
+
+  drag(tab, (128, 120), (128, 10))
+  loose = ledger(tab)
+  let_pass(tab, 2s)
+  look(tab)
+  expect loose[0] < cut[0] - 50_000 and ledger(tab) == loose and is_red_rock(color_at(tab, 110, 96))
+
+  tab.click("Play")
+  let_pass(tab, 3s)
+  look(tab)
+  expect is_open(color_at(tab, 110, 96))
+}
+
+test "a block that's picked while it's paused is in plain sight, and the pause and speed stay" {
+  set_time_limit(20m)
+  tab = open_world()
+  for label in ["4×", "Pause"] { tab.click(label) }
+  pick(tab, "Hoodoos")
+  look(tab)
+  all = Design.hoodoos.block(1).grains.sum()
+  expect is_sky(color_at(tab, 10, 70)) and is_red_rock(color_at(tab, 128, 36))
+
+  tab.click("Again")
+  wait(1s)
+  expect ledger(tab) == [all, 0, 0, all] and tab.is_visible("Play")
+  expect tab.texts(css(".time [aria-pressed=true]")) == ["4×"]
+}
+
+test "typing P for the Plain block doesn't pause, and holding P only pauses once" {
+  set_time_limit(20m)
+  tab = open_world()
+  tab.press_in("New block", "enter")
+  tab.press("p")
+  expect tab.is_focused("Plain block")
+  tab.press("escape")
+  expect tab.is_visible("Pause")
+
+  tab.key_down("p")
+  tab.key_repeat("p")
+  tab.key_up("p")
+  expect tab.is_visible("Play")
+}
+
+test "a held Wind or Rain does as much for each second of age at any speed" {
+  set_time_limit(20m)
+  (tool, tab) = (each("Wind", "Rain"), open_plain_block())
+  tab.click(tool)
+  losses = [("1×", 4s), ("4×", 1s), ("¼×", 16s)].map(((speed, time)) => {
+    for label in [speed, "Again"] { tab.click(label) }
+    point_at(tab, 128, 60)
+    tab.pointer_down()
+    let_pass(tab, time)
+    tab.pointer_up()
+    ledger(tab)[3] - ledger(tab)[0]
+  })
+
+  expect losses[0] > 1000 and losses.all(loss => (loss - losses[0]).abs() < losses[0] / 10)
 }

@@ -7,6 +7,7 @@ import ./inbox
 import ./keeping
 import ./landscape { Tally }
 import ./ledger
+import ./time_controls
 import ./tools { Tool }
 import ./world { Request }
 
@@ -25,9 +26,19 @@ fn choose(design: Design) {
 
 var listener = shortcuts.Listener()
 
+type Shortcut = pick(Tool) | pause
+
 pub fn press_key(event: KeyEvent) {
-  commands = Tool.all.map(choice => Command { id: choice, label: choice.label, keys: choice.key })
-  if @listener.press(event, commands) is some(choice) { @tool = choice }
+  var commands = Tool.all.map(choice => {
+    Command { id: Shortcut.pick(choice), label: choice.label, keys: choice.key }
+  })
+
+  commands.push(Command { id: :pause, label: "Pause", keys: "p" })
+  shortcut = @listener.press(event, commands) else return
+  match shortcut {
+    :pick(choice) => @tool = choice
+    :pause => if not event.repeat { time_controls.switch_pause() }
+  }
 }
 
 table icon_of(choice: Tool) -> icons.Drawing {
@@ -100,12 +111,19 @@ pub view Toolbar() {
       <p class="unkept" role="alert">"Not saved: drawings won't outlast this page."</p>
     }
     <p class="hint" role="status">
-      {@tool.hint} if @tool.draws { " The weather waits until you pick Wind, Rain or Chisel." }
+      if time_controls.is_paused and @tool.needs_time() {
+        "{@tool.label} does nothing until you press Play."
+      } else {
+        {@tool.hint} if @tool.draws { " The weather waits until you pick Wind, Rain or Chisel." }
+      }
       <span class="keys">"Aim with the arrow keys, or faster with Shift, and hold Space."</span>
     </p>
-    <div class="toolbar">
-      <ToolGroup name="Weather" choices={Tool.all.filter(choice => not choice.draws)}/>
-      <ToolGroup name="Draw" choices={Tool.all.filter(choice => choice.draws)}/>
+    <div class="dock">
+      <div class="toolbar">
+        <ToolGroup name="Weather" choices={Tool.all.filter(choice => not choice.draws)}/>
+        <ToolGroup name="Draw" choices={Tool.all.filter(choice => choice.draws)}/>
+      </div>
+      <time_controls.Panel/>
     </div>
   </footer>
 }

@@ -5,6 +5,7 @@ import ./controls
 import ./grid
 import ./inbox
 import ./scene
+import ./time_controls
 import ./tools { Stroke }
 
 // Where the pointer is in the world, unless it's off the canvas.
@@ -33,7 +34,7 @@ pub fn move(event: PointerEvent) {
 }
 
 fn move_to(to: Vec2) {
-  if @pressed_by is not none {
+  if @pressed_by is not none and not (time_controls.is_paused and controls.tool.needs_time()) {
     inbox.add_stroke(Stroke { tool: controls.tool, from: @at else to, to })
   }
 
@@ -74,7 +75,15 @@ pub fn lift_space() {
   if @pressed_by == Presser.keyboard { @pressed_by = none }
 }
 
-// A pointer that's held still goes on making strokes where it is.
+// A pointer that's held still goes on making strokes where it is: one for each frame, or with wind
+// or rain, one for each step of the world.
 pub fn repeat_stroke() {
-  if not inbox.has_strokes() and @at is some(held) { move_to(held) }
+  if held_stroke() is some(stroke) and not stroke.tool.needs_time() and not inbox.has_strokes() {
+    inbox.add_stroke(stroke)
+  }
+}
+
+pub fn held_stroke() -> Stroke? {
+  if @pressed_by is none { return none }
+  @at.map(held => Stroke { tool: controls.tool, from: held, to: held })
 }

@@ -6,6 +6,7 @@ import shading { Camera2d, Quad, Rgb, Vec2, black, smoothstep, transparent, vec2
 import ./daylight { Daylight, develop }
 import ./desert
 import ./grid
+import ./landscape { Landscape }
 import ./load_lines { Segment }
 import ./relief { Relief }
 import ./rock_look
@@ -29,13 +30,24 @@ pub fn camera_for(aspect: F32) -> Camera2d {
 pub data Cursor { at: Vec2, radius: F32 }
 
 // What the GPU holds from one frame to the next, since it only changes when the rock does.
-pub data Upload { revision: Int, rock: Surface, lines: gpu.Buffer<Segment> }
+pub data Upload { revision: Int, is_paused: Bool, rock: Surface, lines: gpu.Buffer<Segment> }
 
-pub fn Upload.of(world: World) -> Upload {
+pub fn Upload.of(world: World, is_paused: Bool) -> Upload {
+  if not is_paused { return upload_of(world.land, world, is_paused) }
+
+  // No step is coming to work out the loads after a cut. Doing so in the world itself would change
+  // how it wears, so it's done in a copy.
+  var land = copy world.land
+  land.update_load()
+  upload_of(land, world, is_paused)
+}
+
+fn upload_of(land: Landscape, world: World, is_paused: Bool) -> Upload {
   Upload {
     revision: world.revision,
-    rock: Surface.of(world.land, world.rain.wetness),
-    lines: gpu.Buffer.of(load_lines.trace(world.land)),
+    is_paused,
+    rock: Surface.of(land, world.rain.wetness),
+    lines: gpu.Buffer.of(load_lines.trace(land)),
   }
 }
 

@@ -2,7 +2,7 @@
 // the past is kept as a record of what the viewer did, with a snapshot for each second to start
 // from.
 import ./shelf { Shelf }
-import ./tools { Stroke }
+import ./tools { Stroke, Tool }
 import ./world { Request, Snapshot, World, steps_per_round, steps_per_second }
 
 const reach_seconds = 10 * 60
@@ -64,7 +64,8 @@ pub fn Move.draws(self) -> Bool {
 
 // Takes all that the viewer has done since the last frame. A block that they've asked for comes
 // last, so that no stroke lands on it.
-pub fn Timeline.respond(edit self, moves: [Move], request: Request?) {
+pub fn Timeline.respond(edit self, moves: [Move], request: Request?, is_paused: Bool = false) {
+  started = @world.blocks_started
   for move in moves {
     match move {
       :strokes(strokes) => {
@@ -77,6 +78,7 @@ pub fn Timeline.respond(edit self, moves: [Move], request: Request?) {
   }
 
   @change_block([], request)
+  if is_paused and @world.blocks_started != started { @world.clear_storm() }
 }
 
 fn Timeline.change_block(edit self, strokes: [Stroke], request: Request?) {
@@ -117,8 +119,13 @@ fn advance(edit world: World, is_breezy: Bool, is_drawing: Bool) {
   world.step(if is_drawing { :drawing } else if is_breezy { :breezy } else { :calm })
 }
 
-// Replays the next step if there is one, and otherwise takes a new one.
-pub fn Timeline.step(edit self, is_drawing: Bool) {
+// Replays the next step if there is one, and otherwise takes a new one. Wind or rain that's `held`
+// is used at every moment, so it doesn't matter how many steps there are to a frame.
+pub fn Timeline.step(edit self, is_drawing: Bool, held: Stroke? = none) {
+  if held is some(stroke) and stroke.tool.needs_time() and not @has_just_used(stroke.tool) {
+    @use(stroke)
+  }
+
   if @is_in_past() {
     if @age < @furthest_age() { @replay_turn() }
     if @age == @furthest_age() { @go_to_end() }
@@ -129,6 +136,10 @@ pub fn Timeline.step(edit self, is_drawing: Bool) {
   } else {
     @take_turn(is_drawing)
   }
+}
+
+fn Timeline.has_just_used(self, tool: Tool) -> Bool {
+  not @is_in_past() and @last_acts.any(act => act is :stroke(stroke) and stroke.tool == tool)
 }
 
 fn Timeline.take_turn(edit self, is_drawing: Bool) {

@@ -3,7 +3,6 @@ import ./block { Block }
 import ./designs { Design }
 import ./landscape { Tally }
 import ./sketch { cell, gateway }
-import ./tools { Tool }
 import ./world { are_same_moment }
 
 fn play(edit time: Timeline, seconds: Int, is_drawing: Bool = false) {

@@ -16,6 +16,9 @@ pub table Tool | label: Str | key: Str | radius: F32 | draws: Bool | hint: Str {
   erase        | "Erase"    | "8"      | 8           | true        | "Rub stone out."
 }
 
+// These two work for as long as they're held, and only while time passes.
+pub fn Tool.needs_time(self) -> Bool { self is :wind | :rain }
+
 // A short move of the pointer while it's pressed, in the world's units.
 pub data Stroke { tool: Tool, from: Vec2, to: Vec2 }
 

@@ -294,6 +294,9 @@ fn World.move_storm(edit self, mood: Mood) {
   }
 }
 
+// A sandstorm that can't blow over would hide the block.
+pub fn World.clear_storm(edit self) { @storm = 0 }
+
 // Now and then a shower crosses from left to right by itself.
 fn World.send_shower(edit self) {
   x = (modulo(@time(), 130) - 85) * 24
