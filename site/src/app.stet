@@ -105,6 +105,7 @@ task play {
     }
 
     @is_breezy = time.is_breezy
+    time_controls.show(time)
     if upload?.revision != time.world.revision or upload?.is_paused != is_paused {
       upload = Upload.of(time.world, is_paused)
       @tally = time.world.land.tally()
@@ -113,7 +114,7 @@ task play {
     graphics.resize_to_display(canvas, most_pixels: 2_500_000)
     cursor = pointer.at.map(at => Cursor { at, radius: controls.tool.radius })
     if upload is some(held) {
-      scene.draw(canvas, time.world, held, cursor, controls.shows_load)
+      scene.draw(canvas, time.world, time.storm(), held, cursor, controls.shows_load)
     }
   }
 }

@@ -917,3 +917,241 @@ test "a held Wind or Rain does as much for each second of age at any speed" {
 
   expect losses[0] > 1000 and losses.all(loss => (loss - losses[0]).abs() < losses[0] / 10)
 }
+
+// The block's age and the furthest that it has reached, as in "0:30 / 1:00".
+fn ages(tab: BrowserTab) -> Text { tab.texts(css(".age"))[0] }
+
+fn age(tab: BrowserTab) -> Int {
+  (minutes, some(seconds)) = tab.texts(css(".age b"))[0].cut(':') else panic("not an age")
+  (minutes.to_int() else panic("no minutes")) * 60 + (seconds.to_int() else panic("no seconds"))
+}
+
+fn go_to(tab: BrowserTab, second: Int) { tab.type("Timeline", "{second}") }
+
+// Few frames lose a little time, so this goes by the age and not by the clock.
+fn play_until(tab: BrowserTab, second: Int) {
+  for _ in 0..1000 {
+    if age(tab) >= second { return }
+    let_pass(tab, 200ms)
+  }
+
+  panic("the block has stopped aging")
+}
+
+fn is_replaying(tab: BrowserTab) -> Bool { tab.has_text(css(".hint"), "Replaying") }
+
+const at_half_minute: List<Int> = [167_625, 48_192, 937, 216_754]
+const at_one_minute: List<Int> = [127_998, 80_422, 8_334, 216_754]
+
+test "the timeline goes back through the first minute, and a cut there is replayed or taken back" {
+  set_time_limit(20m)
+  tab = open_world()
+  play_until(tab, 61)
+  expect ages(tab) == "1:01 / 1:01" and tab.is_visible("Pause")
+  go_to(tab, 60)
+  expect ledger(tab) == at_one_minute and ages(tab) == "1:00 / 1:01" and tab.is_visible("Play")
+  tab.press_in("Timeline", "home")
+  expect ledger(tab) == [216_754, 0, 0, 216_754] and ages(tab) == "0:00 / 1:01"
+  go_to(tab, 30)
+  expect ledger(tab) == at_half_minute and not is_replaying(tab)
+
+  tab.click("Chisel")
+  drag(tab, (0, 20), (128, 20))
+  wait(500ms)
+  expect ledger(tab) == [163_087, 52_730, 937, 216_754] and ages(tab) == "0:30 / 0:30"
+  tab.click("Play")
+  let_pass(tab, 3500ms)
+  go_to(tab, 32)
+  fallen = ledger(tab)
+  expect fallen[0] < 100_000
+
+  go_to(tab, 30)
+  expect ledger(tab) == at_half_minute
+  for label in ["¼×", "Play"] { tab.click(label) }
+  let_pass(tab, 9s)
+  expect is_replaying(tab) and ages(tab) == "0:32 / 0:33" and ledger(tab)[0] < 100_000
+  go_to(tab, 31)
+  tab.press_in("Timeline", "right")
+  expect ledger(tab) == fallen
+
+  go_to(tab, 30)
+  drag(tab, (128, 110), (128, 95))
+  expect ledger(tab) == [167_234, 48_583, 937, 216_754]
+  for label in ["1×", "Play"] { tab.click(label) }
+  let_pass(tab, 2500ms)
+  expect ages(tab) == "0:32 / 0:32" and ledger(tab)[0] > 160_000 and not is_replaying(tab)
+}
+
+test "the first minute is the same at any speed, and with weather that was used in a pause" {
+  set_time_limit(20m)
+  tab = open_world()
+  tab.click("¼×")
+  let_pass(tab, 10s)
+  expect age(tab) == 2
+  tab.click("4×")
+  let_pass(tab, 7s)
+  tab.click("Pause")
+  for tool in ["Wind", "Rain"] {
+    hold(tab, tool)
+    tab.pointer_up()
+  }
+
+  expect age(tab) == 30
+  tab.click("Play")
+  let_pass(tab, 10s)
+  expect 70 <= age(tab) <= 71
+  go_to(tab, 30)
+  expect ledger(tab) == at_half_minute
+  go_to(tab, 60)
+  expect ledger(tab) == at_one_minute
+}
+
+fn is_breeze_on(tab: BrowserTab) -> Bool { tab.attribute("Breeze", "aria-pressed") == "true" }
+
+test "the viewer's rain and the Breeze switch come back, and only acting throws the rest away" {
+  set_time_limit(20m)
+  tab = open_world()
+  look(tab)
+  dry = redness_around(tab, 185, 40)
+  tab.click("Rain")
+  point_at(tab, 183, 45)
+  tab.pointer_down()
+  let_pass(tab, 3s)
+  tab.pointer_up()
+  let_pass(tab, 1500ms)
+  tab.click("Breeze")
+  let_pass(tab, 4s)
+  tab.click("Pause")
+  (last, as_left) = (ledger(tab), picture(tab))
+
+  go_to(tab, 2)
+  look(tab)
+  expect is_breeze_on(tab) and color_at(tab, 185, 116).b < 140
+  expect redness_around(tab, 185, 40) < dry - 15
+  tab.press_in("Timeline", "end")
+  expect not is_breeze_on(tab) and ledger(tab) == last and picture(tab) == as_left
+
+  go_to(tab, 2)
+  tab.click("Chisel")
+  dab(tab, 10, 70)
+  for label in ["Load", "Stone", "4×", "Play"] { tab.click(label) }
+  expect is_replaying(tab) and is_breeze_on(tab) and not tab.has_text(css(".hint"), "weather waits")
+  let_pass(tab, 1s)
+  expect ages(tab) == "0:06 / 0:08" and not is_breeze_on(tab)
+  let_pass(tab, 1s)
+  expect age(tab) == 10 and not is_replaying(tab) and ledger(tab)[0] == last[0]
+
+  go_to(tab, 2)
+  if each(true, false) {
+    tab.click("Breeze")
+  } else {
+    for label in ["1×", "Wind", "Play"] { tab.click(label) }
+    dab(tab, 10, 70)
+  }
+
+  expect ages(tab) == "0:02 / 0:02" and not is_replaying(tab)
+}
+
+test "a drawing is fresh and in plain sight at 0:00, and a stroke at a later age begins another" {
+  set_time_limit(20m)
+  tab = open_world()
+  pick(tab, "Bare ground")
+  drag(tab, (100, 5), (100, 40))
+  dab(tab, 180, 70)
+  wait(100ms)
+  as_drawn = ledger(tab)
+  for label in ["4×", "Wind"] { tab.click(label) }
+  let_pass(tab, 5s)
+  expect age(tab) == 20
+
+  go_to(tab, 0)
+  look(tab)
+  expect ledger(tab) == as_drawn and is_red_rock(color_at(tab, 180, 70))
+  expect is_sky(color_at(tab, 10, 70))
+  tab.click("Stone")
+  dab(tab, 40, 5)
+  first = stored_block(tab, 1)
+  expect listed(tab) == [1] and first.grains[cell(40, 5)] == 16
+  tab.click("Play")
+  let_pass(tab, 1s)
+  expect ages(tab) == "0:00 / 0:00"
+
+  tab.click("Wind")
+  let_pass(tab, 5s)
+  go_to(tab, 10)
+  tab.click("Seam")
+  dab(tab, 100, 20)
+  expect listed(tab) == [2, 1] and stored_block(tab, 1) == first and ages(tab) == "0:00 / 0:00"
+}
+
+test "moves between two frames are taken in order, and each arrow goes on from the last"
+    with Frames = SlowFrames {} {
+  set_time_limit(20m)
+  tab = open_world()
+  for label in ["Breeze", "Again", "Chisel"] { tab.click(label) }
+  play_until(tab, 5)
+
+  Frames.is_held = true
+  drag(tab, (128, 110), (128, 95))
+  for _ in 0..3 { tab.press_in("Timeline", "left") }
+  is_cut_after = each(true, false)
+  if is_cut_after { drag(tab, (0, 20), (128, 20)) }
+  Frames.is_held = false
+  wait(200ms)
+  expect ages(tab) == (if is_cut_after { "0:02 / 0:02" } else { "0:02 / 0:05" })
+  expect (ledger(tab)[0] < 216_754) == is_cut_after
+}
+
+test "with only the keyboard, the viewer can pause, pick each speed, go back and play" {
+  set_time_limit(20m)
+  tab = open_world()
+  let_pass(tab, 7500ms)
+  tab.press("tab")
+  expect tab.is_focused("Pause")
+  tab.press("space")
+  for speed in ["¼×", "1×", "4×"] {
+    for key in ["tab", "enter"] { tab.press(key) }
+    expect tab.texts(css(".time [aria-pressed=true]")) == [speed]
+  }
+
+  for _ in 0..2 { tab.press("tab") }
+  expect tab.is_focused("Timeline") and ages(tab) == "0:07 / 0:07"
+  for _ in 0..5 { tab.press("left") }
+  expect tab.attribute("Timeline", "aria-valuetext") == "0:02 of 0:07"
+  tab.press("p")
+  expect is_replaying(tab)
+}
+
+test "the same can be done by touch on a phone, where a drag on the timeline spares the rock" {
+  set_time_limit(20m)
+  tab = open_blank_tab()
+  (across, down, tool) = each((390, 800, "Chisel"), (700, 340, "Wind"))
+  tab.add_gpu()
+  tab.add_touch_screen()
+  tab.resize(across, down)
+  tab.visit("/")
+  tab.set_gpu_drawing(false)
+  let_pass(tab, 7500ms)
+  for label in ["Pause", tool, "¼×", "4×", "1×"] { tab.tap(label) }
+  for _ in 0..6 { tab.tap("Back a second") }
+  tab.tap("Forward a second")
+  expect ages(tab) == "0:02 / 0:07"
+  tab.tap("Play")
+  expect is_replaying(tab)
+
+  controls = tab.bounding_boxes(css("button, input, .age, .title, .hint"))
+  for number, box in controls {
+    expect box.x >= 0 and box.x + box.width <= F64(across) and box.y + box.height <= F64(down)
+    expect not controls[..number].any(other => other.overlaps(box))
+  }
+
+  // The finger strays up across the rock, and ends past the slider's left end.
+  slider = tab.bounding_box("Timeline")
+  tab.finger_down("Timeline", slider.width * 0.8, slider.height / 2)
+  tab.finger_move("Timeline", slider.width * 0.6, slider.height / 2)
+  tab.finger_move("Timeline", slider.width * 0.5, -150)
+  tab.finger_move("Timeline", -10, -150)
+  tab.finger_up()
+  expect ages(tab) == "0:00 / 0:07" and ledger(tab) == [216_754, 0, 0, 216_754]
+  expect tab.is_visible("Play")
+}

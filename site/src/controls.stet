@@ -111,7 +111,9 @@ pub view Toolbar() {
       <p class="unkept" role="alert">"Not saved: drawings won't outlast this page."</p>
     }
     <p class="hint" role="status">
-      if time_controls.is_paused and @tool.needs_time() {
+      if time_controls.is_replaying {
+        <strong class="replaying">"Replaying"</strong> " {@tool.hint}"
+      } else if time_controls.is_paused and @tool.needs_time() {
         "{@tool.label} does nothing until you press Play."
       } else {
         {@tool.hint} if @tool.draws { " The weather waits until you pick Wind, Rain or Chisel." }
@@ -119,11 +121,11 @@ pub view Toolbar() {
       <span class="keys">"Aim with the arrow keys, or faster with Shift, and hold Space."</span>
     </p>
     <div class="dock">
+      <time_controls.Panel/>
       <div class="toolbar">
         <ToolGroup name="Weather" choices={Tool.all.filter(choice => not choice.draws)}/>
         <ToolGroup name="Draw" choices={Tool.all.filter(choice => choice.draws)}/>
       </div>
-      <time_controls.Panel/>
     </div>
   </footer>
 }

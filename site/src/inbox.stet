@@ -15,6 +15,12 @@ pub fn add_stroke(stroke: Stroke) {
 
 pub fn switch_breeze() { @moves.push(:switch_breeze) }
 
+// Of several moments in a row, only the last is gone to.
+pub fn go_to(notch: Int) {
+  if @moves.last() is some(:go_to(_)) { _ = @moves.pop() }
+  @moves.push(:go_to(notch))
+}
+
 pub fn has_strokes() -> Bool { @moves.any(move => move is :strokes(_)) }
 
 pub fn drop_strokes() { @moves.retain(move => move is not :strokes(_)) }

@@ -54,6 +54,7 @@ fn upload_of(land: Landscape, world: World, is_paused: Bool) -> Upload {
 pub fn draw(
   canvas: HTMLCanvasElement,
   world: World,
+  storm: F32,
   upload: Upload,
   cursor: Cursor?,
   shows_load: Bool,
@@ -89,7 +90,7 @@ pub fn draw(
     sand_look.draw_grains(edit pass, sand.flying, light, relief.pixel_size())
     weather_look.draw_rain(edit pass, world.rain, light, relief.pixel_size())
     weather_look.draw_gusts(edit pass, world.wind.gusts, light)
-    if world.storm > 0 { weather_look.draw_storm(edit pass, world.storm, light) }
+    if storm > 0 { weather_look.draw_storm(edit pass, storm, light) }
   })
 
   frame.render_to_screen(black, (edit pass) => {

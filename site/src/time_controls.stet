@@ -1,5 +1,7 @@
-// The buttons that stop time and set its pace.
+// The buttons that stop time and set its pace, and the timeline's slider.
 import icons { Icon }
+import ./inbox
+import ./timeline { Dial, Timeline }
 
 pub table Speed | label: Str | factor: F64 {
   slow          | "¼×"       | 0.25
@@ -12,8 +14,46 @@ pub var is_paused = false
 
 pub fn switch_pause() { @is_paused = not @is_paused }
 
+var dial = Dial {}
+var is_in_past = false
+
+pub live is_replaying = @is_in_past and not @is_paused
+
+pub fn show(time: Timeline) { (@dial, @is_in_past) = (time.dial(), time.is_in_past()) }
+
+// The dial moves at once, so that a second key before the next frame goes on from the first.
+fn go_to(notch: Int) {
+  @is_paused = true
+  @dial.notch = notch.clamp(@dial.first, @dial.last)
+  inbox.go_to(@dial.notch)
+}
+
+fn go_back() { go_to(@dial.second() - 1) }
+
+fn go_forward() { go_to(@dial.notch + 1) }
+
+// The slider's own keys would take two presses to leave the furthest second, and wouldn't pause at
+// an end.
+fn press_key(event: KeyEvent) {
+  if event.ctrl or event.alt or event.meta { return }
+  match event.key {
+    "ArrowLeft" | "ArrowDown" => go_back()
+    "ArrowRight" | "ArrowUp" => go_forward()
+    "Home" => go_to(@dial.first)
+    "End" => go_to(@dial.last)
+    else => return
+  }
+
+  event.prevent_default()
+}
+
+fn as_clock(seconds: Int) -> Text { "{seconds / 60}:{(seconds % 60).zero_pad(2)}" }
+
+expect [0, 9, 125, 720, 3600].map(as_clock) == ["0:00", "0:09", "2:05", "12:00", "60:00"]
+
 pub view Panel() {
   label = if @is_paused { "Play" } else { "Pause" }
+  (age, furthest) = (as_clock(@dial.second()), as_clock(@dial.furthest))
 
   <div class="glass time" role="group" aria-label="Time">
     <button
@@ -31,5 +71,27 @@ pub view Panel() {
         {choice.label}
       </button>
     }
+    <p class="age"><b>{age}</b>" / {furthest}"</p>
+    <div class="timeline">
+      <Nudge label="Back a second" icon={icons.chevron_left} on.press={go_back()}/>
+      <input
+        type="range"
+        aria-label="Timeline"
+        aria-valuetext="{age} of {furthest}"
+        min={@dial.first}
+        max={@dial.last}
+        value={@dial.notch}
+        on.input={go_to(value)}
+        on.keydown={press_key(event)}
+      />
+      <Nudge label="Forward a second" icon={icons.chevron_right} on.press={go_forward()}/>
+    </div>
   </div>
+}
+
+// Ten minutes on a phone's slider leave less than a pixel for each second.
+view Nudge(label: Str, icon: icons.Drawing, on.press) {
+  <button class="ghost" aria-label={label} data-tip={label} on.click={on.press()}>
+    <Icon name={icon}/>
+  </button>
 }

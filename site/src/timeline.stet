@@ -26,6 +26,7 @@ pub type Timeline {
   turns: List<Turn> = [],
   last_acts: List<Act> = [],
   end: Mark? = none,
+  has_gone_back: Bool = false,
 }
 
 pub fn Timeline.new(take world: World) -> Timeline { Timeline { world } }
@@ -53,6 +54,12 @@ pub fn Timeline.dial(self) -> Dial {
 }
 
 pub fn Timeline.is_in_past(self) -> Bool { @end is not none }
+
+// How thick a sandstorm to show. The one that brings a block takes a second to clear, and would
+// hide 0:00 from a viewer who goes back to it.
+pub fn Timeline.storm(self) -> F32 {
+  if @has_gone_back and @age < steps_per_second { 0 } else { @world.storm }
+}
 
 pub fn Timeline.restock(edit self, take shelf: Shelf) { @world.restock(shelf) }
 
@@ -88,7 +95,7 @@ fn Timeline.change_block(edit self, strokes: [Stroke], request: Request?) {
 }
 
 fn Timeline.forget(edit self) {
-  (@age, @marks, @turns, @last_acts, @end) = (0, [], [], [], none)
+  (@age, @marks, @turns, @last_acts, @end, @has_gone_back) = (0, [], [], [], none, false)
 }
 
 fn Timeline.use(edit self, stroke: Stroke) {
@@ -185,6 +192,7 @@ fn Timeline.go_to(edit self, notch: Int) {
   Dial { first, last, .. } = @dial()
   if max(notch, first) >= last { return @go_to_end() }
   if @end is none { @end = @mark() }
+  @has_gone_back = true
 
   age = max(notch, first) * steps_per_second
   mark = @marks.last_where(mark => mark.age <= age) else panic("the first mark is too late")
