@@ -86,8 +86,8 @@ task play {
     }
 
     time.respond(moves, controls.take_request(), is_paused: time_controls.is_paused)
-    if is_drawing { keeping.save(time.world.shelf) }
-    @drawings = time.world.shelf.numbers()
+    if is_drawing { keeping.save(time.now.world.shelf) }
+    @drawings = time.now.world.shelf.numbers()
 
     now = frame else continue
     seconds = (now - replace(edit last_frame, now)) / 1000
@@ -104,17 +104,17 @@ task play {
       unspent -= step_seconds
     }
 
-    @is_breezy = time.is_breezy
+    @is_breezy = time.now.is_breezy
     time_controls.show(time)
-    if upload?.revision != time.world.revision or upload?.is_paused != is_paused {
-      upload = Upload.of(time.world, is_paused)
-      @tally = time.world.land.tally()
+    if upload?.revision != time.now.world.revision or upload?.is_paused != is_paused {
+      upload = Upload.of(time.now.world, is_paused)
+      @tally = time.now.world.land.tally()
     }
 
     graphics.resize_to_display(canvas, most_pixels: 2_500_000)
     cursor = pointer.at.map(at => Cursor { at, radius: controls.tool.radius })
     if upload is some(held) {
-      scene.draw(canvas, time.world, time.storm(), held, cursor, controls.shows_load)
+      scene.draw(canvas, time.now.world, time.storm(), held, cursor, controls.shows_load)
     }
   }
 }

@@ -1,39 +1,58 @@
-// The world and its past. The same world and the same acts always lead to the same next moment, so
-// the past is kept as a record of what the viewer did, with a snapshot for each second to start
-// from.
+// The world and its past. The same events always lead from a state to the same next one, so the
+// past is kept as a script of them, with a mark for each second to start from.
 import ./shelf { Shelf }
+import ./state { Event, Mark, State }
 import ./tools { Stroke, Tool }
-import ./world { Request, Snapshot, World, steps_per_round, steps_per_second }
+import ./world { Request, World, steps_per_round, steps_per_second }
 
 const reach_seconds = 10 * 60
 
-// Something that the viewer does to a block, which changes what becomes of it.
-type Act = stroke(Stroke) | switch_breeze
+// An event, and the states that really came before and after it. Only proofs can see those two,
+// but a `mark` keeps the second.
+type Line { event: Event, before: ProofOnly<State>, after: ProofOnly<State>, mark: Box<Mark>? }
+  claim @before.leads_to(@event, @after)
+  claim if @mark is some(kept) { identical(kept.source, @after) and @event is :step(_) }
 
-// The acts at one moment, and whether a drawing tool was picked for the step that followed.
-data Turn { acts: List<Act>, is_drawing: Bool }
-
-data Mark { age: Int, is_breezy: Bool, snapshot: Snapshot }
-
-// Ages are counted in steps. `turns` lead from the first of the `marks` to the furthest moment, and
-// `last_acts` were done there. A mark is from before the acts at its moment, except for `end`,
-// which holds the furthest moment as it was left for as long as the viewer is in the past.
+// The `script` leads from `start` to the furthest moment, and `played` of its lines lead to `now`.
+// While the viewer is in the past, `end` keeps the furthest moment as they left it.
 pub type Timeline {
-  pub readonly world: World,
-  pub readonly is_breezy: Bool = true,
-  pub readonly age: Int = 0,
-  marks: List<Mark> = [],
-  turns: List<Turn> = [],
-  last_acts: List<Act> = [],
+  pub readonly now: State,
+  start: Mark? = none,
+  script: List<Line> = [],
+  played: Int = 0,
   end: Mark? = none,
   has_gone_back: Bool = false,
 }
+  claim 0 <= @played <= @script.size and (@end is not none or @played == @script.size)
+  claim @start is not none or (@script.is_empty() and @end is none)
+  // However the viewer has come to this point of the script, it's just as it was the first time.
+  claim if @start is some(first) { @now.is_same_as(state_at(first, @script, @played)) }
+  claim if @start is some(first) and @end is some(last) {
+    last.source.is_same_as(state_at(first, @script, @script.size))
+  }
+  claim if @start is some(first) {
+    every at, line in @script { line.before.is_same_as(state_at(first, @script, at)) }
+  }
+  // All of it is about the block that's there now.
+  claim if @start is some(first) { @now.world.has_block_of(first.source.world) }
+  claim every line in @script { @now.world.has_block_of(line.after.world) }
+  // Going back and replaying never change a drawing, or the list of them.
+  claim every method except [restock, respond, apply, change_block] {
+    @now.world.shelf == old @now.world.shelf
+  }
 
-pub fn Timeline.new(take world: World) -> Timeline { Timeline { world } }
+// What the first so many lines led to, when they really happened.
+spec fn state_at(start: Mark, script: [Line], lines: Int) -> State {
+  require 0 <= lines <= script.size
 
-fn Timeline.first_age(self) -> Int { @marks.first()?.age else 0 }
+  if lines == 0 { start.source } else { script[lines - 1].after }
+}
 
-fn Timeline.furthest_age(self) -> Int { @first_age() + @turns.size }
+pub fn Timeline.new(take world: World) -> Timeline { Timeline { now: State { world } } }
+
+pub fn Timeline.is_in_past(self) -> Bool { @end is not none }
+
+spec fn Timeline.is_empty(self) -> Bool { @script.is_empty() and @now.age == 0 and @end is none }
 
 // The timeline as the viewer sees it. It has a notch for each whole second from `first` to
 // `furthest`. Its `last` is the furthest moment, which takes one more unless it's just that second.
@@ -43,25 +62,25 @@ pub data Dial { first: Int = 0, furthest: Int = 0, last: Int = 0, notch: Int = 0
 pub fn Dial.second(self) -> Int { min(@notch, @furthest) }
 
 pub fn Timeline.dial(self) -> Dial {
-  furthest = @furthest_age() / steps_per_second
-  last = furthest + Int(@furthest_age() % steps_per_second > 0 or not @last_acts.is_empty())
+  furthest_age = @end?.age else @now.age
+  furthest = furthest_age / steps_per_second
+  has_acted = @script.last() is some(line) and line.event is not :step(_)
+  last = furthest + Int(furthest_age % steps_per_second > 0 or has_acted)
   Dial {
-    first: @first_age().ceil_div(steps_per_second),
+    first: (@start?.age else 0).ceil_div(steps_per_second),
     furthest,
     last,
-    notch: if @is_in_past() { @age / steps_per_second } else { last },
+    notch: if @is_in_past() { @now.age / steps_per_second } else { last },
   }
 }
-
-pub fn Timeline.is_in_past(self) -> Bool { @end is not none }
 
 // How thick a sandstorm to show. The one that brings a block takes a second to clear, and would
 // hide 0:00 from a viewer who goes back to it.
 pub fn Timeline.storm(self) -> F32 {
-  if @has_gone_back and @age < steps_per_second { 0 } else { @world.storm }
+  if @has_gone_back and @now.age < steps_per_second { 0 } else { @now.world.storm }
 }
 
-pub fn Timeline.restock(edit self, take shelf: Shelf) { @world.restock(shelf) }
+pub fn Timeline.restock(edit self, take shelf: Shelf) { @now.world.restock(shelf) }
 
 pub type Move = strokes(List<Stroke>) | switch_breeze | go_to(notch: Int)
 
@@ -72,137 +91,198 @@ pub fn Move.draws(self) -> Bool {
 // Takes all that the viewer has done since the last frame. A block that they've asked for comes
 // last, so that no stroke lands on it.
 pub fn Timeline.respond(edit self, moves: [Move], request: Request?, is_paused: Bool = false) {
-  started = @world.blocks_started
+  claim moves.any(move => move.draws()) or @now.world.shelf == old @now.world.shelf
+  claim if request is some(:start_again | :show(_)) {
+    @is_empty() and @now.world.has_just_started()
+  }
+
   for move in moves {
     match move {
-      :strokes(strokes) => {
-        for stroke in strokes { @use(stroke) }
-        @change_block(strokes.filter(stroke => stroke.tool.draws), none)
-      }
-      :switch_breeze => @act(:switch_breeze)
+      :strokes(strokes) => @apply(strokes, is_paused)
+      :switch_breeze => @record(:switch_breeze)
       :go_to(notch) => @go_to(notch)
     }
   }
 
-  @change_block([], request)
-  if is_paused and @world.blocks_started != started { @world.clear_storm() }
+  @change_block([], request, is_paused)
 }
 
-fn Timeline.change_block(edit self, strokes: [Stroke], request: Request?) {
-  started = @world.blocks_started
-  @world.respond(strokes, request)
-  if @world.blocks_started != started { @forget() }
+fn Timeline.apply(edit self, strokes: [Stroke], is_paused: Bool) {
+  claim strokes.any(stroke => stroke.tool.draws) or @now.world.shelf == old @now.world.shelf
+
+  for stroke in strokes { @use(stroke) }
+  @change_block(strokes.filter(stroke => stroke.tool.draws), none, is_paused)
 }
 
-fn Timeline.forget(edit self) {
-  (@age, @marks, @turns, @last_acts, @end, @has_gone_back) = (0, [], [], [], none, false)
+fn Timeline.change_block(edit self, strokes: [Stroke], request: Request?, is_paused: Bool) {
+  proved require every stroke in strokes { stroke.tool.draws }
+
+  // Whatever starts a block starts an empty timeline, and anything else throws nothing away.
+  claim identical(self, old self) or (@is_empty() and @now.world.has_just_started())
+  claim if request is some(:start_again | :show(_)) {
+    @is_empty() and @now.world.has_just_started()
+  }
+
+  claim identical(self, old self) or not is_paused or @now.world.storm == 0
+
+  started = @now.world.blocks_started
+  @now.world.respond(strokes, request)
+  if @now.world.blocks_started == started { return }
+  if is_paused { @now.world.clear_storm() }
+  (@start, @script, @played, @end, @has_gone_back, @now.age) = (none, [], 0, none, false, 0)
 }
 
 fn Timeline.use(edit self, stroke: Stroke) {
-  if @world.is_touched_by(stroke) { @act(:stroke(stroke)) }
-}
+  claim old @now.world.is_touched_by(stroke) or identical(self, old self)
 
-fn Timeline.act(edit self, act: Act) {
-  @mark_start()
-  if @is_in_past() {
-    age = @age
-    @turns.truncate(age - @first_age())
-    @marks.retain(mark => mark.age <= age)
-    (@last_acts, @end) = ([], none)
-  }
-
-  perform(act, edit @world, edit @is_breezy)
-  @last_acts.push(act)
-}
-
-fn perform(act: Act, edit world: World, edit is_breezy: Bool) {
-  match act {
-    :stroke(stroke) => world.use(stroke)
-    :switch_breeze => is_breezy = not is_breezy
-  }
-}
-
-fn advance(edit world: World, is_breezy: Bool, is_drawing: Bool) {
-  world.step(if is_drawing { :drawing } else if is_breezy { :breezy } else { :calm })
+  if @now.world.is_touched_by(stroke) { @record(:stroke(stroke)) }
 }
 
 // Replays the next step if there is one, and otherwise takes a new one. Wind or rain that's `held`
 // is used at every moment, so it doesn't matter how many steps there are to a frame.
 pub fn Timeline.step(edit self, is_drawing: Bool, held: Stroke? = none) {
+  // Unless wind or rain is held, a replay throws nothing away, and moves on by one step.
+  claim if old @end is some(end) and not (held is some(stroke) and stroke.tool.needs_time()) {
+    identical(@script, old @script)
+      and (old @now.age >= end.age or @now.age == old @now.age + 1)
+      and @is_in_past() == (@now.age != end.age)
+  }
+
   if held is some(stroke) and stroke.tool.needs_time() and not @has_just_used(stroke.tool) {
     @use(stroke)
   }
 
-  if @is_in_past() {
-    if @age < @furthest_age() { @replay_turn() }
-    if @age == @furthest_age() { @go_to_end() }
-  } else if is_drawing and @world.is_fresh {
-    // The sky moves on, but the block hasn't begun to age.
-    @world.step(:drawing)
-    @forget()
+  if @end?.age is some(furthest_age) {
+    @replay_to(min(@now.age + 1, furthest_age))
+    if @now.age == furthest_age { @go_to_end() }
   } else {
-    @take_turn(is_drawing)
+    @record(:step(is_drawing))
+    @trim()
   }
 }
 
 fn Timeline.has_just_used(self, tool: Tool) -> Bool {
-  not @is_in_past() and @last_acts.any(act => act is :stroke(stroke) and stroke.tool == tool)
+  not @is_in_past() and @script.last()?.event is some(:stroke(stroke)) and stroke.tool == tool
 }
 
-fn Timeline.take_turn(edit self, is_drawing: Bool) {
-  @mark_start()
-  started = @world.blocks_started
-  advance(edit @world, @is_breezy, is_drawing)
-  if @world.blocks_started != started { return @forget() }
+// Makes something new happen here, in place of all that came later.
+fn Timeline.record(edit self, event: Event) {
+  claim @end is none
+  claim event is :step(_) or not @is_empty()
+  claim @is_empty()
+    or (@script.size == old @played + 1
+      and identical(@script[..old @played], (old @script)[..old @played])
+      and identical(@script[old @played].event, event)
+      and identical(@script[old @played].before, old @now)
+      and identical(@script[old @played].after, @now))
 
-  @turns.push(Turn { acts: replace(edit @last_acts, []), is_drawing })
-  @age += 1
+  // The sky moves on over a fresh block that's being drawn, but the block hasn't begun to age.
+  is_waiting = event is :step(true) and @now.world.is_fresh
+  if @start is none and not is_waiting { @start = @now.mark(none) }
 
-  // One step in each round packs small. The last of those is never far from the whole second.
-  if @world.packs_small() and (-@age).floor_mod(steps_per_second) < steps_per_round {
-    @marks.push(@mark())
+  before: ProofOnly<State> = proof_only(@now)
+  started = @now.world.blocks_started
+  @now.undergo(event)
+  if is_waiting or @now.world.blocks_started != started {
+    (@start, @script, @played, @end, @has_gone_back, @now.age) = (none, [], 0, none, false, 0)
+    return
   }
 
-  earliest = (@age / steps_per_second - reach_seconds) * steps_per_second
-  if @marks.size > 1 and @marks[1].age <= earliest {
-    @turns.remove_range(0, @marks[1].age - @marks[0].age)
-    _ = @marks.remove(0)
+  @script.truncate(@played)
+  mark = if event is :step(_) and is_worth_marking(@now) {
+    some(Box.of(@now.mark(last_mark(@script, @start))))
+  } else {
+    none
   }
+
+  @script.push(Line { event, before, after: proof_only(@now), mark })
+  (@played, @end) = (@played + 1, none)
 }
 
-fn Timeline.replay_turn(edit self) {
-  turn = @turns[@age - @first_age()]
-  for act in turn.acts { perform(act, edit @world, edit @is_breezy) }
-  advance(edit @world, @is_breezy, turn.is_drawing)
-  @age += 1
+// One step in each round packs small, and the last of those is never far from the whole second.
+fn is_worth_marking(now: State) -> Bool {
+  now.world.packs_small() and (-now.age).floor_mod(steps_per_second) < steps_per_round
 }
 
-fn Timeline.mark(self) -> Mark {
-  Mark { age: @age, is_breezy: @is_breezy, snapshot: @world.snapshot(@marks.last()?.snapshot) }
+fn last_mark(script: [Line], start: read Mark?) -> read Mark? {
+  for line in reverse script {
+    if line.mark is some(kept) { return kept.value }
+  }
+
+  start
 }
 
-// This waits until there's something to go back from, since each stroke of a drawing starts a
-// block.
-fn Timeline.mark_start(edit self) {
-  if @marks.is_empty() { @marks.push(@mark()) }
+// Lets go of the first second, once it's out of reach.
+fn Timeline.trim(edit self) {
+  proved require @end is none
+  claim identical(@now, old @now)
+
+  earliest = (@now.age / steps_per_second - reach_seconds) * steps_per_second
+  at = @script.find_where(line => line.mark is not none) else return
+  if @script[at].mark is some(next) and next.age <= earliest {
+    @start = next.value
+    @script.remove_range(0, at + 1)
+    @played = @script.size
+  }
 }
 
 // A notch beyond either end counts as that end.
 fn Timeline.go_to(edit self, notch: Int) {
+  spec second = max(notch, (old self).dial().first)
+
+  claim identical(@script, old @script) and identical(@start, old @start)
+
+  // It's that very second, before anything that was done there, or else the furthest moment.
+  claim if second < (old self).dial().last and @start is not none {
+    @now.age == second * 60 and (@played == 0 or @script[@played - 1].event is :step(_))
+  } else {
+    @played == @script.size
+  }
+
   Dial { first, last, .. } = @dial()
   if max(notch, first) >= last { return @go_to_end() }
-  if @end is none { @end = @mark() }
+  start = @start else return
+  if @end is none { @end = @now.mark(last_mark(@script, @start)) }
   @has_gone_back = true
 
   age = max(notch, first) * steps_per_second
-  mark = @marks.last_where(mark => mark.age <= age) else panic("the first mark is too late")
-  @world.restore(mark.snapshot)
-  (@age, @is_breezy) = (mark.age, mark.is_breezy)
-  while @age < age { @replay_turn() }
+  found = @script.find_last_where(line => line.mark is some(kept) and kept.age <= age)
+  if found is some(at) and @script[at].mark is some(kept) {
+    @now.restore(kept)
+    @played = at + 1
+  } else {
+    @now.restore(start)
+    @played = 0
+  }
+
+  @replay_to(age)
+}
+
+fn Timeline.replay_to(edit self, age: Int) {
+  proved require @end is not none
+  claim identical(self, Timeline { ..old self, now: @now, played: @played })
+  claim if old @now.age < age {
+    @now.age == age and @played > 0 and @script[@played - 1].event is :step(_)
+  } else {
+    identical(self, old self)
+  }
+
+  while @now.age < age {
+    invariant identical(self, old self)
+      or (old @now.age < age
+        and @played > 0
+        and (@now.age < age or (@now.age == age and @script[@played - 1].event is :step(_))))
+
+    line = @script[@played]
+    @now.replay(line.event, line.before, line.after)
+    @played += 1
+  }
 }
 
 fn Timeline.go_to_end(edit self) {
+  claim @end is none and identical(@script, old @script) and identical(@start, old @start)
+
   end = @end.take() else return
-  @world.restore(end.snapshot)
-  (@age, @is_breezy) = (end.age, end.is_breezy)
+  @now.restore(end)
+  @played = @script.size
 }

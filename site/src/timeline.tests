@@ -18,7 +18,7 @@ fn dab(edit time: Timeline, tool: Tool, at: Vec2) { drag(edit time, tool, at, at
 fn go(edit time: Timeline, notch: Int) { time.respond([:go_to(notch)], none) }
 
 fn ledger(time: Timeline) -> List<Int> {
-  Tally { standing, loose, departed } = time.world.land.tally()
+  Tally { standing, loose, departed } = time.now.world.land.tally()
   [standing, loose, departed]
 }
 
@@ -39,14 +39,14 @@ test "the Arch's first minute can be gone back through, and a cut in it replayed
   drag(edit time, :chisel, vec2(0, 20), vec2(128, 20))
   expect ledger(time) == [163_087, 52_730, 937] and time.dial().furthest == 30
   play(edit time, 2)
-  fallen = copy time.world
+  fallen = copy time.now.world
   expect ledger(time)[0] < 100_000
   play(edit time, 1)
 
   go(edit time, 30)
   expect ledger(time) == [167_625, 48_192, 937]
   play(edit time, 2)
-  expect time.is_in_past() and are_same_moment(time.world, fallen)
+  expect time.is_in_past() and are_same_moment(time.now.world, fallen)
 
   go(edit time, 30)
   drag(edit time, :chisel, vec2(128, 110), vec2(128, 95))
@@ -59,18 +59,18 @@ test "a cut at the furthest moment has a notch of its own, after the second that
   var time = Timeline(World(gateway()))
   second = each(0, 1)
   play(edit time, second)
-  whole = copy time.world
+  whole = copy time.now.world
   expect time.dial() == Dial { first: 0, furthest: second, last: second, notch: second }
 
   dab(edit time, :chisel, vec2(104, 10))
-  cut = copy time.world
+  cut = copy time.now.world
   expect time.dial() == Dial { first: 0, furthest: second, last: second + 1, notch: second + 1 }
   expect time.dial().second() == second
 
   go(edit time, second)
-  expect are_same_moment(time.world, whole)
+  expect are_same_moment(time.now.world, whole)
   if each(true, false) { go(edit time, second + 1) } else { time.step(false) }
-  expect are_same_moment(time.world, cut) and not time.is_in_past()
+  expect are_same_moment(time.now.world, cut) and not time.is_in_past()
 }
 
 fn hold(edit time: Timeline, tool: Tool, seconds: Int) {
@@ -84,7 +84,7 @@ test "wind, rain, a wait and the Breeze switch are all replayed, whichever tool 
   set_time_limit(5m)
   var time = Timeline(World.of(:arch)), seconds = List<World>()
   for second in 0..41 {
-    seconds.push(time.world)
+    seconds.push(time.now.world)
     if second == 25 { time.respond([:switch_breeze], none) }
     match second {
       5..=7 => hold(edit time, :wind, 1)
@@ -94,11 +94,13 @@ test "wind, rain, a wait and the Breeze switch are all replayed, whichever tool 
   }
 
   go(edit time, 12)
-  expect time.world.rain.clouds.size == 1 and time.world.rain.wetness.sum() > 10 and time.is_breezy
+  expect time.now.world.rain.clouds.size == 1
+    and time.now.world.rain.wetness.sum() > 10
+    and time.now.is_breezy
   dab(edit time, :chisel, vec2(20, 120))
   dab(edit time, :seam, vec2(20, 120))
   for second in 12..=40 {
-    expect are_same_moment(time.world, seconds[second]) and time.is_breezy == (second <= 25)
+    expect are_same_moment(time.now.world, seconds[second]) and time.now.is_breezy == (second <= 25)
     expect time.is_in_past() and time.dial().second() == second
     play(edit time, 1, is_drawing: true)
   }
@@ -106,12 +108,12 @@ test "wind, rain, a wait and the Breeze switch are all replayed, whichever tool 
   expect not time.is_in_past()
   for second in reverse 0..=40 {
     go(edit time, second)
-    expect are_same_moment(time.world, seconds[second]) and time.is_breezy == (second <= 25)
+    expect are_same_moment(time.now.world, seconds[second]) and time.now.is_breezy == (second <= 25)
   }
 
   go(edit time, 12)
   time.respond([:switch_breeze], none)
-  expect time.dial().furthest == 12 and not time.is_breezy
+  expect time.dial().furthest == 12 and not time.now.is_breezy
 }
 
 test "a drawing is fresh again at 0:00, and a stroke at a later moment begins another" {
@@ -122,20 +124,20 @@ test "a drawing is fresh again at 0:00, and a stroke at a later moment begins an
   play(edit time, 2, is_drawing: true)
   expect time.dial() == Dial {}
 
-  drawn = copy time.world
+  drawn = copy time.now.world
   play(edit time, 20)
   go(edit time, 0)
-  expect are_same_moment(time.world, drawn) and time.world.shelf == drawn.shelf
+  expect are_same_moment(time.now.world, drawn) and time.now.world.shelf == drawn.shelf
   dab(edit time, :stone, vec2(40, 5))
-  expect time.world.shelf.numbers() == [1] and time.dial() == Dial {}
+  expect time.now.world.shelf.numbers() == [1] and time.dial() == Dial {}
 
-  first = time.world.shelf.block_of(1) else panic("it isn't kept")
+  first = time.now.world.shelf.block_of(1) else panic("it isn't kept")
   expect first.grains[cell(40, 5)] == 16 and first.grains[cell(180, 70)] == 16
   play(edit time, 20)
   go(edit time, 10)
   standing = ledger(time)[0]
   dab(edit time, :seam, vec2(100, 20))
-  expect time.world.shelf.numbers() == [2, 1] and time.world.shelf.block_of(1) == first
+  expect time.now.world.shelf.numbers() == [2, 1] and time.now.world.shelf.block_of(1) == first
   expect ledger(time) == [standing, 0, 0] and time.dial() == Dial {} and not time.is_in_past()
 }
 
@@ -143,14 +145,14 @@ test "going back doesn't undo what another tab has done to the drawings" {
   var time = Timeline(World(Block {}))
   dab(edit time, :stone, vec2(100, 5))
   play(edit time, 2)
-  var theirs = copy time.world.shelf
+  var theirs = copy time.now.world.shelf
   _ = theirs.keep(1, gateway())
   time.restock(theirs)
 
   go(edit time, 0)
-  expect time.world.shelf == theirs
+  expect time.now.world.shelf == theirs
   dab(edit time, :stone, vec2(40, 5))
-  expect time.world.shelf.numbers() == [2, 1] and time.world.shelf.block_of(1) == gateway()
+  expect time.now.world.shelf.numbers() == [2, 1] and time.now.world.shelf.block_of(1) == gateway()
 }
 
 test "the sandstorm's swap starts an empty timeline, and its block is the same after going back" {
@@ -163,36 +165,38 @@ test "the sandstorm's swap starts an empty timeline, and its block is the same a
 
   go(edit time, time.dial().furthest - 10)
   while left_alone.blocks_started == 0 { left_alone.step(:breezy) }
-  while time.world.blocks_started == 0 { time.step(false) }
-  expect time.dial() == Dial {} and are_same_moment(time.world, left_alone)
+  while time.now.world.blocks_started == 0 { time.step(false) }
+  expect time.dial() == Dial {} and are_same_moment(time.now.world, left_alone)
 
   play(edit time, 2)
   go(edit time, 0)
   all = Design.windows.block(1).grains.sum()
-  expect ledger(time) == [all, 0, 0] and are_same_moment(time.world, left_alone)
+  expect ledger(time) == [all, 0, 0] and are_same_moment(time.now.world, left_alone)
 }
 
 test "the timeline reaches back ten minutes, and holds no more than that" {
   set_time_limit(10m)
   var time = Timeline(World(Design.plain.block(1)))
   play(edit time, 2 * 60)
-  at_two = copy time.world
+  at_two = copy time.now.world
   for second in 121..=720 {
     play(edit time, 1)
     expect time.dial().first == max(second - 600, 0)
-    expect time.marks.size <= 601 and time.turns.size < 600 * 60 + steps_per_round
+    expect time.script.size < 600 * 60 + steps_per_round
   }
 
   for _ in 0..37 { time.step(false) }
-  as_left = copy time.world
+  as_left = copy time.now.world
   go(edit time, 0)
   expect time.dial() == Dial { first: 120, furthest: 720, last: 721, notch: 120 }
-  expect are_same_moment(time.world, at_two)
+  expect are_same_moment(time.now.world, at_two)
   go(edit time, 721)
-  expect are_same_moment(time.world, as_left) and not time.is_in_past()
+  expect are_same_moment(time.now.world, as_left) and not time.is_in_past()
 
   // No second is more than a few steps from a snapshot.
-  for at, mark in time.marks { expect 0 <= (120 + at) * 60 - mark.age < 5 }
+  ages = [time.start?.age else 0] + time.script.filter_map(line => line.mark?.age)
+  expect ages.size == 601
+  for at, age in ages { expect 0 <= (120 + at) * 60 - age < 5 }
 }
 
 type Across = Int where 90 <= it <= 170
@@ -277,7 +281,7 @@ fn Plain.follow(edit self, deed: Deed) {
 test "the timeline agrees with a plain one that always plays from the start" (deeds: List<Deed>) {
   set_time_limit(10m)
   var time = Timeline(World(gateway()))
-  var plain = Plain { start: (time.world, true), now: (time.world, true) }
+  var plain = Plain { start: (time.now.world, true), now: (time.now.world, true) }
   for deed in [Deed.watch(65, false)] + deeds.first_items(10) {
     plain.follow(deed)
     match deed {
@@ -288,10 +292,12 @@ test "the timeline agrees with a plain one that always plays from the start" (de
       :again => time.respond([], :start_again)
     }
 
-    expect are_same_moment(time.world, plain.now.0) and time.world.shelf == plain.now.0.shelf
-    expect time.is_breezy == plain.now.1 and time.is_in_past() == (plain.shown < plain.script.size)
-    expect time.age == steps_in(plain.script[..plain.shown])
+    expect are_same_moment(time.now.world, plain.now.0)
+      and time.now.world.shelf == plain.now.0.shelf
+    expect time.now.is_breezy == plain.now.1
+      and time.is_in_past() == (plain.shown < plain.script.size)
+    expect time.now.age == steps_in(plain.script[..plain.shown])
     expect time.dial().furthest == steps_in(plain.script) / 60
-    expect ledger(time).sum() == time.world.land.original
+    expect ledger(time).sum() == time.now.world.land.original
   }
 }

@@ -11,6 +11,8 @@ import ./tools { Stroke }
 import ./wear
 import ./wind { PackedWind, Wind }
 
+part world_proofs
+
 pub const steps_per_second = 60
 pub const step_seconds: F32 = 1.0 / steps_per_second
 
@@ -51,6 +53,10 @@ pub type World {
   claim if @drawing is some(number) { @shelf.holds(number, @block) and @successor is none }
   // Only the viewer changes what's on the shelf, here or in another tab.
   claim every pub method except [respond, restock] { @shelf == old @shelf }
+  // The count goes up whenever another block starts.
+  claim every pub method {
+    @has_block_of(old self) or @blocks_started > old @blocks_started
+  }
 
 pub fn World.new(block: Block) -> World {
   claim result.has_just_started() and result.block == block
@@ -91,6 +97,12 @@ pub fn World.respond(edit self, strokes: [Stroke], request: Request?) {
   }
 
   claim if request is some(:start_again) { @has_just_started() }
+  claim if request is some(:start_again | :show(_)) { @blocks_started > old @blocks_started }
+
+  // Strokes that draw either start a block or do nothing at all, and so does a request.
+  claim if every stroke in strokes { stroke.tool.draws } {
+    identical(self, old self) or (@blocks_started > old @blocks_started and @has_just_started())
+  }
 
   // Only drawing changes a drawing, and only the one that's there and fresh.
   claim has_drawn or @shelf == old @shelf
@@ -110,10 +122,16 @@ fn World.apply(edit self, strokes: [Stroke]) {
   claim @keeps_block_of(old self)
     or (strokes.any(stroke => stroke.tool.draws) and @was_just_drawn())
 
+  claim @has_block_of(old self) or @blocks_started > old @blocks_started
+  claim if every stroke in strokes { stroke.tool.draws } {
+    identical(self, old self) or (@blocks_started > old @blocks_started and @has_just_started())
+  }
+
   claim strokes.any(stroke => stroke.tool.draws) or @shelf == old @shelf
   claim @shelf.only_differs_in(old @fresh_drawing(), old @shelf)
 
   for stroke in strokes {
+    invariant @has_block_of(old self)
     invariant @fresh_drawing() is none or @fresh_drawing() == old @fresh_drawing()
 
     @use(stroke)
@@ -145,6 +163,7 @@ pub fn World.use(edit self, stroke: Stroke) {
 // Swaps the landscape for a ready-made block, which is a little different each time.
 fn World.show(edit self, design: Design) {
   claim @has_just_started() and @block == design.block(@blocks_shown)
+  claim @blocks_started > old @blocks_started
 
   @blocks_shown = @blocks_shown +% 1
   @start(design.block(@blocks_shown))
@@ -169,6 +188,7 @@ fn World.start_again(edit self) {
 fn World.start(edit self, take block: Block, drawing: Int? = none) {
   proved require if drawing is some(number) { @shelf.holds(number, block) and @successor is none }
   claim @has_just_started() and @block == block and @drawing == drawing
+  claim @blocks_started == old @blocks_started + 1
 
   (@land, @is_fresh) = (Landscape(block, similar: @land.load), true)
   (@block, @drawing) = (block, drawing)
@@ -178,7 +198,7 @@ fn World.start(edit self, take block: Block, drawing: Int? = none) {
   @revision += 1
 }
 
-spec fn World.has_just_started(self) -> Bool {
+pub spec fn World.has_just_started(self) -> Bool {
   @is_fresh
     and @wind.gusts.is_empty()
     and @rain.clouds.is_empty()
@@ -215,6 +235,8 @@ fn World.draw(edit self, strokes: [Stroke]) {
   // Only a stroke that changes the rock costs the viewer the block that they had.
   claim identical(self, old self)
     or (@was_just_drawn() and not @block.has_same_rock(old @block_to_draw_on()))
+
+  claim identical(self, old self) or @blocks_started > old @blocks_started
 
   // It changes a fresh drawing, or else begins one with the next number.
   claim identical(self, old self)
