@@ -131,7 +131,6 @@ fn World.apply(edit self, strokes: [Stroke]) {
   claim @shelf.only_differs_in(old @fresh_drawing(), old @shelf)
 
   for stroke in strokes {
-    invariant @has_block_of(old self)
     invariant @fresh_drawing() is none or @fresh_drawing() == old @fresh_drawing()
 
     @use(stroke)
