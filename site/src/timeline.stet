@@ -168,7 +168,11 @@ fn Timeline.has_just_used(self, tool: Tool) -> Bool {
 // Makes something new happen here, in place of all that came later.
 fn Timeline.record(edit self, event: Event) {
   claim @end is none
-  claim event is :step(_) or not @is_empty()
+  claim @is_empty()
+    == (event is :step(is_drawing)
+      and ((is_drawing and old @now.world.is_fresh)
+        or @now.world.blocks_started != old @now.world.blocks_started))
+
   claim @is_empty()
     or (@script.size == old @played + 1
       and identical(@script[..old @played], (old @script)[..old @played])
