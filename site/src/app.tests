@@ -1116,6 +1116,7 @@ test "with only the keyboard, the viewer can pause, pick each speed, go back and
 
   for _ in 0..2 { tab.press("tab") }
   expect tab.is_focused("Timeline") and ages(tab) == "0:07 / 0:07"
+  expect tab.value("Timeline") == tab.attribute("Timeline", "max")
   for _ in 0..5 { tab.press("left") }
   expect tab.attribute("Timeline", "aria-valuetext") == "0:02 of 0:07"
   tab.press("p")
