@@ -946,6 +946,7 @@ const at_one_minute: List<Int> = [127_998, 80_422, 8_334, 216_754]
 test "the timeline goes back through the first minute, and a cut there is replayed or taken back" {
   set_time_limit(20m)
   tab = open_world()
+  let_pass(tab, 61s)
   play_until(tab, 61)
   expect ages(tab) == "1:01 / 1:01" and tab.is_visible("Pause")
   go_to(tab, 60)
