@@ -233,6 +233,17 @@ fn crumble(crumbs: [Crumb], edit rock: Rock, edit sand: Sand) {
   }
 }
 
+pub fn Landscape.sweep(edit self) {
+  claim @is_swept_from(old self)
+
+  @sand.sweep()
+}
+
+// The heaps have gone, and the rock, its wear, its loads and the boulders are just as they were.
+pub spec fn Landscape.is_swept_from(self, before: Landscape) -> Bool {
+  @sand.is_swept_from(before.sand) and identical(self, Landscape { ..before, sand: @sand })
+}
+
 // Moves whatever is loose.
 pub fn Landscape.step(edit self, seconds: F32, wind: Wind) {
   claim @rubble.has_dropped_from(old @rubble, seconds, @rock.standing, @sand.heaps)

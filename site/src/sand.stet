@@ -41,6 +41,21 @@ pub fn Sand.release(edit self, at: Vec2, velocity: Vec2, depth: F32) {
   @flying.push(Grain { at: at + scatter, velocity: velocity + scatter * 5, depth, fineness })
 }
 
+// Sends off every grain that's in a heap.
+pub fn Sand.sweep(edit self) {
+  claim @is_swept_from(old self)
+
+  @departed += @heaps.total()
+  @heaps = Heaps()
+}
+
+// The ground is bare, all that lay on it has departed, and nothing else is different.
+pub spec fn Sand.is_swept_from(self, before: Sand) -> Bool {
+  (every grains in @heaps.columns { grains == 0 })
+    and @departed == before.departed + before.heaps.columns.sum()
+    and identical(self, Sand { ..before, heaps: @heaps, departed: @departed })
+}
+
 pub fn Sand.step(edit self, seconds: F32, wind: Wind, rock: Grains) {
   claim @total() == old @total()
 

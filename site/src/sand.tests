@@ -35,3 +35,14 @@ test "a ledge holds a grain up for a while, but not for good" {
   run(edit hindered, 5, 0, ledge)
   expect hindered.heaps.total() == 1
 }
+
+test "a sweep takes the heaps from one end of the desert to the other, and no sand in the air" {
+  var sand = poured(50, vec2(100, 60))
+  flying = copy sand.flying
+  for column in [0, 100, 100, heaps.column_count - 1] { sand.heaps.add(column) }
+  sand.sweep()
+  expect sand.heaps == Heaps() and sand.departed == 4 and sand.flying == flying
+
+  run(edit sand, 20, 0)
+  expect sand.heaps.total() == 50 and sand.departed == 4
+}

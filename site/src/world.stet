@@ -159,6 +159,21 @@ pub fn World.use(edit self, stroke: Stroke) {
   }
 }
 
+pub fn World.has_heaps(self) -> Bool { @land.sand.heaps.total() > 0 }
+
+pub fn World.sweep(edit self) {
+  claim @is_swept_from(old self)
+
+  @land.sweep()
+  @revision += 1
+}
+
+// The heaps have gone, and it's the same block, as wet as it was and under the same sky.
+pub spec fn World.is_swept_from(self, before: World) -> Bool {
+  @land.is_swept_from(before.land)
+    and identical(self, World { ..before, land: @land, revision: @revision })
+}
+
 // Swaps the landscape for a ready-made block, which is a little different each time.
 fn World.show(edit self, design: Design) {
   claim @has_just_started() and @block == design.block(@blocks_shown)
