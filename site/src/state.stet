@@ -6,7 +6,7 @@ import ./world { Mood, Snapshot, World }
 pub data State { world: World, is_breezy: Bool = true, age: Int = 0 }
 
 // A step `is_drawing` if a drawing tool was picked for it.
-pub type Event = stroke(Stroke) | switch_breeze | step(is_drawing: Bool)
+pub type Event = stroke(Stroke) | switch_breeze | sweep | step(is_drawing: Bool)
 
 fn State.mood(self, is_drawing: Bool) -> Mood {
   if is_drawing { :drawing } else if @is_breezy { :breezy } else { :calm }
@@ -21,6 +21,7 @@ pub fn State.undergo(edit self, event: Event) {
   match event {
     :stroke(stroke) => @world.use(stroke)
     :switch_breeze => @is_breezy = not @is_breezy
+    :sweep => @world.sweep()
     :step(is_drawing) => {
       @world.step(@mood(is_drawing))
       @age += 1
@@ -40,6 +41,7 @@ pub spec fn State.leads_to(self, event: Event, next: State) -> Bool {
     and match event {
       :stroke(stroke) => @world.is_made_into(next.world, stroke)
       :switch_breeze => identical(next.world, @world)
+      :sweep => next.world.is_swept_from(@world)
       :step(is_drawing) => @world.steps_to(next.world, @mood(is_drawing))
     }
 }

@@ -82,7 +82,7 @@ pub fn Timeline.storm(self) -> F32 {
 
 pub fn Timeline.restock(edit self, take shelf: Shelf) { @now.world.restock(shelf) }
 
-pub type Move = strokes(List<Stroke>) | switch_breeze | go_to(notch: Int)
+pub type Move = strokes(List<Stroke>) | switch_breeze | sweep | go_to(notch: Int)
 
 pub fn Move.draws(self) -> Bool {
   self is :strokes(strokes) and strokes.any(stroke => stroke.tool.draws)
@@ -100,6 +100,7 @@ pub fn Timeline.respond(edit self, moves: [Move], request: Request?, is_paused: 
     match move {
       :strokes(strokes) => @apply(strokes, is_paused)
       :switch_breeze => @record(:switch_breeze)
+      :sweep => @sweep()
       :go_to(notch) => @go_to(notch)
     }
   }
@@ -136,6 +137,20 @@ fn Timeline.use(edit self, stroke: Stroke) {
   claim old @now.world.is_touched_by(stroke) or identical(self, old self)
 
   if @now.world.is_touched_by(stroke) { @record(:stroke(stroke)) }
+}
+
+fn Timeline.sweep(edit self) {
+  claim @now.world.is_swept_from(old @now.world)
+  claim @now.age == old @now.age and @now.is_breezy == old @now.is_breezy
+
+  // With no sand in any heap, it isn't an act, and throws nothing away.
+  claim if old @now.world.land.sand.heaps.columns.sum() == 0 {
+    identical(self, old self)
+  } else {
+    not @is_in_past() and @script.size == old @played + 1 and @script[old @played].event is :sweep
+  }
+
+  if @now.world.has_heaps() { @record(:sweep) }
 }
 
 // Replays the next step if there is one, and otherwise takes a new one. Wind or rain that's `held`

@@ -17,6 +17,8 @@ fn dab(edit time: Timeline, tool: Tool, at: Vec2) { drag(edit time, tool, at, at
 
 fn go(edit time: Timeline, notch: Int) { time.respond([:go_to(notch)], none) }
 
+fn sweep(edit time: Timeline) { time.respond([:sweep], none) }
+
 fn ledger(time: Timeline) -> List<Int> {
   Tally { standing, loose, departed } = time.now.world.land.tally()
   [standing, loose, departed]
@@ -199,6 +201,65 @@ test "the timeline reaches back ten minutes, and holds no more than that" {
   for at, age in ages { expect 0 <= (120 + at) * 60 - age < 5 }
 }
 
+test "a sweep at 1:00 can be taken back or replayed, and new heaps gather after it" {
+  set_time_limit(5m)
+  var time = Timeline(World.of(:arch))
+  play(edit time, 60)
+  heaped = copy time.now.world
+  expect ledger(time) == [127_998, 80_422, 8_334]
+
+  sweep(edit time)
+  swept = copy time.now
+  expect ledger(time) == [127_998, 3_750, 85_006] and time.dial().second() == 60
+  sweep(edit time)
+  expect time.now == swept and time.script.count(line => line.event is :sweep) == 1
+
+  go(edit time, 60)
+  expect are_same_moment(time.now.world, heaped)
+  go(edit time, 61)
+  expect are_same_moment(time.now.world, swept.world)
+
+  play(edit time, 10)
+  later = copy time.now.world
+  expect ledger(time) == [118_508, 12_921, 85_325] and later.has_heaps()
+  play(edit time, 1)
+  go(edit time, 59)
+  play(edit time, 11)
+  expect time.is_in_past() and are_same_moment(time.now.world, later)
+}
+
+test "a sweep in a calm leaves nothing loose, and isn't drawing though Stone is picked" {
+  set_time_limit(5m)
+  var time = Timeline(World.of(:arch))
+  play(edit time, 60)
+  time.respond([:switch_breeze], none)
+  play(edit time, 30)
+  expect ledger(time) == [127_990, 80_426, 8_338]
+
+  time.step(true)
+  sweep(edit time)
+  play(edit time, 1, is_drawing: true)
+  expect ledger(time) == [127_990, 0, 88_764]
+  expect not time.now.is_breezy and time.now.world.shelf.numbers() == []
+
+  time.respond([], :start_again)
+  expect ledger(time) == [216_754, 0, 0]
+}
+
+test "a sweep in the past throws away what came later, unless there's no sand in any heap" {
+  set_time_limit(2m)
+  var time = Timeline(World(gateway()))
+  play(edit time, 5)
+  go(edit time, 0)
+  sweep(edit time)
+  expect time.dial() == Dial { first: 0, furthest: 5, last: 5, notch: 0 }
+    and time.now.world.is_fresh
+
+  go(edit time, 3)
+  sweep(edit time)
+  expect time.dial() == Dial { first: 0, furthest: 3, last: 4, notch: 4 }
+}
+
 type Across = Int where 90 <= it <= 170
 type Up = Int where 0 <= it <= 45
 type Notch = Int where -1 <= it <= 4
@@ -207,6 +268,7 @@ type Steps = Int where 1 <= it <= 70
 type Deed =
   | touch(Tool, Across, Up)
   | switch_breeze
+  | sweep
   | go_to(Notch)
   | watch(Steps, is_drawing: Bool)
   | again
@@ -221,6 +283,7 @@ fn Plain.play_line(edit self) {
   match @script[@shown] {
     :touch(tool, x, y) => @now.0.respond([stroke_at(tool, x, y)], none)
     :switch_breeze => @now.1 = not @now.1
+    :sweep => @now.0.sweep()
     :watch(_, true) => @now.0.step(:drawing)
     else => @now.0.step(if @now.1 { :breezy } else { :calm })
   }
@@ -266,6 +329,7 @@ fn Plain.follow(edit self, deed: Deed) {
       }
     }
     :switch_breeze => @write(deed)
+    :sweep => if @now.0.land.sand.heaps.columns.any(grains => grains > 0) { @write(deed) }
     :go_to(notch) => {
       (@now, @shown) = (@start, 0)
       while @shown < @script.size and steps_in(@script[..@shown]) < notch * 60 { @play_line() }
@@ -278,15 +342,22 @@ fn Plain.follow(edit self, deed: Deed) {
   }
 }
 
-test "the timeline agrees with a plain one that always plays from the start" (deeds: List<Deed>) {
+test "the timeline agrees with a plain one that always plays from the start" (
+  deeds: List<Deed>,
+  has_heap: Bool,
+) {
   set_time_limit(10m)
   var time = Timeline(World(gateway()))
   var plain = Plain { start: (time.now.world, true), now: (time.now.world, true) }
-  for deed in [Deed.watch(65, false)] + deeds.first_items(10) {
+
+  // The breeze takes seconds to make a heap to sweep, but a nick at the foot makes one at once.
+  nick: List<Deed> = if has_heap { [:touch(:chisel, 99, 1)] } else { [] }
+  for deed in nick + [Deed.watch(65, false)] + deeds.first_items(10) {
     plain.follow(deed)
     match deed {
       :touch(tool, x, y) => time.respond([:strokes([stroke_at(tool, x, y)])], none)
       :switch_breeze => time.respond([:switch_breeze], none)
+      :sweep => sweep(edit time)
       :go_to(notch) => go(edit time, notch)
       :watch(steps, is_drawing) => for _ in 0..steps { time.step(is_drawing) }
       :again => time.respond([], :start_again)
