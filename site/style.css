@@ -50,6 +50,7 @@ canvas:focus-visible ~ footer .keys { display: block; }
 @media (max-width: 760px), (max-height: 520px) {
   header, footer { padding: 0.5rem; }
   .glass > button { flex-direction: column; gap: 2px; height: auto; min-width: 3.7rem; padding: 0.35rem 0.3rem; font-size: 0.75rem; }
+  header .glass > button { min-width: 2.75rem; }
   .time { flex-wrap: wrap; }
   .time > button { flex-direction: row; gap: 4px; height: 2.4rem; min-width: 2.8rem; }
   .time > .pause { min-width: 4.2rem; }

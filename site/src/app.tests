@@ -1124,15 +1124,28 @@ test "with only the keyboard, the viewer can pause, pick each speed, go back and
   expect is_replaying(tab)
 }
 
-test "the same can be done by touch on a phone, where a drag on the timeline spares the rock" {
-  set_time_limit(20m)
+fn open_phone(across: Int, down: Int) -> BrowserTab {
   tab = open_blank_tab()
-  (across, down, tool) = each((390, 800, "Chisel"), (700, 340, "Wind"))
   tab.add_gpu()
   tab.add_touch_screen()
   tab.resize(across, down)
   tab.visit("/")
   tab.set_gpu_drawing(false)
+  tab
+}
+
+fn expect_controls_to_fit(tab: BrowserTab, across: Int, down: Int) {
+  controls = tab.bounding_boxes(css("button, input, .age, .title, .hint"))
+  for number, box in controls {
+    expect box.x >= 0 and box.x + box.width <= F64(across) and box.y + box.height <= F64(down)
+    expect not controls[..number].any(other => other.overlaps(box))
+  }
+}
+
+test "the same can be done by touch on a phone, where a drag on the timeline spares the rock" {
+  set_time_limit(20m)
+  (across, down, tool) = each((390, 800, "Chisel"), (700, 340, "Wind"))
+  tab = open_phone(across, down)
   let_pass(tab, 7500ms)
   for label in ["Pause", tool, "¼×", "4×", "1×"] { tab.tap(label) }
   for _ in 0..6 { tab.tap("Back a second") }
@@ -1140,12 +1153,7 @@ test "the same can be done by touch on a phone, where a drag on the timeline spa
   expect ages(tab) == "0:02 / 0:07"
   tab.tap("Play")
   expect is_replaying(tab)
-
-  controls = tab.bounding_boxes(css("button, input, .age, .title, .hint"))
-  for number, box in controls {
-    expect box.x >= 0 and box.x + box.width <= F64(across) and box.y + box.height <= F64(down)
-    expect not controls[..number].any(other => other.overlaps(box))
-  }
+  expect_controls_to_fit(tab, across, down)
 
   // The finger strays up across the rock, and ends past the slider's left end.
   slider = tab.bounding_box("Timeline")
@@ -1156,4 +1164,151 @@ test "the same can be done by touch on a phone, where a drag on the timeline spa
   tab.finger_up()
   expect ages(tab) == "0:00 / 0:07" and ledger(tab) == [216_754, 0, 0, 216_754]
   expect tab.is_visible("Play")
+}
+
+// The tool, the speed and the switches that are on.
+fn settings(tab: BrowserTab) -> List<Text> { tab.texts(css("[aria-pressed=true]")) }
+
+fn open_at_one_minute() -> BrowserTab {
+  tab = open_world()
+  tab.click("4×")
+  let_pass(tab, 15s)
+  play_until(tab, 60)
+  go_to(tab, 60)
+  tab
+}
+
+test "Sweep bares the ground and the Arch's feet while it's paused, and new heaps then gather" {
+  set_time_limit(20m)
+  tab = open_at_one_minute()
+  expect ledger(tab) == at_one_minute
+
+  // Sand is paler than the feet, and brighter than the shadow that lies behind the highest heap.
+  look(tab)
+  feet = [85.0, 185.0]
+  expect feet.all(x => color_at(tab, x, 3).g > 130) and color_at(tab, 150, 9).r > 180
+
+  tab.click("Sweep")
+  swept = picture(tab)
+  expect feet.all(x => color_at(tab, x, 3).g < 90) and color_at(tab, 150, 9).r < 130
+  expect ledger(tab) == [127_998, 3_750, 85_006, 216_754]
+  expect ages(tab) == "1:00 / 1:00" and tab.is_visible("Play")
+  expect settings(tab) == ["Breeze", "4×", "Wind"]
+
+  tab.click("Sweep")
+  expect ledger(tab) == [127_998, 3_750, 85_006, 216_754] and picture(tab) == swept
+
+  tab.click("Play")
+  play_until(tab, 70)
+  go_to(tab, 70)
+  expect ledger(tab) == [118_508, 12_921, 85_325, 216_754]
+  go_to(tab, 60)
+  expect ledger(tab) == at_one_minute
+}
+
+test "S sweeps while it plays, and leaves the tool, the breeze and the drawings as they were" {
+  set_time_limit(20m)
+  tab = open_at_one_minute()
+  for label in ["Breeze", "Play"] { tab.click(label) }
+  play_until(tab, 90)
+  expect ledger(tab) == [127_990, 80_426, 8_338, 216_754]
+
+  tab.click("Stone")
+  tab.press("s")
+  expect ledger(tab) == [127_990, 0, 88_764, 216_754] and age(tab) >= 90
+  expect settings(tab) == ["4×", "Stone"] and tab.is_visible("Pause") and listed(tab) == []
+  tab.click("Again")
+  expect ledger(tab) == [216_754, 0, 0, 216_754]
+}
+
+test "a sweep with no sand to take leaves a drawing fresh, and its piece in midair" {
+  set_time_limit(20m)
+  tab = open_world()
+  for label in ["Pause", "New block", "Bare ground"] { tab.click(label) }
+  drag(tab, (70, 5), (70, 40))
+  dab(tab, 185, 50)
+  (before, drawn) = (ledger(tab), picture(tab))
+  tab.click("Sweep")
+  expect before[1] > 0 and ledger(tab) == before and picture(tab) == drawn
+
+  tab.click("Play")
+  tab.press("s")
+  let_pass(tab, 1s)
+  expect ledger(tab) == before
+  dab(tab, 140, 5)
+  expect listed(tab) == [1] and stored_block(tab, 1).grains[cell(140, 5)] == 16
+}
+
+test "typing S in the New block list doesn't sweep, but Enter on Sweep does" {
+  set_time_limit(20m)
+  tab = open_world()
+  let_pass(tab, 10s)
+  tab.press("p")
+  before = ledger(tab)
+  if each(true, false) { tab.press_in("New block", "enter") } else { tab.click("New block") }
+  tab.press("s")
+  expect tab.is_visible(role(:menu)) and ledger(tab) == before
+
+  for key in ["escape", "tab", "tab"] { tab.press(key) }
+  expect tab.is_focused("Sweep") and ledger(tab) == before
+  expect tab.attribute("Sweep", "data-tip") == "Clear the heaps of sand away"
+  tab.press("enter")
+  expect ledger(tab)[0] == before[0] and ledger(tab)[1] < before[1]
+}
+
+test "holding S sweeps once" {
+  set_time_limit(20m)
+  tab = open_world()
+  let_pass(tab, 5s)
+  before = ledger(tab)[2]
+  tab.key_down("s")
+  expect ledger(tab)[2] > before + 1000
+
+  let_pass(tab, 3s)
+  tab.click("Pause")
+  heaped = ledger(tab)
+  tab.key_repeat("s")
+  tab.key_up("s")
+  expect ledger(tab) == heaped
+  tab.press("s")
+  expect ledger(tab)[2] > heaped[2] + 1000
+}
+
+test "Sweep works by touch, and fits on a phone either way up" {
+  set_time_limit(20m)
+  (across, down) = each((390, 800), (700, 340))
+  tab = open_phone(across, down)
+  let_pass(tab, 10s)
+  tab.tap("Pause")
+  before = ledger(tab)
+  tab.tap("Sweep")
+  expect ledger(tab)[0] == before[0] and ledger(tab)[1] < before[1]
+  expect_controls_to_fit(tab, across, down)
+}
+
+test "the buttons beside Sweep still fit on the smallest phone" {
+  set_time_limit(2m)
+  tab = open_world()
+  (across, down) = each((320, 568), (568, 320))
+  tab.resize(across, down)
+  panel = tab.bounding_box(css("header .glass"))
+  expect panel.x + panel.width <= F64(across)
+    and not panel.overlaps(tab.bounding_box(css(".title")))
+}
+
+test "a sweep and a move of the timeline between two frames are taken in order"
+    with Frames = SlowFrames {} {
+  set_time_limit(20m)
+  tab = open_world()
+  play_until(tab, 6)
+
+  Frames.is_held = true
+  is_swept_after = each(true, false)
+  if not is_swept_after { tab.click("Sweep") }
+  go_to(tab, 4)
+  if is_swept_after { tab.click("Sweep") }
+  Frames.is_held = false
+  wait(200ms)
+  expect ages(tab) == (if is_swept_after { "0:04 / 0:04" } else { "0:04 / 0:06" })
+  expect (ledger(tab)[2] > 1000) == is_swept_after
 }

@@ -26,7 +26,7 @@ fn choose(design: Design) {
 
 var listener = shortcuts.Listener()
 
-type Shortcut = pick(Tool) | pause
+type Shortcut = pick(Tool) | pause | sweep
 
 pub fn press_key(event: KeyEvent) {
   var commands = Tool.all.map(choice => {
@@ -34,10 +34,12 @@ pub fn press_key(event: KeyEvent) {
   })
 
   commands.push(Command { id: :pause, label: "Pause", keys: "p" })
+  commands.push(Command { id: :sweep, label: "Sweep", keys: "s" })
   shortcut = @listener.press(event, commands) else return
   match shortcut {
     :pick(choice) => @tool = choice
     :pause => if not event.repeat { time_controls.switch_pause() }
+    :sweep => if not event.repeat { inbox.sweep() }
   }
 }
 
@@ -79,6 +81,16 @@ pub view Header(tally: Tally, drawings: [Int], is_breezy: Bool) {
       >
         <Icon name={icons.rotate_ccw}/>
         "Again"
+      </button>
+      <button
+        class="ghost"
+        aria-keyshortcuts="s"
+        data-tip="Clear the heaps of sand away"
+        data-tip-keys="s"
+        on.click={inbox.sweep()}
+      >
+        <Icon name={icons.brush_cleaning}/>
+        "Sweep"
       </button>
       <Switch
         label="Breeze"

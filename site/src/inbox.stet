@@ -15,6 +15,8 @@ pub fn add_stroke(stroke: Stroke) {
 
 pub fn switch_breeze() { @moves.push(:switch_breeze) }
 
+pub fn sweep() { @moves.push(:sweep) }
+
 // Of several moments in a row, only the last is gone to.
 pub fn go_to(notch: Int) {
   if @moves.last() is some(:go_to(_)) { _ = @moves.pop() }
