@@ -1312,3 +1312,99 @@ test "a sweep and a move of the timeline between two frames are taken in order"
   expect ages(tab) == (if is_swept_after { "0:04 / 0:04" } else { "0:04 / 0:06" })
   expect (ledger(tab)[2] > 1000) == is_swept_after
 }
+
+test "a stroke just after picking a drawing lands on that one, and spares the one that was left"
+    with Frames = SlowFrames {} {
+  set_time_limit(20m)
+  tab = open_world()
+  for (bottom, top) in [(20.0, 20.0), (0.0, 60.0)] {
+    pick(tab, "Bare ground")
+    wait(200ms)
+    drag(tab, (128, bottom), (128, top))
+    wait(200ms)
+  }
+
+  tab.click("Erase")
+  expect [1, 2].map(number => stored_block(tab, number).grains.sum()) == [3_928, 18_644]
+
+  Frames.is_held = true
+  pick(tab, "Drawing 1")
+  dab(tab, 128, 20)
+  Frames.is_held = false
+  wait(200ms)
+  expect ledger(tab)[3] == 2_060
+  reload(tab)
+  expect [1, 2].map(number => stored_block(tab, number).grains.sum()) == [2_060, 18_644]
+}
+
+test "a dab just after Again lands on the whole block" with Frames = SlowFrames {} {
+  set_time_limit(20m)
+  tab = open_world()
+  play_until(tab, 3)
+  for label in ["Pause", "Stone"] { tab.click(label) }
+
+  Frames.is_held = true
+  tab.click("Again")
+  dab(tab, 10, 40)
+  Frames.is_held = false
+  wait(200ms)
+  expect ledger(tab) == [216_754, 3_872, 0, 220_626] and listed(tab) == [1]
+}
+
+test "Again or a dab just after New block goes to the block that was picked"
+    with Frames = SlowFrames {} {
+  set_time_limit(20m)
+  tab = open_world()
+  tab.click("Pause")
+
+  Frames.is_held = true
+  pick(tab, "Hoodoos")
+  tab.click("Again")
+  Frames.is_held = false
+  wait(200ms)
+  expect ledger(tab) == [257_079, 0, 0, 257_079]
+
+  Frames.is_held = true
+  pick(tab, "Bare ground")
+  dab(tab, 128, 5)
+  Frames.is_held = false
+  wait(200ms)
+  expect ledger(tab) == [3_270, 0, 0, 3_270] and stored_block(tab, 1).grains.sum() == 3_270
+}
+
+test "a stroke that's meant for a drawing which has just left the list lands on no other"
+    with Frames = SlowFrames {} {
+  set_time_limit(20m)
+  tab = open_world()
+  for height in 0..10 { draw_mound(tab, height) }
+  wait(200ms)
+
+  Frames.is_held = true
+  pick(tab, "Bare ground")
+  dab(tab, 128, 5)
+  pick(tab, "Drawing 1")
+  tab.click("Erase")
+  dab(tab, 128, 5)
+  pick(tab, "Drawing 2")
+  dab(tab, 128, 5)
+  Frames.is_held = false
+  wait(200ms)
+  expect listed(tab) == [2, 11, 10, 9, 8, 7, 6, 5, 4, 3]
+  expect stored_block(tab, 11).grains.sum() == 3_270
+}
+
+test "a block that's picked in a pause has no sandstorm, though Play comes before a frame"
+    with Frames = SlowFrames {} {
+  set_time_limit(20m)
+  tab = open_world()
+  wait(200ms)
+
+  Frames.is_held = true
+  tab.click("Pause")
+  pick(tab, "Hoodoos")
+  tab.click("Play")
+  Frames.is_held = false
+  tab.set_gpu_drawing(true)
+  wait(120ms)
+  expect is_sky(color_at(tab, 10, 70))
+}
