@@ -1,3 +1,4 @@
+import random
 import test_tabs { BrowserTab, TestColor, css, open_blank_tab, open_tab, role, wait }
 import ./block { Block }
 import ./designs { Design }
@@ -12,8 +13,8 @@ const window_width = 640
 const window_height = 400
 
 // Drawing is slow without a real GPU, so it's only turned on to look.
-fn open_page() -> BrowserTab {
-  tab = open_blank_tab()
+fn open_page(browser: Str = "tab") -> BrowserTab {
+  tab = open_blank_tab(browser)
   tab.add_gpu()
   tab.resize(window_width, window_height)
   tab.visit("/")
@@ -1407,4 +1408,90 @@ test "a block that's picked in a pause has no sandstorm, though Play comes befor
   tab.set_gpu_drawing(true)
   wait(120ms)
   expect is_sky(color_at(tab, 10, 70))
+}
+
+type Deed = pick(Text) | click(Text) | dab(tool: Text, x: F64) | slide(key: Text)
+
+const kinds_of_deed: List<Deed> = [
+  :pick("Bare ground"),
+  :pick("Hoodoos"),
+  :pick("Drawing 1"),
+  :pick("Drawing 2"),
+  :click("Again"),
+  :click("Again"),
+  :click("Breeze"),
+  :click("Sweep"),
+  :dab("Stone", 60),
+  :dab("Cap", 170),
+  :dab("Erase", 100),
+  :dab("Chisel", 80),
+  :dab("Chisel", 180),
+  :slide("left"),
+  :slide("right"),
+  :slide("home"),
+  :slide("end"),
+]
+
+fn carry_out(tab: BrowserTab, deed: Deed) {
+  match deed {
+    :pick(block) => pick(tab, block)
+    :click(label) => tab.click(label)
+    :dab(tool, x) => {
+      tab.click(tool)
+      dab(tab, x, 20)
+    }
+    :slide(key) => tab.press_in("Timeline", key)
+  }
+}
+
+// The Arch, paused at the end of two seconds, in a browser that has two drawings.
+fn open_with_drawings(browser: Str) -> BrowserTab {
+  tab = open_page(browser)
+  for number in 1..=2 {
+    block = sketch.sandstone(rectangle(70, 0, 120, 20 + 10 * number))
+    text = drawing_text.write(Drawing { number, changed: number, block })
+    tab.store(:unsent, "drawing/{number}", text)
+  }
+
+  play_until(tab, 3)
+  go_to(tab, 2)
+  tab.click("Breeze")
+  wait(200ms)
+  tab
+}
+
+// What the page shows, and the grains in each drawing that it has kept.
+fn outcome(tab: BrowserTab) -> (Text, List<(Int, Int)>) {
+  kept = listed(tab).map(number => (number, stored_block(tab, number).grains.sum()))
+  (tab.screen(), kept)
+}
+
+test "whatever is done between two frames comes out as it does with a frame after each deed"
+    with Frames = SlowFrames {} {
+  set_time_limit(20m)
+  var dice = random.new(each(1, 2, 3))
+  bursts = List.filled_by(8, _ => {
+    List.filled_by(5, _ => kinds_of_deed[dice.below(kinds_of_deed.size)])
+  })
+
+  var outcomes = List<(Text, List<(Int, Int)>)>()
+  quick = open_with_drawings("quick")
+  for burst in bursts {
+    for deed in burst {
+      carry_out(quick, deed)
+      wait(100ms)
+    }
+
+    outcomes.push(outcome(quick))
+  }
+
+  quick.close()
+  slow = open_with_drawings("slow")
+  for at, burst in bursts {
+    Frames.is_held = true
+    for deed in burst { carry_out(slow, deed) }
+    Frames.is_held = false
+    wait(100ms)
+    expect (burst, outcome(slow)) == (burst, outcomes[at])
+  }
 }
