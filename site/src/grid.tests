@@ -14,3 +14,7 @@ test "a round brush is cut off by the ground, and misses the grid from far away"
   expect cells_near(vec2(10.5, 0.5), 1).size == 4
   expect cells_near(vec2(-50, 900), 8).is_empty()
 }
+
+test "a point that's a hair short of a whole number has the same cells near it" {
+  expect cells_near(vec2(9.999999, 40), 11) == cells_near(vec2(10, 40), 11)
+}
