@@ -41,9 +41,12 @@ pub fn cell_at(point: Vec2) -> Cell? {
 pub fn cells_near(point: Vec2, radius: F32) -> List<Cell> {
   var cells = List<Cell>()
   reach = radius.to_int_clamped(0, width) + 1
+
+  // Steps from the point itself could be rounded up, and skip a row or a column.
+  corner = vec2(point.x.floor(), point.y.floor())
   for up in -reach..=reach {
     for across in -reach..=reach {
-      cell = cell_at(point + vec2(F32(across), F32(up))) else continue
+      cell = cell_at(corner + vec2(F32(across), F32(up))) else continue
       if (center(cell) - point).length() <= radius { cells.push(cell) }
     }
   }
