@@ -62,6 +62,32 @@ fn next_frame() -> F64? {
   )
 }
 
+fn restock(edit time: Timeline) {
+  if keeping.load() is some(shelf) { time.restock(shelf) }
+}
+
+// Takes each of the viewer's moves just as if it had had a frame to itself.
+fn take_moves(edit time: Timeline) {
+  var is_block_missing = false
+  for entry in inbox.take_all() {
+    // A tab can miss the news of another's drawing, so it always looks before it draws.
+    if entry.move.draws() or keeping.may_have_changed { restock(edit time) }
+
+    // The list that's shown is a frame old. What's meant for a drawing that has left it since then
+    // mustn't land on the block that's still here.
+    match entry.move {
+      :start(:bring_back(number)) =>
+        is_block_missing = not time.now.world.shelf.numbers().has(number)
+      :start(:show(_)) => is_block_missing = false
+      :start(:start_again) | :strokes(_) | :sweep | :go_to(_) => if is_block_missing { continue }
+      :switch_breeze => {}
+    }
+
+    time.respond(entry.move, is_paused: entry.is_paused)
+    if entry.move.draws() { keeping.save(time.now.world.shelf) }
+  }
+}
+
 // The world doesn't live on the GPU, so it waits unharmed while there is none.
 task play {
   run while @screen is some(canvas)
@@ -77,16 +103,8 @@ task play {
     }
 
     pointer.repeat_stroke()
-    moves = inbox.take_moves()
-
-    // A tab can miss the news of another's drawing, so it always looks before it draws.
-    is_drawing = moves.any(move => move.draws())
-    if (is_drawing or keeping.may_have_changed) and keeping.load() is some(shelf) {
-      time.restock(shelf)
-    }
-
-    time.respond(moves, controls.take_request(), is_paused: time_controls.is_paused)
-    if is_drawing { keeping.save(time.now.world.shelf) }
+    take_moves(edit time)
+    if keeping.may_have_changed { restock(edit time) }
     @drawings = time.now.world.shelf.numbers()
 
     now = frame else continue

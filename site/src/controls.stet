@@ -9,18 +9,13 @@ import ./landscape { Tally }
 import ./ledger
 import ./time_controls
 import ./tools { Tool }
-import ./world { Request }
 
 pub var tool = Tool.wind
 pub var shows_load = true
 
-var request: Request? = none
-
-pub fn take_request() -> Request? { @request.take() }
-
 // Bare ground is only good for drawing on.
 fn choose(design: Design) {
-  @request = :show(design)
+  inbox.add(:start(:show(design)))
   if design == :bare { @tool = :stone }
 }
 
@@ -39,7 +34,7 @@ pub fn press_key(event: KeyEvent) {
   match shortcut {
     :pick(choice) => @tool = choice
     :pause => if not event.repeat { time_controls.switch_pause() }
-    :sweep => if not event.repeat { inbox.sweep() }
+    :sweep => if not event.repeat { inbox.add(:sweep) }
   }
 }
 
@@ -69,7 +64,7 @@ pub view Header(tally: Tally, drawings: [Int], is_breezy: Bool) {
         }
         if not drawings.is_empty() { <hr/> }
         for number in drawings {
-          <menus.MenuItem on.click={@request = :bring_back(number)}>
+          <menus.MenuItem on.click={inbox.add(:start(:bring_back(number)))}>
             "Drawing {number}"
           </menus.MenuItem>
         }
@@ -77,7 +72,7 @@ pub view Header(tally: Tally, drawings: [Int], is_breezy: Bool) {
       <button
         class="ghost"
         data-tip="Put this block back as it was drawn"
-        on.click={@request = :start_again}
+        on.click={inbox.add(:start(:start_again))}
       >
         <Icon name={icons.rotate_ccw}/>
         "Again"
@@ -87,7 +82,7 @@ pub view Header(tally: Tally, drawings: [Int], is_breezy: Bool) {
         aria-keyshortcuts="s"
         data-tip="Clear the heaps of sand away"
         data-tip-keys="s"
-        on.click={inbox.sweep()}
+        on.click={inbox.add(:sweep)}
       >
         <Icon name={icons.brush_cleaning}/>
         "Sweep"
@@ -97,7 +92,7 @@ pub view Header(tally: Tally, drawings: [Int], is_breezy: Bool) {
         tip="Let the weather work by itself"
         icon={icons.cloud_sun}
         is_on={is_breezy}
-        on.flip={inbox.switch_breeze()}
+        on.flip={inbox.add(:switch_breeze)}
       />
       <Switch
         label="Load"

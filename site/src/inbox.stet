@@ -1,30 +1,37 @@
 // What the viewer has done since the last frame, in the order that they did it.
+import ./time_controls
 import ./timeline { Move }
 import ./tools { Stroke }
 
-var moves = List<Move>()
+// A move, and whether it was made in a pause.
+pub data Entry { move: Move, is_paused: Bool }
+
+var entries = List<Entry>()
+
+pub fn add(take move: Move) {
+  @entries.push(Entry { move, is_paused: time_controls.is_paused })
+}
 
 // A run of strokes with one tool is one move, so that a drawing is only changed once for them all.
 pub fn add_stroke(stroke: Stroke) {
-  if edit @moves.last() is some(:strokes(run)) and run[0].tool == stroke.tool {
+  if edit @entries.last() is some(last)
+      and last.is_paused == time_controls.is_paused
+      and edit last.move is :strokes(run)
+      and run[0].tool == stroke.tool {
     run.push(stroke)
   } else {
-    @moves.push(:strokes([stroke]))
+    add(:strokes([stroke]))
   }
 }
 
-pub fn switch_breeze() { @moves.push(:switch_breeze) }
-
-pub fn sweep() { @moves.push(:sweep) }
-
 // Of several moments in a row, only the last is gone to.
 pub fn go_to(notch: Int) {
-  if @moves.last() is some(:go_to(_)) { _ = @moves.pop() }
-  @moves.push(:go_to(notch))
+  if @entries.last()?.move is some(:go_to(_)) { _ = @entries.pop() }
+  add(:go_to(notch))
 }
 
-pub fn has_strokes() -> Bool { @moves.any(move => move is :strokes(_)) }
+pub fn has_strokes() -> Bool { @entries.any(entry => entry.move is :strokes(_)) }
 
-pub fn drop_strokes() { @moves.retain(move => move is not :strokes(_)) }
+pub fn drop_strokes() { @entries.retain(entry => entry.move is not :strokes(_)) }
 
-pub fn take_moves() -> List<Move> { replace(edit @moves, []) }
+pub fn take_all() -> List<Entry> { replace(edit @entries, []) }

@@ -37,7 +37,7 @@ pub type Timeline {
   claim if @start is some(first) { @now.world.has_block_of(first.source.world) }
   claim every line in @script { @now.world.has_block_of(line.after.world) }
   // Going back and replaying never change a drawing, or the list of them.
-  claim every method except [restock, respond, apply, change_block] {
+  claim every method except [restock, respond, change_block] {
     @now.world.shelf == old @now.world.shelf
   }
 
@@ -82,52 +82,47 @@ pub fn Timeline.storm(self) -> F32 {
 
 pub fn Timeline.restock(edit self, take shelf: Shelf) { @now.world.restock(shelf) }
 
-pub type Move = strokes(List<Stroke>) | switch_breeze | sweep | go_to(notch: Int)
+// `start` is Again or New block.
+pub type Move = strokes(List<Stroke>) | start(Request) | switch_breeze | sweep | go_to(notch: Int)
 
 pub fn Move.draws(self) -> Bool {
   self is :strokes(strokes) and strokes.any(stroke => stroke.tool.draws)
 }
 
-// Takes all that the viewer has done since the last frame. A block that they've asked for comes
-// last, so that no stroke lands on it.
-pub fn Timeline.respond(edit self, moves: [Move], request: Request?, is_paused: Bool = false) {
-  claim moves.any(move => move.draws()) or @now.world.shelf == old @now.world.shelf
-  claim if request is some(:start_again | :show(_)) {
-    @is_empty() and @now.world.has_just_started()
-  }
+// `is_paused` is whether it was paused when the viewer made this move.
+pub fn Timeline.respond(edit self, move: Move, is_paused: Bool = false) {
+  // Only drawing changes a drawing, and only the one that's there and fresh.
+  claim move.draws() or @now.world.shelf == old @now.world.shelf
+  claim @now.world.shelf.only_differs_in(old @now.world.fresh_drawing(), old @now.world.shelf)
 
-  for move in moves {
-    match move {
-      :strokes(strokes) => @apply(strokes, is_paused)
-      :switch_breeze => @record(:switch_breeze)
-      :sweep => @sweep()
-      :go_to(notch) => @go_to(notch)
+  claim if move is :start(request) { @now.world.answers(request, old @now.world) }
+  claim if move is :start(:start_again | :show(_)) { @is_empty() }
+
+  match move {
+    :strokes(strokes) => {
+      for stroke in strokes { @use(stroke) }
+      @change_block(move, is_paused)
     }
+    :start(_) => @change_block(move, is_paused)
+    :switch_breeze => @record(:switch_breeze)
+    :sweep => @sweep()
+    :go_to(notch) => @go_to(notch)
   }
-
-  @change_block([], request, is_paused)
 }
 
-fn Timeline.apply(edit self, strokes: [Stroke], is_paused: Bool) {
-  claim strokes.any(stroke => stroke.tool.draws) or @now.world.shelf == old @now.world.shelf
-
-  for stroke in strokes { @use(stroke) }
-  @change_block(strokes.filter(stroke => stroke.tool.draws), none, is_paused)
-}
-
-fn Timeline.change_block(edit self, strokes: [Stroke], request: Request?, is_paused: Bool) {
-  proved require every stroke in strokes { stroke.tool.draws }
-
+fn Timeline.change_block(edit self, move: Move, is_paused: Bool) {
   // Whatever starts a block starts an empty timeline, and anything else throws nothing away.
   claim identical(self, old self) or (@is_empty() and @now.world.has_just_started())
-  claim if request is some(:start_again | :show(_)) {
-    @is_empty() and @now.world.has_just_started()
-  }
-
+  claim if move is :start(:start_again | :show(_)) { @is_empty() }
+  claim if move is :start(request) { @now.world.answers(request, old @now.world) }
   claim identical(self, old self) or not is_paused or @now.world.storm == 0
 
   started = @now.world.blocks_started
-  @now.world.respond(strokes, request)
+  if move is :strokes(strokes) {
+    @now.world.apply(strokes.filter(stroke => stroke.tool.draws))
+  }
+
+  if move is :start(request) { @now.world.respond(request) }
   if @now.world.blocks_started == started { return }
   if is_paused { @now.world.clear_storm() }
   (@start, @script, @played, @end, @has_gone_back, @now.age) = (none, [], 0, none, false, 0)

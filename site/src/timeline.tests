@@ -10,14 +10,14 @@ fn play(edit time: Timeline, seconds: Int, is_drawing: Bool = false) {
 }
 
 fn drag(edit time: Timeline, tool: Tool, from: Vec2, to: Vec2) {
-  time.respond([:strokes([Stroke { tool, from, to }])], none)
+  time.respond(:strokes([Stroke { tool, from, to }]))
 }
 
 fn dab(edit time: Timeline, tool: Tool, at: Vec2) { drag(edit time, tool, at, at) }
 
-fn go(edit time: Timeline, notch: Int) { time.respond([:go_to(notch)], none) }
+fn go(edit time: Timeline, notch: Int) { time.respond(:go_to(notch)) }
 
-fn sweep(edit time: Timeline) { time.respond([:sweep], none) }
+fn sweep(edit time: Timeline) { time.respond(:sweep) }
 
 fn ledger(time: Timeline) -> List<Int> {
   Tally { standing, loose, departed } = time.now.world.land.tally()
@@ -87,7 +87,7 @@ test "wind, rain, a wait and the Breeze switch are all replayed, whichever tool 
   var time = Timeline(World.of(:arch)), seconds = List<World>()
   for second in 0..41 {
     seconds.push(time.now.world)
-    if second == 25 { time.respond([:switch_breeze], none) }
+    if second == 25 { time.respond(:switch_breeze) }
     match second {
       5..=7 => hold(edit time, :wind, 1)
       10..=12 => hold(edit time, :rain, 1)
@@ -114,7 +114,7 @@ test "wind, rain, a wait and the Breeze switch are all replayed, whichever tool 
   }
 
   go(edit time, 12)
-  time.respond([:switch_breeze], none)
+  time.respond(:switch_breeze)
   expect time.dial().furthest == 12 and not time.now.is_breezy
 }
 
@@ -232,7 +232,7 @@ test "a sweep in a calm leaves nothing loose, and isn't drawing though Stone is 
   set_time_limit(5m)
   var time = Timeline(World.of(:arch))
   play(edit time, 60)
-  time.respond([:switch_breeze], none)
+  time.respond(:switch_breeze)
   play(edit time, 30)
   expect ledger(time) == [127_990, 80_426, 8_338]
 
@@ -242,7 +242,7 @@ test "a sweep in a calm leaves nothing loose, and isn't drawing though Stone is 
   expect ledger(time) == [127_990, 0, 88_764]
   expect not time.now.is_breezy and time.now.world.shelf.numbers() == []
 
-  time.respond([], :start_again)
+  time.respond(:start(:start_again))
   expect ledger(time) == [216_754, 0, 0]
 }
 
@@ -281,7 +281,7 @@ fn steps_in(script: [Deed]) -> Int { script.count(deed => deed is :watch(_, _)) 
 
 fn Plain.play_line(edit self) {
   match @script[@shown] {
-    :touch(tool, x, y) => @now.0.respond([stroke_at(tool, x, y)], none)
+    :touch(tool, x, y) => @now.0.apply([stroke_at(tool, x, y)])
     :switch_breeze => @now.1 = not @now.1
     :sweep => @now.0.sweep()
     :watch(_, true) => @now.0.step(:drawing)
@@ -320,7 +320,7 @@ fn Plain.follow(edit self, deed: Deed) {
   match deed {
     :touch(tool, x, y) => {
       var after = copy @now.0
-      after.respond([stroke_at(tool, x, y)], none)
+      after.apply([stroke_at(tool, x, y)])
       if after == @now.0 and tool != :rain { return }
       if tool.draws {
         self = Plain { start: (after, @now.1), now: (after, @now.1) }
@@ -336,7 +336,7 @@ fn Plain.follow(edit self, deed: Deed) {
     }
     :watch(steps, is_drawing) => for _ in 0..steps { @step(is_drawing) }
     :again => {
-      @now.0.respond([], :start_again)
+      @now.0.respond(:start_again)
       self = Plain { start: @now, now: @now }
     }
   }
@@ -355,12 +355,12 @@ test "the timeline agrees with a plain one that always plays from the start" (
   for deed in nick + [Deed.watch(65, false)] + deeds.first_items(10) {
     plain.follow(deed)
     match deed {
-      :touch(tool, x, y) => time.respond([:strokes([stroke_at(tool, x, y)])], none)
-      :switch_breeze => time.respond([:switch_breeze], none)
+      :touch(tool, x, y) => time.respond(:strokes([stroke_at(tool, x, y)]))
+      :switch_breeze => time.respond(:switch_breeze)
       :sweep => sweep(edit time)
       :go_to(notch) => go(edit time, notch)
       :watch(steps, is_drawing) => for _ in 0..steps { time.step(is_drawing) }
-      :again => time.respond([], :start_again)
+      :again => time.respond(:start(:start_again))
     }
 
     expect are_same_moment(time.now.world, plain.now.0)

@@ -52,7 +52,7 @@ pub type World {
   // A drawing is on the shelf just as it was drawn, and is never swapped for the next block.
   claim if @drawing is some(number) { @shelf.holds(number, @block) and @successor is none }
   // Only the viewer changes what's on the shelf, here or in another tab.
-  claim every pub method except [respond, restock] { @shelf == old @shelf }
+  claim every pub method except [apply, restock] { @shelf == old @shelf }
   // The count goes up whenever another block starts.
   claim every pub method {
     @has_block_of(old self) or @blocks_started > old @blocks_started
@@ -85,48 +85,40 @@ pub fn World.restock(edit self, take shelf: Shelf) {
 
 pub type Request = show(Design) | bring_back(number: Int) | start_again
 
-// Takes all that the viewer has done since the last frame. The strokes go first, so that those made
-// before a block was asked for don't land on it.
-pub fn World.respond(edit self, strokes: [Stroke], request: Request?) {
-  spec has_drawn = strokes.any(stroke => stroke.tool.draws)
+pub fn World.respond(edit self, request: Request) {
+  claim @answers(request, old self)
 
-  claim match request {
-    some(:show(design)) => @has_just_started() and @block == design.block(@blocks_shown)
-    some(:bring_back(number)) if @shelf.has(number) => @was_just_drawn() and @drawing == number
-    else => @keeps_block_of(old self) or (has_drawn and @was_just_drawn())
+  match request {
+    :show(design) => @show(design)
+    :bring_back(number) => @bring_back(number)
+    :start_again => @start_again()
+  }
+}
+
+// The block that was asked for has just started, unless it's a drawing that has left the shelf.
+pub spec fn World.answers(self, request: Request, before: World) -> Bool {
+  if request is :bring_back(number) and not before.shelf.has(number) {
+    return identical(self, before)
   }
 
-  claim if request is some(:start_again) { @has_just_started() }
-  claim if request is some(:start_again | :show(_)) { @blocks_started > old @blocks_started }
+  @has_just_started() and @blocks_started > before.blocks_started and match request {
+    :show(design) => @block == design.block(@blocks_shown)
+    :bring_back(number) => @was_just_drawn() and @drawing == number
+    :start_again => @keeps_block_of(before)
+  }
+}
 
-  // Strokes that draw either start a block or do nothing at all, and so does a request.
+pub fn World.apply(edit self, strokes: [Stroke]) {
+  // Only drawing changes the block, and that starts one of the viewer's own.
+  claim @keeps_block_of(old self)
+    or (strokes.any(stroke => stroke.tool.draws) and @was_just_drawn())
+
+  // Strokes that draw either start a block or do nothing at all.
   claim if every stroke in strokes { stroke.tool.draws } {
     identical(self, old self) or (@blocks_started > old @blocks_started and @has_just_started())
   }
 
   // Only drawing changes a drawing, and only the one that's there and fresh.
-  claim has_drawn or @shelf == old @shelf
-  claim @shelf.only_differs_in(old @fresh_drawing(), old @shelf)
-
-  @apply(strokes)
-  match request {
-    some(:show(design)) => @show(design)
-    some(:bring_back(number)) => @bring_back(number)
-    some(:start_again) => @start_again()
-    none => {}
-  }
-}
-
-fn World.apply(edit self, strokes: [Stroke]) {
-  // Only drawing changes the block, and that starts one of the viewer's own.
-  claim @keeps_block_of(old self)
-    or (strokes.any(stroke => stroke.tool.draws) and @was_just_drawn())
-
-  claim @has_block_of(old self) or @blocks_started > old @blocks_started
-  claim if every stroke in strokes { stroke.tool.draws } {
-    identical(self, old self) or (@blocks_started > old @blocks_started and @has_just_started())
-  }
-
   claim strokes.any(stroke => stroke.tool.draws) or @shelf == old @shelf
   claim @shelf.only_differs_in(old @fresh_drawing(), old @shelf)
 
@@ -184,7 +176,7 @@ fn World.show(edit self, design: Design) {
   (@successor, @storm) = (next_after(design), 1)
 }
 
-// A stroke in the same frame may have taken the drawing off the shelf, and then nothing happens.
+// The drawing may have left the shelf since the list was shown, and then nothing happens.
 fn World.bring_back(edit self, number: Int) {
   block = @shelf.block_of(number) else return
   (@successor, @storm) = (none, 1)
@@ -239,7 +231,7 @@ fn World.block_to_draw_on(self) -> Block {
 }
 
 // The drawing that a stroke would change. If there's none, it begins a new one.
-fn World.fresh_drawing(self) -> Int? {
+pub fn World.fresh_drawing(self) -> Int? {
   if @is_fresh { @drawing } else { none }
 }
 

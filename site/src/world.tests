@@ -203,10 +203,11 @@ test "whatever the viewer does, every grain is somewhere" (
   }
 }
 
-test "a stroke in the same frame as Again or New block lands on the old block" {
+test "a stroke just before Again or New block lands on the old block" {
   (tool, request) = (each(Tool.all), each(Request.start_again, :show(:plain)))
   var world = World(gateway())
-  world.respond([Stroke { tool, from: vec2(110, 35), to: vec2(150, 35) }], request)
+  world.apply([Stroke { tool, from: vec2(110, 35), to: vec2(150, 35) }])
+  world.respond(request)
   for _ in 0..4 * steps_per_round { world.step(:calm) }
   expect world.rain.clouds.is_empty() and world.land.rock.wear.sum() == 0
 
@@ -510,7 +511,7 @@ test "a drawing changes while it's fresh, and a stroke on its remains begins ano
 
   dab(edit world, :rain, vec2(100, 20))
   run(edit world, 2, :breezy)
-  world.respond([], :bring_back(1))
+  world.respond(:bring_back(1))
   expect world.shelf.numbers() == [2, 1]
     and world.block == first
     and world.land.rock.wear.sum() == 0
@@ -521,12 +522,12 @@ test "a drawing that's brought back is never swapped for the next block" {
   var world = World(sandstone([cell(9, 0)]))
   dab(edit world, :seam, vec2(9, 0))
   world.show(:arch)
-  world.respond([], :bring_back(1))
+  world.respond(:bring_back(1))
   run(edit world, 8, :breezy)
   expect world.storm == 0 and world.land.original == 16
 }
 
-test "a stroke in the same frame as picking a drawing is kept, and doesn't land on another" {
+test "a stroke just before picking a drawing is kept, and doesn't land on another" {
   var world = World(Block {})
   dab(edit world, :stone, vec2(50, 5))
   first = copy world.block
@@ -534,7 +535,8 @@ test "a stroke in the same frame as picking a drawing is kept, and doesn't land 
   dab(edit world, :stone, vec2(100, 5))
 
   picked = each(1, 2)
-  world.respond([Stroke { tool: :cap, from: vec2(200, 5), to: vec2(200, 5) }], :bring_back(picked))
+  world.apply([Stroke { tool: :cap, from: vec2(200, 5), to: vec2(200, 5) }])
+  world.respond(:bring_back(picked))
   expect world.shelf.block_of(1) == first and world.block == world.shelf.block_of(picked)
   expect world.shelf.block_of(2)?.grains[cell(200, 5)] == 16
 }
@@ -566,7 +568,7 @@ test "the list of drawings agrees with a plain one" (moves: List<Move>, starts_f
         is_fresh = false
       }
       :again => {
-        world.respond([], :start_again)
+        world.respond(:start_again)
         is_fresh = true
       }
       :bare => {
@@ -574,7 +576,7 @@ test "the list of drawings agrees with a plain one" (moves: List<Move>, starts_f
         (shown, current, is_fresh) = (Set(), none, true)
       }
       :pick(number) => {
-        world.respond([], :bring_back(number))
+        world.respond(:bring_back(number))
         if kept.first_where(entry => entry.0 == number) is some((_, pebbles)) {
           (shown, current, is_fresh) = (pebbles, number, true)
         }
