@@ -1410,6 +1410,27 @@ test "a block that's picked in a pause has no sandstorm, though Play comes befor
   expect is_sky(color_at(tab, 10, 70))
 }
 
+test "the timeline's keys go by the moves that are still waiting for a frame"
+    with Frames = SlowFrames {} {
+  set_time_limit(20m)
+  tab = open_world()
+  play_until(tab, 3)
+  for label in ["Pause", "Chisel"] { tab.click(label) }
+
+  // The slider still shows the last block's three seconds, and then no notch for the cut.
+  for (key, is_cut) in [("left", false), ("end", true), ("right", true)] {
+    Frames.is_held = true
+    tab.click("Again")
+    dab(tab, 80, 20)
+    tab.press_in("Timeline", key)
+    Frames.is_held = false
+    wait(200ms)
+    expect (ledger(tab)[0] < 216_754) == is_cut
+    tab.click("Again")
+    wait(200ms)
+  }
+}
+
 type Deed = pick(Text) | click(Text) | dab(tool: Text, x: F64) | slide(key: Text)
 
 const kinds_of_deed: List<Deed> = [
