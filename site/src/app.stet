@@ -79,7 +79,7 @@ fn take_moves(edit time: Timeline) {
       :start(:bring_back(number)) =>
         is_block_missing = not time.now.world.shelf.numbers().has(number)
       :start(:show(_)) => is_block_missing = false
-      :start(:start_again) | :strokes(_) | :sweep | :go_to(_) => if is_block_missing { continue }
+      :start(:start_again) | :strokes(_) | :sweep | :seek(_) => if is_block_missing { continue }
       :switch_breeze => {}
     }
 

@@ -1,6 +1,6 @@
 // What the viewer has done since the last frame, in the order that they did it.
 import ./time_controls
-import ./timeline { Move }
+import ./timeline { Move, Seek }
 import ./tools { Stroke }
 
 // A move, and whether it was made in a pause.
@@ -24,10 +24,13 @@ pub fn add_stroke(stroke: Stroke) {
   }
 }
 
-// Of several moments in a row, only the last is gone to.
-pub fn go_to(notch: Int) {
-  if @entries.last()?.move is some(:go_to(_)) { _ = @entries.pop() }
-  add(:go_to(notch))
+// So is a run of moves along the timeline, so that only the last moment is gone to.
+pub fn add_seek(seek: Seek) {
+  if edit @entries.last() is some(last) and edit last.move is :seek(run) {
+    run.push(seek)
+  } else {
+    add(:seek([seek]))
+  }
 }
 
 pub fn has_strokes() -> Bool { @entries.any(entry => entry.move is :strokes(_)) }

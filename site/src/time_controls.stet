@@ -1,7 +1,7 @@
 // The buttons that stop time and set its pace, and the timeline's slider.
 import icons { Icon }
 import ./inbox
-import ./timeline { Dial, Timeline }
+import ./timeline { Dial, Seek, Timeline }
 
 pub table Speed | label: Str | factor: F64 {
   slow          | "¼×"       | 0.25
@@ -21,26 +21,22 @@ pub live is_replaying = @is_in_past and not @is_paused
 
 pub fn show(time: Timeline) { (@dial, @is_in_past) = (time.dial(), time.is_in_past()) }
 
-// The dial moves at once, so that a second key before the next frame goes on from the first.
-fn go_to(notch: Int) {
+// The dial moves at once, but only for the eye, since other moves may be waiting for a frame.
+fn go(seek: Seek) {
   @is_paused = true
-  @dial.notch = notch.clamp(@dial.first, @dial.last)
-  inbox.go_to(@dial.notch)
+  @dial.follow(seek)
+  inbox.add_seek(seek)
 }
-
-fn go_back() { go_to(@dial.second() - 1) }
-
-fn go_forward() { go_to(@dial.notch + 1) }
 
 // The slider's own keys would take two presses to leave the furthest second, and wouldn't pause at
 // an end.
 fn press_key(event: KeyEvent) {
   if event.ctrl or event.alt or event.meta { return }
   match event.key {
-    "ArrowLeft" | "ArrowDown" => go_back()
-    "ArrowRight" | "ArrowUp" => go_forward()
-    "Home" => go_to(@dial.first)
-    "End" => go_to(@dial.last)
+    "ArrowLeft" | "ArrowDown" => go(:back)
+    "ArrowRight" | "ArrowUp" => go(:forward)
+    "Home" => go(:first)
+    "End" => go(:last)
     else => return
   }
 
@@ -73,7 +69,7 @@ pub view Panel() {
     }
     <p class="age"><b>{age}</b>" / {furthest}"</p>
     <div class="timeline">
-      <Nudge label="Back a second" icon={icons.chevron_left} on.press={go_back()}/>
+      <Nudge label="Back a second" icon={icons.chevron_left} on.press={go(:back)}/>
       <input
         type="range"
         aria-label="Timeline"
@@ -81,10 +77,10 @@ pub view Panel() {
         min={@dial.first}
         max={@dial.last}
         value={@dial.notch}
-        on.input={go_to(value)}
+        on.input={go(:to(value))}
         on.keydown={press_key(event)}
       />
-      <Nudge label="Forward a second" icon={icons.chevron_right} on.press={go_forward()}/>
+      <Nudge label="Forward a second" icon={icons.chevron_right} on.press={go(:forward)}/>
     </div>
   </div>
 }

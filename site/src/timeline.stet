@@ -61,6 +61,21 @@ pub data Dial { first: Int = 0, furthest: Int = 0, last: Int = 0, notch: Int = 0
 // The block's age, in whole seconds.
 pub fn Dial.second(self) -> Int { min(@notch, @furthest) }
 
+// A way to move along the timeline.
+pub type Seek = to(notch: Int) | back | forward | first | last
+
+pub fn Dial.follow(edit self, seek: Seek) {
+  wanted = match seek {
+    :to(notch) => notch
+    :back => @second() - 1
+    :forward => @notch + 1
+    :first => @first
+    :last => @last
+  }
+
+  @notch = wanted.clamp(@first, @last)
+}
+
 pub fn Timeline.dial(self) -> Dial {
   furthest_age = @end?.age else @now.age
   furthest = furthest_age / steps_per_second
@@ -83,7 +98,7 @@ pub fn Timeline.storm(self) -> F32 {
 pub fn Timeline.restock(edit self, take shelf: Shelf) { @now.world.restock(shelf) }
 
 // `start` is Again or New block.
-pub type Move = strokes(List<Stroke>) | start(Request) | switch_breeze | sweep | go_to(notch: Int)
+pub type Move = strokes(List<Stroke>) | start(Request) | switch_breeze | sweep | seek(List<Seek>)
 
 pub fn Move.draws(self) -> Bool {
   self is :strokes(strokes) and strokes.any(stroke => stroke.tool.draws)
@@ -106,7 +121,11 @@ pub fn Timeline.respond(edit self, move: Move, is_paused: Bool = false) {
     :start(_) => @change_block(move, is_paused)
     :switch_breeze => @record(:switch_breeze)
     :sweep => @sweep()
-    :go_to(notch) => @go_to(notch)
+    :seek(seeks) => {
+      var dial = @dial()
+      for seek in seeks { dial.follow(seek) }
+      @go_to(dial.notch)
+    }
   }
 }
 

@@ -15,7 +15,7 @@ fn drag(edit time: Timeline, tool: Tool, from: Vec2, to: Vec2) {
 
 fn dab(edit time: Timeline, tool: Tool, at: Vec2) { drag(edit time, tool, at, at) }
 
-fn go(edit time: Timeline, notch: Int) { time.respond(:go_to(notch)) }
+fn go(edit time: Timeline, notch: Int) { time.respond(:seek([:to(notch)])) }
 
 fn sweep(edit time: Timeline) { time.respond(:sweep) }
 
