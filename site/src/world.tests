@@ -476,6 +476,55 @@ test "a fresh Arch still stands with one leg cut through" {
   expect world.land.tally().standing == standing and world.land.rock.standing[cell(60, 30)] > 0
 }
 
+// Stone that's dragged along each of these lines on bare ground.
+fn drawn_along(lines: [(Vec2, Vec2)]) -> World {
+  var world = World(Block {})
+  world.apply(lines.map(((from, to)) => Stroke { tool: :stone, from, to }))
+  world
+}
+
+test "an arch with one leg hanging topples off a thin neck, and stands on a thick one" {
+  set_time_limit(3m)
+  (is_mirrored, is_thin) = (each(false, true), each(true, false))
+  [left, right, cut_from, cut_to, notch_from, notch_to] = [
+    F32(120),
+    150,
+    106,
+    133,
+    136,
+    if is_thin { 150 } else { 140 },
+  ].map(x => if is_mirrored { 256 - x } else { x }) else panic("a place is missing")
+
+  var world = drawn_along([
+    (vec2(left, 0), vec2(left, 30)),
+    (vec2(left, 30), vec2(right, 30)),
+    (vec2(right, 30), vec2(right, 0)),
+  ])
+  chisel(edit world, vec2(cut_from, 4), vec2(cut_to, 4))
+  run(edit world, 2, :calm)
+  expect world.land.original == 24_478 and world.land.tally().standing == 22_810
+
+  chisel(edit world, vec2(notch_from, 12), vec2(notch_to, 12))
+  run(edit world, 5, :calm)
+  Tally { standing, loose, departed } = world.land.tally()
+  expect if is_thin { standing < 4_000 } else { standing == 22_698 }
+  expect standing + loose + departed == 24_478
+}
+
+test "two legs that hang on either side of a thin neck balance each other" {
+  set_time_limit(3m)
+  legs = [F32(98), 128, 158].map(x => (vec2(x, 0), vec2(x, 30)))
+  var world = drawn_along(legs + [(vec2(98, 30), vec2(158, 30))])
+  expect world.land.original == 38_652
+
+  for (from, to, y) in [(84, 111, 4), (172, 145, 4), (114, 119, 12), (142, 137, 12)] {
+    chisel(edit world, vec2(F32(from), F32(y)), vec2(F32(to), F32(y)))
+  }
+
+  run(edit world, 30, :calm)
+  expect world.land.tally().standing == 34_948
+}
+
 test "a drawing changes while it's fresh, and a stroke on its remains begins another" {
   set_time_limit(2m)
   var world = World(Block {})
