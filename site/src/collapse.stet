@@ -1,9 +1,10 @@
 // Where standing rock gives way: it's crushed by too much load, and snaps if it's too lopsided or
 // too much hangs from it.
 import shading { noise }
-import ./grid { Cell, width }
+import ./grid { Cell }
 import ./load { Load }
 import ./rock { Rock }
+import ./slicing { Body, Slice, Sweep }
 import ./stone { crushing_squeeze, snapping_pull }
 
 // The cells that can't bear what's standing on them, or reaching out from them.
@@ -38,28 +39,14 @@ pub fn ragged(cells: [Cell]) -> List<Cell> {
   })
 }
 
-// The way that a slice is swept through the rock, in search of a weak place.
-type Sweep = downward | rightward | leftward
-
-// The cell that's `along` the slice, when that has made so many steps.
-inline fn Sweep.cell(self, step: Int, along: Int) -> Cell {
-  match self {
-    :downward => (grid.height - 1 - step) * width + along
-    :rightward => along * width + step
-    :leftward => along * width + width - 1 - step
-  }
-}
-
-// A body is one connected piece of the rock that the slice has passed, and its foot is the cells by
-// which it's joined to the rest. `moment` is its weight times the column of its center.
-data Body { weight: F64 = 0.0, moment: F64 = 0.0, is_grounded: Bool = false, foot: List<Cell> = [] }
+// A `moment` is a weight times the column of its center. The `foot` is all that holds it up.
+data Burden { weight: F64 = 0.0, moment: F64 = 0.0, foot: List<Cell> = [] }
 
 // The leverage that a foot can resist, for each of its grains and each cell of its length.
 const bending_strength = 70.0
 
-// A body whose center is over its foot has no strain, and one with more than 1 snaps off.
-fn Body.strain(self, rock: Rock) -> F64 {
-  if @is_grounded or @foot.is_empty() { return 0 }
+// A burden whose center is over its foot has no strain, and one with more than 1 snaps off.
+fn Burden.strain(self, rock: Rock) -> F64 {
   (first, last) = (grid.center(@foot[0]), grid.center(@foot[@foot.size - 1]))
   center = @moment / @weight + 0.5
   overhang = max(F64(first.x) - center, center - F64(last.x)) - 0.5
@@ -67,17 +54,19 @@ fn Body.strain(self, rock: Rock) -> F64 {
   max(overhang, 0) * @weight / (bending_strength * F64(grains) * F64((last - first).length() + 1))
 }
 
-// Tries every level and upright slice, and returns the foot that's most overstrained, if any is.
+// Tries every level and upright cut, and returns the foot that's most overstrained, if any is.
+// Rock that only hangs from a level cut has no foot there, and goes by its pull.
 fn snapping_foot(rock: Rock) -> List<Cell> {
   var worst_foot = List<Cell>(), worst_strain = 1.0
-  for sweep in Sweep.all {
-    (steps, length) = if sweep == :downward { (grid.height, width) } else { (width, grid.height) }
-    var slice = Slice { sweep, owners: List.filled(length, none) }
-    for step in 1..steps - 1 {
-      slice.advance(step, rock)
-      for body in slice.bodies {
-        strain = body.strain(rock)
-        if strain > worst_strain { (worst_foot, worst_strain) = (body.foot, strain) }
+  slices = Sweep.all.map(sweep => slicing.slices(rock, sweep))
+  for sweep in [Sweep.downward, :rightward, :leftward] {
+    (ours, theirs) = (slices[Int(sweep)], slices[Int(sweep.reversed())])
+    for step in 1..ours.size - 1 {
+      if ours[step].bodies.all(body => body.is_grounded) { continue }
+      cut = Cut(ours[step], theirs[ours.size - 2 - step], along => sweep.cell(step, along))
+      for burden in cut.burdens() {
+        strain = burden.strain(rock)
+        if strain > worst_strain { (worst_foot, worst_strain) = (burden.foot, strain) }
       }
     }
   }
@@ -85,48 +74,89 @@ fn snapping_foot(rock: Rock) -> List<Cell> {
   worst_foot
 }
 
-// `owners` says which body has each of the cells that the slice has just passed.
-data Slice { sweep: Sweep, owners: List<Int?>, bodies: List<Body> = [] }
+// A cell of a `near` body, which touches a `far` one across the cut.
+data Joint { cell: Cell, near: Int, far: Int }
 
-// Takes in the next line of cells, which may start new bodies and join old ones.
-fn Slice.advance(edit self, step: Int, rock: Rock) {
-  for edit body in @bodies { body.foot.clear() }
-  for along in 1..@owners.size - 1 {
-    cell = @sweep.cell(step, along)
-    if rock.standing[cell] == 0 {
-      @owners[along] = none
-      continue
-    }
+// The bodies that a straight cut would part the rock into, with those on its near side first.
+// `touching` lists the bodies that each one has joints with.
+data Cut { bodies: List<Body>, near_count: Int, joints: List<Joint>, touching: List<List<Int>> }
 
-    owner = @join(@owners[along - 1], @owners[along])
-    @owners[along] = owner
-    edit body = @bodies[owner]
-    body.weight += rock.weight(cell)
-    body.moment += rock.weight(cell) * F64(grid.column(cell))
-    body.is_grounded = body.is_grounded or grid.is_on_ground(cell)
-    if not body.is_grounded and rock.standing[@sweep.cell(step + 1, along)] > 0 {
-      body.foot.push(cell)
+fn Cut.new(near_side: Slice, far_side: Slice, cell_at: fn(Int) -> Cell) -> Cut {
+  (bodies, near_count) = (near_side.bodies + far_side.bodies, near_side.bodies.size)
+  var joints = List<Joint>(), touching = List.filled(bodies.size, List<Int>())
+  for along, owner in near_side.owners {
+    near = owner else continue
+    far = near_count + (far_side.owners[along] else continue)
+    joints.push(Joint { cell: cell_at(along), near, far })
+    if not touching[near].has(far) {
+      touching[near].push(far)
+      touching[far].push(near)
     }
   }
+
+  Cut { bodies, near_count, joints, touching }
 }
 
-// The body for a cell, given those of the cells beside it and behind it.
-fn Slice.join(edit self, beside: Int?, behind: Int?) -> Int {
-  if beside is some(kept) and behind is some(merged) and kept != merged { @merge(kept, merged) }
-  if beside is some(body) { return body }
-  if behind is some(body) { return body }
-  @bodies.push(Body {})
-  @bodies.size - 1
-}
-
-fn Slice.merge(edit self, kept: Int, merged: Int) {
-  other = replace(edit @bodies[merged], Body {})
-  edit body = @bodies[kept]
-  body.weight += other.weight
-  body.moment += other.moment
-  body.is_grounded = body.is_grounded or other.is_grounded
-  body.foot = (body.foot + other.foot).sorted()
-  for edit owner in @owners {
-    if owner == merged { owner = kept }
+// What's held up by the near bodies that aren't on the ground.
+fn Cut.burdens(self) -> List<Burden> {
+  var grounded = List<Int>(), burdens = List<Burden>()
+  for body in 0..@bodies.size {
+    if @bodies[body].is_grounded { grounded.push(body) }
   }
+
+  distances = @crossings(grounded, _ => true).map(count => count else panic("it's in midair"))
+  for body in 0..@near_count {
+    if @bodies[body].is_grounded { continue }
+
+    // A far body that's further from the ground hangs from this one, and maybe from others too.
+    // Together they're one burden, which has all of their feet.
+    group = @crossings([body], other => {
+      distances[other] > distances[body]
+        or (other < @near_count and distances[other] == distances[body])
+    })
+
+    burdens.push(@burden(other => group[other] is not none))
+
+    // It also answers by itself for all that would fall without it.
+    if group[..@near_count].count(count => count is not none) > 1 {
+      left = @crossings(grounded, other => other != body)
+      burdens.push(@burden(other => left[other] is none))
+    }
+  }
+
+  burdens
+}
+
+// How many times one has to cross the cut to get from the nearest of the `starts` to each body.
+fn Cut.crossings(self, starts: [Int], can_enter: fn(Int) -> Bool) -> List<Int?> {
+  var counts: List<Int?> = List.filled(@bodies.size, none)
+  var reached = starts.map(body => (body, 0)), done = 0
+  for body in starts { counts[body] = 0 }
+  while reached.get(done) is some((body, count)) {
+    for other in @touching[body] {
+      if counts[other] is none and can_enter(other) {
+        counts[other] = count + 1
+        reached.push((other, count + 1))
+      }
+    }
+
+    done += 1
+  }
+
+  counts
+}
+
+fn Cut.burden(self, is_held: fn(Int) -> Bool) -> Burden {
+  var burden = Burden {}
+  for number, body in @bodies {
+    if not is_held(number) { continue }
+    burden.weight += body.weight
+    burden.moment += body.moment
+  }
+
+  for joint in @joints {
+    if is_held(joint.near) and not is_held(joint.far) { burden.foot.push(joint.cell) }
+  }
+
+  burden
 }

@@ -17,8 +17,11 @@ test "a boulder that's far off center snaps its stalk" (stalk: Bool) {
 test "cutting one leg of a gateway snaps the other" {
   var rock = Rock.new(gateway())
   rock.break_off(rectangle(100, 5, 8, 1))
+
+  // Lower down, the leg's own weight offsets a little of the lean.
+  expect failures(rock) == rectangle(152, 30, 8, 1)
   rock.break_off(failures(rock))
-  expect rock.standing[cell(130, 35)] == 0 and rock.standing[cell(156, 20)] == 0
+  expect rock.standing[cell(130, 35)] == 0 and rock.standing[cell(104, 20)] == 0
 }
 
 test "a short ledge holds, and a long one snaps at its root" {
