@@ -734,6 +734,66 @@ test "an eleventh drawing that the browser refuses doesn't cost a kept one" {
   expect listed(tab) == [10, 9, 8, 7, 6, 5, 4, 3, 2, 1]
 }
 
+// Chromium gives a site this many characters, counting its keys. Unlike `set_storage_full`, a real
+// quota lets a write through if it needs no more room.
+const quota = 5 * 1024 * 1024
+
+fn fill_storage(tab: BrowserTab, room_left: Int = 0) {
+  used = tab.stored_keys(:unsent).sum(key => key.size + (tab.stored(:unsent, key)?.size else 0))
+  tab.store(:local, "filler", "x".repeat(quota - used - room_left), is_heard: false)
+}
+
+fn erase_mound(tab: BrowserTab, x: F64, y: F64) {
+  tab.click("Erase")
+  for up in [-10.0, -5.0, 0.0, 5.0, 10.0] { drag(tab, (x - 14, y + up), (x + 14, y + up)) }
+  expect ledger(tab)[3] == 0
+}
+
+test "erasing an eleventh drawing that didn't fit costs none of the ten" {
+  set_time_limit(20m)
+  tab = open_world()
+  for height in 0..10 { draw_mound(tab, height) }
+  ten = List.filled_by(10, place => 10 - place)
+  drawn = ten.map(number => stored_block(tab, number))
+  fill_storage(tab, room_left: 500)
+  draw_mound(tab, 40)
+  expect tab.is_visible(css(".unkept"))
+
+  erase_mound(tab, 128, 40)
+  expect listed(tab) == ten and not tab.is_visible(css(".unkept"))
+  reload(tab)
+  expect listed(tab) == ten and ten.map(number => stored_block(tab, number)) == drawn
+}
+
+test "erasing a drawing makes room for one that didn't fit, and it stays erased" {
+  set_time_limit(20m)
+  tab = open_world()
+  draw_mound(tab, 5)
+  fill_storage(tab, room_left: 1000)
+  pick(tab, "Bare ground")
+  dab(tab, 60, 5)
+  expect tab.is_visible(css(".unkept"))
+
+  pick(tab, "Drawing 1")
+  erase_mound(tab, 128, 5)
+  pick(tab, "Drawing 2")
+  tab.click("Stone")
+  dab(tab, 60, 15)
+  expect not tab.is_visible(css(".unkept"))
+  reload(tab)
+  expect listed(tab) == [2] and stored_block(tab, 2).grains.sum() == 5_882
+}
+
+test "a drawing that's erased stays so, though the browser takes no text at all" {
+  set_time_limit(20m)
+  tab = open_world()
+  draw_mound(tab, 5)
+  tab.set_storage_full(true)
+  erase_mound(tab, 128, 5)
+  reload(tab)
+  expect listed(tab) == []
+}
+
 test "two tabs share the drawings, and neither overwrites the other's strokes" {
   set_time_limit(20m)
   (one, other) = (open_world(), open_world())
