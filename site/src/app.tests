@@ -738,9 +738,10 @@ test "an eleventh drawing that the browser refuses doesn't cost a kept one" {
 // quota lets a write through if it needs no more room.
 const quota = 5 * 1024 * 1024
 
-fn fill_storage(tab: BrowserTab, room_left: Int = 0) {
+// This leaves room for no more than 1,000.
+fn fill_storage(tab: BrowserTab) {
   used = tab.stored_keys(:unsent).sum(key => key.size + (tab.stored(:unsent, key)?.size else 0))
-  tab.store(:local, "filler", "x".repeat(quota - used - room_left), is_heard: false)
+  tab.store(:local, "filler", "x".repeat(quota - used - 1000), is_heard: false)
 }
 
 fn erase_mound(tab: BrowserTab, x: F64, y: F64) {
@@ -755,7 +756,7 @@ test "erasing an eleventh drawing that didn't fit costs none of the ten" {
   for height in 0..10 { draw_mound(tab, height) }
   ten = List.filled_by(10, place => 10 - place)
   drawn = ten.map(number => stored_block(tab, number))
-  fill_storage(tab, room_left: 500)
+  fill_storage(tab)
   draw_mound(tab, 40)
   expect tab.is_visible(css(".unkept"))
 
@@ -769,7 +770,7 @@ test "erasing a drawing makes room for one that didn't fit, and it stays erased"
   set_time_limit(20m)
   tab = open_world()
   draw_mound(tab, 5)
-  fill_storage(tab, room_left: 1000)
+  fill_storage(tab)
   pick(tab, "Bare ground")
   dab(tab, 60, 5)
   expect tab.is_visible(css(".unkept"))

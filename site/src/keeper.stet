@@ -1,10 +1,10 @@
 // Keeps the shelf in the browser, which other tabs share.
 //
-// Each drawing has a key of its own, so that damage to one can't spread. One that leaves the shelf
-// is blanked. The highest key is never removed, since it says which numbers have been used.
+// Each drawing has a key of its own, so that damage to one can't spread. One that goes is blanked.
+// The highest blank is left there, since it says which numbers have been used.
 import page { StorageArea }
 import ./drawing_text
-import ./shelf { Shelf }
+import ./shelf { Drawing, Shelf, most_drawings }
 
 // This area is the one that outlasts a crash of the browser.
 const area = StorageArea.unsent
@@ -14,19 +14,34 @@ pub const prefix = "drawing/"
 data Write { over: Text?, text: Text }
 
 // What one tab knows of the drawings, by their numbers. `stored` has the browser's texts as this
-// tab last read or wrote them, and `changes` says when each drawing had been changed, as of the
-// last load or save.
+// tab last read or wrote them. `saved` says when each drawing among those had been changed, and
+// `listed` says the same of those on the shelf. The two differ while the browser refuses a write.
 pub type Keeper {
   stored: Map<Int, Text> = Map(),
   unwritten: Map<Int, Write> = Map(),
-  changes: Map<Int, Int> = Map(),
+  saved: Map<Int, Int> = Map(),
+  listed: Map<Int, Int> = Map(),
 }
 
 pub fn Keeper.new() -> Keeper { Keeper {} }
 
-pub fn Keeper.is_refused(self) -> Bool { not @unwritten.is_empty() }
+// A blank that replaces nothing only marks a number as used, so no drawing is at stake.
+pub fn Keeper.is_refused(self) -> Bool {
+  @unwritten.any((_, write) => write.text != "" or write.over is not none)
+}
 
-// Returns the shelf, unless it's as this page left it.
+// The saved drawings that have been pushed off the shelf, with the oldest first.
+fn Keeper.pushed_out(self) -> List<Int> {
+  @saved.keys()
+    .filter(number => not @listed.has(number) and not @unwritten.has(number))
+    .sorted_by(number => @saved[number])
+}
+
+pub fn Keeper.can_list_more(self) -> Bool {
+  @listed.size < most_drawings and not @pushed_out().is_empty()
+}
+
+// Returns the shelf, unless it's as this tab left it.
 pub fn Keeper.load(edit self) -> Shelf? {
   var texts = Map<Int, Text>()
   for key in Storage.keys(area) {
@@ -34,13 +49,25 @@ pub fn Keeper.load(edit self) -> Shelf? {
     texts[number] = Storage.get(area, key) else continue
   }
 
-  if texts == @stored { return none }
+  if texts == @stored and not @can_list_more() { return none }
   @stored = texts
-  for number, write in @unwritten { texts[number] = write.text }
+  @drop_overtaken_blanks()
 
-  drawings = texts.keys().filter_map(number => drawing_text.read(number, texts[number]))
-  @changes = Map.of(drawings, drawing => (drawing.number, drawing.changed))
-  Shelf.of(drawings, last_number: texts.keys().max() else 0)
+  var drawings = texts.keys().filter_map(number => drawing_text.read(number, texts[number]))
+  drawings.retain(drawing => not drawing.block.is_empty())
+  @saved = changes_of(drawings)
+  drawings.retain(drawing => not @unwritten.has(drawing.number))
+  for number, write in @unwritten {
+    if drawing_text.read(number, write.text) is some(drawing) { drawings.push(drawing) }
+  }
+
+  shelf = Shelf.of(drawings, last_number: (texts.keys() + @unwritten.keys()).max() else 0)
+  @listed = changes_of(shelf.drawings)
+  shelf
+}
+
+fn changes_of(drawings: [Drawing]) -> Map<Int, Int> {
+  Map.of(drawings, drawing => (drawing.number, drawing.changed))
 }
 
 fn key_of(number: Int) -> Text { "{prefix}{number}" }
@@ -53,22 +80,29 @@ fn number_in(key: Str) -> Int? {
 // Writes whatever has changed, and tries again with whatever has been refused.
 pub fn Keeper.save(edit self, shelf: Shelf) {
   for drawing in shelf.drawings {
-    if @changes.get(drawing.number) != drawing.changed {
+    if @listed.get(drawing.number) != drawing.changed {
       @plan(drawing.number, drawing_text.write(drawing))
     }
   }
 
-  for number in @changes.keys() {
-    if not shelf.numbers().has(number) { @plan(number, "") }
+  for number in @listed.keys() {
+    if shelf.erased.has(number) { @plan(number, "") }
   }
 
-  @changes = Map.of(shelf.drawings, drawing => (drawing.number, drawing.changed))
+  // What was pushed out before it could be written never will be.
+  @listed = changes_of(shelf.drawings)
+  @unwritten.retain((number, write) => write.text == "" or shelf.numbers().has(number))
+  @drop_overtaken_blanks()
 
-  // An old drawing doesn't make way for one that the browser has refused.
-  for number in shelf.numbers() { @try_write(number) }
-  if shelf.numbers().any(number => @unwritten.has(number)) { return }
-  for number in @unwritten.keys() { @try_write(number) }
-  @remove_blanks()
+  // Whatever frees room comes before whatever needs it.
+  for number in @unwritten.keys() {
+    if @unwritten[number].text == "" { @try_erase(number) }
+  }
+
+  @clear_out()
+  for number in shelf.numbers() {
+    if @try_write(number) { @clear_out() }
+  }
 }
 
 fn Keeper.plan(edit self, number: Int, take text: Text) {
@@ -76,18 +110,48 @@ fn Keeper.plan(edit self, number: Int, take text: Text) {
   @unwritten[number] = Write { over, text }
 }
 
-// While a write waited, another tab may have taken its number. Then it's never made.
-fn Keeper.try_write(edit self, number: Int) {
-  Write { over, text } = @unwritten.get(number) else return
-  if Storage.set_if_unchanged(area, key_of(number), over, text) {
-    @stored[number] = text
-    @unwritten.swap_remove(number)
-  }
+// What another tab has stored under a number isn't the drawing that was erased here.
+fn Keeper.drop_overtaken_blanks(edit self) {
+  @unwritten.retain((number, write) => write.text != "" or write.over == @stored.get(number))
 }
 
-fn Keeper.remove_blanks(edit self) {
+// While a write waited, another tab may have taken its number. Then it's never made.
+fn Keeper.try_write(edit self, number: Int) -> Bool {
+  Write { over, text } = @unwritten.get(number) else return false
+  if not @replace(number, over, text) { return false }
+  @unwritten.swap_remove(number)
+  true
+}
+
+fn Keeper.replace(edit self, number: Int, over: Text?, text: Str) -> Bool {
+  if not Storage.set_if_unchanged(area, key_of(number), over, text) { return false }
+  @stored[number] = text
+  if text == "" { @saved.swap_remove(number) } else { @saved[number] = @listed[number] }
+  true
+}
+
+// A browser that won't even take a blank may still let the key go.
+fn Keeper.try_erase(edit self, number: Int) {
+  if @try_write(number) or Storage.get(area, key_of(number)) != @unwritten[number].over { return }
+  if @remove(number) { @unwritten[number].over = none }
+}
+
+fn Keeper.remove(edit self, number: Int) -> Bool {
+  if not Storage.set(area, key_of(number), none) { return false }
+  @stored.swap_remove(number)
+  @saved.swap_remove(number)
+  true
+}
+
+// A drawing that has been pushed out only goes once ten others are really saved.
+fn Keeper.clear_out(edit self) {
+  pushed_out = @pushed_out()
+  count = pushed_out.size + @listed.count((number, _) => @saved.has(number))
+  for number in pushed_out[..max(count - most_drawings, 0)] {
+    _ = @replace(number, @stored[number], "")
+  }
+
   for number, text in copy @stored {
-    is_spent = text == "" and @stored.any((other, _) => other > number)
-    if is_spent and Storage.set(area, key_of(number), none) { @stored.swap_remove(number) }
+    if text == "" and @stored.any((other, _) => other > number) { _ = @remove(number) }
   }
 }

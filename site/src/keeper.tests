@@ -125,3 +125,16 @@ test "a saved drawing goes only if it's erased or ten newer are saved, and then 
     }
   }
 }
+
+test "a refused drawing that another tab's have pushed out is given up, and costs none of them" {
+  var one = Tab {}, other = Tab {}, versions = List<Version>()
+  Storage.limit = 0
+  one.draw(none, edit versions)
+  Storage.limit = 20 * drawing_size
+  for _ in 0..11 { other.draw(none, edit versions) }
+
+  one.look()
+  one.draw(2, edit versions)
+  expect not one.keeper.is_refused() and one.shelf.numbers() == [2, 11, 10, 9, 8, 7, 6, 5, 4, 3]
+  expect saved(versions).sorted() == one.listed().sorted()
+}

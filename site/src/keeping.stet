@@ -16,4 +16,7 @@ pub fn load() -> Shelf? {
   @kept.load()
 }
 
-pub fn save(shelf: Shelf) { @kept.save(shelf) }
+pub fn save(shelf: Shelf) {
+  @kept.save(shelf)
+  if @kept.can_list_more() { @may_have_changed = true }
+}

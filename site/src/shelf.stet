@@ -1,14 +1,19 @@
 // The blocks that the viewer has drawn.
 import ./block { Block }
 
-const most_drawings = 10
+pub const most_drawings = 10
 
 // `changed` is greater for a drawing that was changed later. It's a count, since a clock can be set
 // back.
 pub data Drawing { key number: Int, changed: Int, block: Block }
 
 // The last changed comes first. `last_number` is the highest that any drawing has ever had.
-pub type Shelf { pub readonly drawings: List<Drawing> = [], pub readonly last_number: Int = 0 }
+// `erased` has the numbers of those that left by being erased, and not by being pushed out.
+pub type Shelf {
+  pub readonly drawings: List<Drawing> = [],
+  pub readonly last_number: Int = 0,
+  pub readonly erased: List<Int> = [],
+}
   claim @drawings.size <= 10
   claim every drawing in @drawings { not drawing.block.is_empty() }
   // No number is used twice.
@@ -78,10 +83,14 @@ pub fn Shelf.keep(edit self, number: Int?, block: Block) -> Int? {
   }
 
   claim @only_differs_in(number, old self)
+  claim every other: Int {
+    @erased.has(other) == ((old @erased).has(other) or (block.is_empty() and number == other))
+  }
 
   changed = (@drawings.first()?.changed else 0) + 1
   if block.is_empty() {
     @drawings.retain(drawing => drawing.number != number)
+    if number is some(gone) { @erased.push(gone) }
     return none
   }
 
