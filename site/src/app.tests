@@ -1,8 +1,11 @@
 import random
-import test_tabs { BrowserTab, TestColor, css, open_blank_tab, open_tab, role, wait }
+import shading { vec2 }
+import test_tabs { BoundingBox, BrowserTab, TestColor, css, open_blank_tab, open_tab, role, wait }
 import ./block { Block }
 import ./designs { Design }
 import ./drawing_text
+import ./grid
+import ./scene
 import ./shelf { Drawing }
 import ./sketch { cell, rectangle }
 import ./tools { Tool }
@@ -1356,6 +1359,92 @@ test "the buttons beside Sweep still fit on the smallest phone" {
   panel = tab.bounding_box(css("header .glass"))
   expect panel.x + panel.width <= F64(across)
     and not panel.overlaps(tab.bounding_box(css(".title")))
+}
+
+const small_phones: List<(Int, Int)> = [
+  (320, 550), (320, 640), (375, 553), (480, 320), (500, 400), (568, 320),
+]
+
+// Where the world's origin is in the window, and how many pixels there are to a cell.
+data Placing { x: F64, y: F64, scale: F64 }
+
+fn placing(tab: BrowserTab) -> Placing {
+  window = tab.bounding_box(css("canvas"))
+  camera = scene.camera_for(F32(window.width / window.height))
+  scale = window.width / F64(camera.size.x)
+  Placing { x: -F64(camera.top_left.x) * scale, y: F64(camera.top_left.y) * scale, scale }
+}
+
+fn Placing.of(self, x: F64, y: F64) -> (F64, F64) { (@x + x * @scale, @y - y * @scale) }
+
+// The height of the first Arch in each column.
+fn skyline() -> List<Int> {
+  grains = Design.arch.block(0).grains
+  List.filled_by(256, x => {
+    (rectangle(x, 0, 1, 126).find_last_where(at => grains[at] > 0) else -1) + 1
+  })
+}
+
+// No control is off the screen, or on another, or over more than two cells of the Arch or its
+// ground.
+fn expect_clear_view(tab: BrowserTab, across: Int, down: Int, heights: [Int]) {
+  expect_controls_to_fit(tab, across, down)
+  (panels, place) = (tab.bounding_boxes(css(".glass, .title")), placing(tab))
+  expect panels.all(box => box.x >= 0 and box.x + box.width <= F64(across) and box.y >= 0)
+  for column, height in heights {
+    (x, y) = place.of(F64(column), F64(max(height - 2, 3)))
+    rock = BoundingBox { x, y, width: place.scale, height: place.y - 2 * place.scale - y }
+    expect x >= 0 and x + rock.width <= F64(across) and y >= 0 and place.y <= F64(down)
+    expect (across, down, panels.filter(panel => panel.overlaps(rock))) == (across, down, [])
+  }
+}
+
+fn touch(tab: BrowserTab, at: (F64, F64)) {
+  tab.finger_down(css("canvas"), at.0, at.1)
+  tab.finger_up()
+}
+
+test "on a small phone, the Arch's top and feet and the heaps are in sight" {
+  set_time_limit(20m)
+  (tab, heights) = (open_phone(390, 800), skyline())
+  for label in ["Load", "4×"] { tab.tap(label) }
+  play_until(tab, 35)
+  go_to(tab, 35)
+  for (across, down) in small_phones {
+    tab.resize(across, down)
+    expect_clear_view(tab, across, down, heights)
+
+    // The sky is just above the top, and a pale heap is at the foot of a red leg.
+    look(tab)
+    [sky, top, leg, heap] = [(128.0, 106.0), (128.0, 95.0), (75.0, 16.0), (150.0, 2.0)].map(
+      ((x, y)) => {
+        at = placing(tab).of(x, y)
+        tab.color_at(css("canvas"), at.0, at.1)
+      }
+    ) else panic("a color is missing")
+    expect is_open(sky) and not is_open(top) and is_red_rock(leg) and heap.r > 180
+  }
+}
+
+test "on a small phone, a touch with the Chisel low on either leg cuts just where it lands" {
+  set_time_limit(20m)
+  tab = open_phone(390, 800)
+  tab.tap("Pause")
+  for at, (across, down) in small_phones {
+    tab.resize(across, down)
+    for label in ["New block", "Arch", "Chisel"] { tab.tap(label) }
+    for x in [60.0, 190.0] { touch(tab, placing(tab).of(x, 4)) }
+
+    // A stroke keeps what's left standing as a drawing, where it can be read.
+    tab.tap("Seam")
+    touch(tab, placing(tab).of(128, 80))
+    (whole, left) = (Design.arch.block(u16(at + 1)), stored_block(tab, at + 1))
+    for x in [60, 190] {
+      gone = rectangle(x - 20, 0, 40, 40).filter(part => left.grains[part] < whole.grains[part])
+      expect gone.size > 15
+      expect gone.all(part => (grid.center(part) - vec2(F32(x), 4)).length() < 3.2)
+    }
+  }
 }
 
 test "a sweep and a move of the timeline between two frames are taken in order"
