@@ -1447,6 +1447,27 @@ test "on a small phone, a touch with the Chisel low on either leg cuts just wher
   }
 }
 
+test "from the smallest phone up, the controls are whole and leave the ground and the Arch in sight" {
+  set_time_limit(20m)
+  (tab, heights) = (if each(true, false) { open_phone(390, 800) } else { open_page() }, skyline())
+
+  // A drawing tool has the longest hint.
+  for label in ["Pause", "Cap"] { tab.click(label) }
+
+  // Half are drawn, and half are on either side of where the styles change.
+  var dice = random.new(1)
+  var sizes = List.filled_by(40, _ => (320 + dice.below(800), 320 + dice.below(500)))
+  for across in [320, 480, 529, 530, 630, 631, 760, 761] {
+    for down in [320, 400, 520, 521, 550] { sizes.push((across, down)) }
+  }
+
+  for (across, down) in sizes {
+    if across < 480 and down < 550 { continue }
+    tab.resize(across, down)
+    expect_clear_view(tab, across, down, heights)
+  }
+}
+
 test "a sweep and a move of the timeline between two frames are taken in order"
     with Frames = SlowFrames {} {
   set_time_limit(20m)
