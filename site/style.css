@@ -60,10 +60,9 @@ canvas:focus-visible ~ footer .keys { display: block; }
 
 /* In a low window the controls keep to the corners, clear of the rock. */
 @media (max-height: 520px) {
-  header { flex-wrap: nowrap; }
   footer { gap: 0.15rem; font-size: 0.8rem; }
   h1 { font-size: 0.9rem; }
-  .title { padding: 0.3rem 0.6rem; }
+  .title { padding: 0.2rem 0.6rem; }
   .bar { margin: 0.15rem 0; }
   .ledger { grid-template-columns: repeat(4, 3.4rem); }
   .dock { flex-flow: row wrap; align-items: end; justify-content: center; gap: 0.3rem; }
@@ -75,4 +74,22 @@ canvas:focus-visible ~ footer .keys { display: block; }
   .time > .pause { min-width: 3.9rem; }
   .age { margin-right: 0.2rem; font-size: 0.72rem; }
   .timeline input { height: 1.85rem; }
+}
+
+/* With no room for the time controls beside the tools, they take one line above them. */
+@media (max-height: 520px) and (max-width: 630px) {
+  .time { flex: 1 1 100%; flex-wrap: nowrap; max-width: none; }
+  .timeline { flex-basis: 0; }
+  .age { order: 1; }
+}
+
+@media (max-height: 520px) and (max-width: 529px) {
+  header .glass > button { min-width: 2.3rem; padding-inline: 0.1rem; }
+  .title { padding-inline: 0.45rem; }
+  .ledger { grid-template-columns: repeat(4, 3.2rem); }
+}
+
+/* The age would otherwise take a line of its own from the picture. */
+@media (max-width: 374px) {
+  .age { margin-right: 0.2rem; font-size: 0.72rem; }
 }

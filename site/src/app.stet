@@ -4,6 +4,7 @@ import gpu
 import graphics
 import widgets/tooltips
 import ./controls
+import ./framing
 import ./inbox
 import ./keeping
 import ./landscape { Tally }
@@ -132,7 +133,15 @@ task play {
     graphics.resize_to_display(canvas, most_pixels: 2_500_000)
     cursor = pointer.at.map(at => Cursor { at, radius: controls.tool.radius })
     if upload is some(held) {
-      scene.draw(canvas, time.now.world, time.storm(), held, cursor, controls.shows_load)
+      scene.draw(
+        canvas,
+        framing.camera(),
+        time.now.world,
+        time.storm(),
+        held,
+        cursor,
+        controls.shows_load,
+      )
     }
   }
 }

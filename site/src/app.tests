@@ -1,11 +1,12 @@
+import page
 import random
 import shading { vec2 }
 import test_tabs { BoundingBox, BrowserTab, TestColor, css, open_blank_tab, open_tab, role, wait }
 import ./block { Block }
 import ./designs { Design }
 import ./drawing_text
+import ./framing { Layout }
 import ./grid
-import ./scene
 import ./shelf { Drawing }
 import ./sketch { cell, rectangle }
 import ./tools { Tool }
@@ -1368,9 +1369,18 @@ const small_phones: List<(Int, Int)> = [
 // Where the world's origin is in the window, and how many pixels there are to a cell.
 data Placing { x: F64, y: F64, scale: F64 }
 
-fn placing(tab: BrowserTab) -> Placing {
+fn placing(tab: BrowserTab, heights: [Int]) -> Placing {
   window = tab.bounding_box(css("canvas"))
-  camera = scene.camera_for(F32(window.width / window.height))
+  camera = Layout {
+    width: F32(window.width),
+    height: F32(window.height),
+    panels: tab.bounding_boxes(css("header > *")).map(box => {
+      page.Rect { x: box.x, y: box.y, width: box.width, height: box.height }
+    }),
+    dock_top: F32(tab.bounding_box(css(".dock")).y),
+    skyline: heights,
+  }.camera()
+
   scale = window.width / F64(camera.size.x)
   Placing { x: -F64(camera.top_left.x) * scale, y: F64(camera.top_left.y) * scale, scale }
 }
@@ -1389,7 +1399,7 @@ fn skyline() -> List<Int> {
 // ground.
 fn expect_clear_view(tab: BrowserTab, across: Int, down: Int, heights: [Int]) {
   expect_controls_to_fit(tab, across, down)
-  (panels, place) = (tab.bounding_boxes(css(".glass, .title")), placing(tab))
+  (panels, place) = (tab.bounding_boxes(css(".glass, .title")), placing(tab, heights))
   expect panels.all(box => box.x >= 0 and box.x + box.width <= F64(across) and box.y >= 0)
   for column, height in heights {
     (x, y) = place.of(F64(column), F64(max(height - 2, 3)))
@@ -1418,7 +1428,7 @@ test "on a small phone, the Arch's top and feet and the heaps are in sight" {
     look(tab)
     [sky, top, leg, heap] = [(128.0, 106.0), (128.0, 95.0), (75.0, 16.0), (150.0, 2.0)].map(
       ((x, y)) => {
-        at = placing(tab).of(x, y)
+        at = placing(tab, heights).of(x, y)
         tab.color_at(css("canvas"), at.0, at.1)
       }
     ) else panic("a color is missing")
@@ -1428,16 +1438,16 @@ test "on a small phone, the Arch's top and feet and the heaps are in sight" {
 
 test "on a small phone, a touch with the Chisel low on either leg cuts just where it lands" {
   set_time_limit(20m)
-  tab = open_phone(390, 800)
+  (tab, heights) = (open_phone(390, 800), skyline())
   tab.tap("Pause")
   for at, (across, down) in small_phones {
     tab.resize(across, down)
     for label in ["New block", "Arch", "Chisel"] { tab.tap(label) }
-    for x in [60.0, 190.0] { touch(tab, placing(tab).of(x, 4)) }
+    for x in [60.0, 190.0] { touch(tab, placing(tab, heights).of(x, 4)) }
 
     // A stroke keeps what's left standing as a drawing, where it can be read.
     tab.tap("Seam")
-    touch(tab, placing(tab).of(128, 80))
+    touch(tab, placing(tab, heights).of(128, 80))
     (whole, left) = (Design.arch.block(u16(at + 1)), stored_block(tab, at + 1))
     for x in [60, 190] {
       gone = rectangle(x - 20, 0, 40, 40).filter(part => left.grains[part] < whole.grains[part])
@@ -1452,7 +1462,7 @@ test "from the smallest phone up, the controls are whole and leave the ground an
   (tab, heights) = (if each(true, false) { open_phone(390, 800) } else { open_page() }, skyline())
 
   // A drawing tool has the longest hint.
-  for label in ["Pause", "Cap"] { tab.click(label) }
+  for label in ["Pause", "Cap"] { tab.press_in(label, "enter") }
 
   // Half are drawn, and half are on either side of where the styles change.
   var dice = random.new(1)

@@ -2,9 +2,9 @@
 // arrow keys move it too, and Space presses it.
 import shading { Vec2, vec2 }
 import ./controls
+import ./framing
 import ./grid
 import ./inbox
-import ./scene
 import ./time_controls
 import ./tools { Stroke }
 
@@ -18,7 +18,7 @@ var pressed_by: Presser? = none
 
 fn in_world(event: PointerEvent) -> Vec2 {
   size = vec2(F32(max(event.width, 1)), F32(max(event.height, 1)))
-  camera = scene.camera_for(size.x / size.y)
+  camera = framing.camera()
   camera.top_left + vec2(F32(event.x), F32(event.y)) / size * camera.size
 }
 

@@ -5,7 +5,6 @@ import graphics { Frame, RenderPass }
 import shading { Camera2d, Quad, Rgb, Vec2, black, smoothstep, transparent, vec2, white }
 import ./daylight { Daylight, develop }
 import ./desert
-import ./grid
 import ./landscape { Landscape }
 import ./load_lines { Segment }
 import ./relief { Relief }
@@ -14,17 +13,6 @@ import ./sand_look
 import ./surface { Surface }
 import ./weather_look
 import ./world { World }
-
-// The part of the world that a window shows. It always has the whole grid, and room for the
-// controls below. The camera's height is negative because the world's y runs up.
-pub fn camera_for(aspect: F32) -> Camera2d {
-  height = max(162, (grid.width + 8) / aspect)
-  below_ground = 34 + (height - 162) * 0.4
-  Camera2d {
-    top_left: vec2((grid.width - height * aspect) / 2, height - below_ground),
-    size: vec2(height * aspect, -height),
-  }
-}
 
 // The circle that shows where the tool would act.
 pub data Cursor { at: Vec2, radius: F32 }
@@ -53,6 +41,7 @@ fn upload_of(land: Landscape, world: World, is_paused: Bool) -> Upload {
 
 pub fn draw(
   canvas: HTMLCanvasElement,
+  camera: Camera2d,
   world: World,
   storm: F32,
   upload: Upload,
@@ -61,7 +50,6 @@ pub fn draw(
 ) {
   rock = upload.rock
   var frame = Frame.new(canvas)
-  camera = camera_for(F32(frame.width) / F32(frame.height))
   (standing, boulders) = (rock_look.standing(), rock_look.boulders(world.land))
   heights = frame.render_to_texture(
     frame.width,
