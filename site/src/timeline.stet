@@ -115,7 +115,13 @@ pub fn Timeline.respond(edit self, move: Move, is_paused: Bool = false) {
 
   match move {
     :strokes(strokes) => {
-      for stroke in strokes { @use(stroke) }
+      for stroke in strokes {
+        invariant @now.world.fresh_drawing() is none
+          or @now.world.fresh_drawing() == old @now.world.fresh_drawing()
+
+        @use(stroke)
+      }
+
       @change_block(move, is_paused)
     }
     :start(_) => @change_block(move, is_paused)
@@ -135,6 +141,7 @@ fn Timeline.change_block(edit self, move: Move, is_paused: Bool) {
   claim if move is :start(:start_again | :show(_)) { @is_empty() }
   claim if move is :start(request) { @now.world.answers(request, old @now.world) }
   claim identical(self, old self) or not is_paused or @now.world.storm == 0
+  claim @now.world.shelf.only_differs_in(old @now.world.fresh_drawing(), old @now.world.shelf)
 
   started = @now.world.blocks_started
   if move is :strokes(strokes) {
