@@ -138,3 +138,20 @@ test "a refused drawing that another tab's have pushed out is given up, and cost
   expect not one.keeper.is_refused() and one.shelf.numbers() == [2, 11, 10, 9, 8, 7, 6, 5, 4, 3]
   expect saved(versions).sorted() == one.listed().sorted()
 }
+
+test "an erased drawing frees all of its room, and its number stays used if that isn't enough" {
+  var tab = Tab {}, versions = List<Version>()
+  tab.draw(none, edit versions)
+  Storage.limit = 0
+  tab.draw(none, edit versions)
+
+  fits = each(true, false)
+  Storage.limit = key_of(2).size + versions[1].text.size - Int(not fits)
+  _ = tab.shelf.keep(1, Block {})
+  tab.keeper.save(tab.shelf)
+  expect tab.keeper.is_refused() == not fits
+
+  var reloaded = Tab {}
+  reloaded.look()
+  expect (reloaded.shelf.numbers().size, reloaded.shelf.last_number) == (Int(fits), 1 + Int(fits))
+}
