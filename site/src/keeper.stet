@@ -101,7 +101,8 @@ pub fn Keeper.save(edit self, shelf: Shelf) {
 
   @clear_out()
   for number in shelf.numbers() {
-    if @try_write(number) { @clear_out() }
+    if not @unwritten.has(number) { continue }
+    if @try_write(number) or @try_in_place_of_blank(number) { @clear_out() }
   }
 }
 
@@ -117,10 +118,21 @@ fn Keeper.drop_overtaken_blanks(edit self) {
 
 // While a write waited, another tab may have taken its number. Then it's never made.
 fn Keeper.try_write(edit self, number: Int) -> Bool {
-  Write { over, text } = @unwritten.get(number) else return false
+  Write { over, text } = @unwritten[number]
   if not @replace(number, over, text) { return false }
   @unwritten.swap_remove(number)
   true
+}
+
+// A drawing with a higher number makes a blank needless, so it may have that room too. The blank is
+// first written again, to be sure that it can be put back.
+fn Keeper.try_in_place_of_blank(edit self, number: Int) -> Bool {
+  blank =
+    @stored.keys().first_where(other => other < number and @stored[other] == "") else return false
+  if not (@replace(blank, "", "") and @remove(blank)) { return false }
+  if @try_write(number) { return true }
+  _ = @replace(blank, none, "")
+  false
 }
 
 fn Keeper.replace(edit self, number: Int, over: Text?, text: Str) -> Bool {
