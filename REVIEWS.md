@@ -1,4 +1,5 @@
 # Reviews
+Bugs 1, 2, 4 and 5 are fixed, and so are the controls on a small phone. The owner has kept bug 3 as it is, and README.md says so.
 
 ## 2027-01-09, of 64dfd50
 Three bugs were seen. Places are in the world's cells, as (across, up).
