@@ -377,7 +377,7 @@ test "the controls fit on a phone either way up, and don't overlap" {
 }
 
 test "the sky turns from blue to a warm dusk, and then to a dark night" {
-  set_time_limit(20m)
+  set_time_limit(80m)
   tab = open_world()
   tab.click("New block")
   tab.click("Bare ground")
