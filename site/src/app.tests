@@ -1697,3 +1697,35 @@ test "whatever is done between two frames comes out as it does with a frame afte
     expect (burst, outcome(slow)) == (burst, outcomes[at])
   }
 }
+
+test "the right mouse button draws nothing, and nor does a second finger" {
+  set_time_limit(20m)
+  tab = open_world()
+  pick(tab, "Bare ground")
+  point_at(tab, 128, 5)
+  tab.right_click(css("canvas"))
+  wait(100ms)
+  expect ledger(tab) == [0, 0, 0, 0] and listed(tab) == []
+
+  (first, second, moved) = (in_window(128, 5), in_window(200, 5), in_window(200, 40))
+  tab.finger_down(css("canvas"), first.0, first.1)
+  tab.finger_down(css("canvas"), second.0, second.1, finger: 2)
+  tab.finger_move(css("canvas"), moved.0, moved.1, finger: 2)
+  for finger in [1, 2] { tab.finger_up(finger) }
+  wait(100ms)
+  expect listed(tab) == [1] and stored_block(tab, 1).grains.sum() == 3_270
+}
+
+test "a drawing's 0:00 has the Breeze as it was before a switch that was made there" {
+  set_time_limit(20m)
+  tab = open_world()
+  tab.click("Pause")
+  pick(tab, "Bare ground")
+  dab(tab, 128, 4)
+  for label in ["Breeze", "Wind", "Play"] { tab.click(label) }
+  play_until(tab, 3)
+  expect not is_breeze_on(tab)
+
+  go_to(tab, 0)
+  expect is_breeze_on(tab)
+}

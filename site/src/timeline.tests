@@ -372,3 +372,27 @@ test "the timeline agrees with a plain one that always plays from the start" (
     expect ledger(time).sum() == time.now.world.land.original
   }
 }
+
+test "a leveled block waits for the Breeze to bring its sandstorm" {
+  set_time_limit(5m)
+  var time = Timeline(World.of(:arch))
+  time.respond(:switch_breeze)
+  drag(edit time, :chisel, vec2(0, 2), vec2(255, 2))
+  play(edit time, 90)
+  expect ledger(time) == [0, 216_754, 0] and time.storm() == 0
+
+  time.respond(:switch_breeze)
+  play(edit time, 4)
+  expect time.storm() > 0.5 and time.now.world.blocks_started == 0
+  play(edit time, 2)
+  expect time.now.world.land.original == 296_125
+}
+
+test "no sandstorm comes for the Plain block, though nothing of it stands" {
+  set_time_limit(5m)
+  var time = Timeline(World.of(:arch))
+  time.respond(:start(:show(:plain)))
+  drag(edit time, :chisel, vec2(0, 2), vec2(255, 2))
+  play(edit time, 100)
+  expect ledger(time)[0] == 0 and ledger(time).sum() == 258_474 and time.storm() == 0
+}

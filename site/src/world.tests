@@ -727,3 +727,63 @@ test "a sandstorm that's gathering blows over if a sweep uncovers tall stumps" {
   run(edit world, 5, :breezy)
   expect world.storm == 0 and world.blocks_started == 0
 }
+
+test "a lopsided slab that only hangs from a neck goes by its pull" {
+  set_time_limit(3m)
+  (slab, expected) = each(
+    (rectangle(110, 66, 20, 10), Tally { standing: 137_792, loose: 0, departed: 0 }),
+    (rectangle(110, 56, 20, 20), Tally { standing: 134_400, loose: 6_592, departed: 0 }),
+  )
+
+  var block = great_gateway()
+  block.lay(rectangle(110, 76, 3, 4) + slab, :sandstone)
+  var world = World(block)
+  run(edit world, 10, :calm)
+  expect world.land.tally() == expected
+}
+
+test "left to the breeze, each ready-made block has a known ledger at 4:00" {
+  set_time_limit(10m)
+  (design, expected) = each(
+    (Design.arcade, Tally { standing: 43_413, loose: 189_983, departed: 54_387 }),
+    (Design.hoodoos, Tally { standing: 29_459, loose: 184_364, departed: 43_095 }),
+    (Design.windows, Tally { standing: 46_069, loose: 169_721, departed: 43_025 }),
+  )
+
+  var world = World.of(design)
+  run(edit world, 4 * 60, :breezy)
+  expect world.land.tally() == expected
+}
+
+test "left to the breeze, the Arch is swapped for an Arcade soon after 8:00" {
+  set_time_limit(10m)
+  var world = World.of(:arch)
+  run(edit world, 8 * 60, :breezy)
+  expect world.land.tally() == Tally { standing: 15_560, loose: 131_092, departed: 70_102 }
+
+  while world.steps < 30_394 { world.step(:breezy) }
+  expect world.blocks_started == 0
+  world.step(:breezy)
+  expect world.block == Design.arcade.block(1) and world.land.original == 296_125
+}
+
+test "a shower's cloud is in the sky from 1:23 to 1:39, and again from 3:33 to 3:49" {
+  set_time_limit(3m)
+  var world = World.of(:bare)
+  for (first, last) in [(83, 99), (213, 229)] {
+    for (second, clouds) in [(first - 1, 0), (first, 1), (last, 1), (last + 1, 0)] {
+      while world.steps < second * 60 { world.step(:breezy) }
+      expect world.rain.clouds.size == clouds and world.rain.clouds.all(cloud => cloud.is_natural)
+    }
+  }
+}
+
+test "stone that's drawn over an edge of the grid stops there, and stands" {
+  (from, to, grains) = each(
+    (vec2(0, 0), vec2(0, 0), 844),
+    (vec2(256, 0), vec2(256, 0), 844),
+    (vec2(128, 0), vec2(128, 140), 35_028),
+  )
+
+  expect drawn_along([(from, to)]).land.tally() == Tally { standing: grains, loose: 0, departed: 0 }
+}
