@@ -4,17 +4,18 @@ import shading { noise }
 import ./grid { Cell }
 import ./load { Load }
 import ./rock { Rock }
-import ./slicing { Body, Slice, Sweep }
+import ./slicing { Body, Slice, Direction }
 import ./stone { crushing_squeeze, snapping_pull }
 
-// The cells that can't bear what's standing on them, or reaching out from them.
-pub fn failing_cells(rock: Rock, load: Load) -> List<Cell> {
-  var failing = snapping_foot(rock)
+// The cells that can't bear what's standing on them, or reaching out from them. Those that break by
+// a pull are the `torn_cells`.
+pub fn crushed_or_leaning_cells(rock: Rock, load: Load) -> List<Cell> {
+  var broken = snapping_neck(rock)
   for cell, squeeze in load.squeezes {
-    if load.is_settled and squeeze >= crushing_squeeze { failing.push(cell) }
+    if load.is_settled and squeeze >= crushing_squeeze { broken.push(cell) }
   }
 
-  failing
+  broken
 }
 
 // The cells that can't bear what's hanging from them.
@@ -39,39 +40,39 @@ pub fn ragged(cells: [Cell]) -> List<Cell> {
   })
 }
 
-// A `moment` is a weight times the column of its center. The `foot` is all that holds it up.
-data Burden { weight: F64 = 0.0, moment: F64 = 0.0, foot: List<Cell> = [] }
+// A `moment` is a weight times the column of its center. The `neck` is all that holds it up.
+data Burden { weight: F64 = 0.0, moment: F64 = 0.0, neck: List<Cell> = [] }
 
-// The leverage that a foot can resist, for each of its grains and each cell of its length.
+// The leverage that a neck can resist, for each of its grains and each cell of its length.
 const bending_strength = 70.0
 
-// A burden whose center is over its foot has no strain, and one with more than 1 snaps off.
+// A burden whose center is over its neck has no strain, and one with more than 1 snaps off.
 fn Burden.strain(self, rock: Rock) -> F64 {
-  (first, last) = (grid.center(@foot[0]), grid.center(@foot[@foot.size - 1]))
+  (first, last) = (grid.center(@neck[0]), grid.center(@neck[@neck.size - 1]))
   center = @moment / @weight + 0.5
   overhang = max(F64(first.x) - center, center - F64(last.x)) - 0.5
-  grains = @foot.sum(cell => rock.standing[cell])
+  grains = @neck.sum(cell => rock.standing[cell])
   max(overhang, 0) * @weight / (bending_strength * F64(grains) * F64((last - first).length() + 1))
 }
 
-// Tries every level and upright cut, and returns the foot that's most overstrained, if any is.
-// Rock that only hangs from a level cut has no foot there, and goes by its pull.
-fn snapping_foot(rock: Rock) -> List<Cell> {
-  var worst_foot = List<Cell>(), worst_strain = 1.0
-  slices = Sweep.all.map(sweep => slicing.slices(rock, sweep))
-  for sweep in [Sweep.downward, :rightward, :leftward] {
-    (ours, theirs) = (slices[Int(sweep)], slices[Int(sweep.reversed())])
+// Tries every level and upright cut, and returns the neck that's most overstrained, if any is.
+// Rock that only hangs from a level cut has no neck there, and goes by its pull.
+fn snapping_neck(rock: Rock) -> List<Cell> {
+  var worst_neck = List<Cell>(), worst_strain = 1.0
+  slices = Direction.all.map(direction => slicing.slices(rock, direction))
+  for direction in [Direction.downward, :rightward, :leftward] {
+    (ours, theirs) = (slices[Int(direction)], slices[Int(direction.reversed())])
     for step in 1..ours.size - 1 {
       if ours[step].bodies.all(body => body.is_grounded) { continue }
-      cut = Cut(ours[step], theirs[ours.size - 2 - step], along => sweep.cell(step, along))
+      cut = Cut(ours[step], theirs[ours.size - 2 - step], along => direction.cell(step, along))
       for burden in cut.burdens() {
         strain = burden.strain(rock)
-        if strain > worst_strain { (worst_foot, worst_strain) = (burden.foot, strain) }
+        if strain > worst_strain { (worst_neck, worst_strain) = (burden.neck, strain) }
       }
     }
   }
 
-  worst_foot
+  worst_neck
 }
 
 // A cell of a `near` body, which touches a `far` one across the cut.
@@ -109,7 +110,7 @@ fn Cut.burdens(self) -> List<Burden> {
     if @bodies[body].is_grounded { continue }
 
     // A far body that's further from the ground hangs from this one, and maybe from others too.
-    // Together they're one burden, which has all of their feet.
+    // Together they're one burden, which has all of their necks.
     group = @crossings([body], other => {
       distances[other] > distances[body]
         or (other < @near_count and distances[other] == distances[body])
@@ -155,7 +156,7 @@ fn Cut.burden(self, is_held: fn(Int) -> Bool) -> Burden {
   }
 
   for joint in @joints {
-    if is_held(joint.near) and not is_held(joint.far) { burden.foot.push(joint.cell) }
+    if is_held(joint.near) and not is_held(joint.far) { burden.neck.push(joint.cell) }
   }
 
   burden

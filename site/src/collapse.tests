@@ -1,17 +1,17 @@
 import random
 import ./sketch { cell, gateway, rectangle, sandstone }
 
-fn failures(rock: Rock) -> List<Cell> { failing_cells(rock, Load.new(rock)) }
+fn breaks(rock: Rock) -> List<Cell> { crushed_or_leaning_cells(rock, Load.new(rock)) }
 
 test "a gateway stands, and so does a boulder that's balanced on a stalk" {
-  expect failures(Rock.new(gateway())) == []
-  expect failures(Rock.new(sandstone(rectangle(118, 0, 4, 20) + rectangle(100, 20, 40, 15)))) == []
+  expect breaks(Rock.new(gateway())) == []
+  expect breaks(Rock.new(sandstone(rectangle(118, 0, 4, 20) + rectangle(100, 20, 40, 15)))) == []
 }
 
 test "a boulder that's far off center snaps its stalk" (stalk: Bool) {
   left = if stalk { 100 } else { 136 }
-  failing = failures(Rock.new(sandstone(rectangle(left, 0, 4, 20) + rectangle(100, 20, 40, 15))))
-  expect failing.size == 4 and failing.all(broken => left <= grid.column(broken) < left + 4)
+  snapped = breaks(Rock.new(sandstone(rectangle(left, 0, 4, 20) + rectangle(100, 20, 40, 15))))
+  expect snapped.size == 4 and snapped.all(broken => left <= grid.column(broken) < left + 4)
 }
 
 test "cutting one leg of a gateway snaps the other" {
@@ -19,17 +19,17 @@ test "cutting one leg of a gateway snaps the other" {
   rock.break_off(rectangle(100, 5, 8, 1))
 
   // Lower down, the leg's own weight offsets a little of the lean.
-  expect failures(rock) == rectangle(152, 30, 8, 1)
-  rock.break_off(failures(rock))
+  expect breaks(rock) == rectangle(152, 30, 8, 1)
+  rock.break_off(breaks(rock))
   expect rock.standing[cell(130, 35)] == 0 and rock.standing[cell(104, 20)] == 0
 }
 
 test "a short ledge holds, and a long one snaps at its root" {
   wall = rectangle(100, 0, 40, 60)
-  expect failures(Rock.new(sandstone(wall + rectangle(80, 30, 20, 4) + rectangle(140, 30, 20, 4))))
+  expect breaks(Rock.new(sandstone(wall + rectangle(80, 30, 20, 4) + rectangle(140, 30, 20, 4))))
     == []
-  expect failures(Rock.new(sandstone(wall + rectangle(60, 30, 40, 4)))) == rectangle(99, 30, 1, 4)
-  expect failures(Rock.new(sandstone(wall + rectangle(140, 30, 40, 4)))) == rectangle(140, 30, 1, 4)
+  expect breaks(Rock.new(sandstone(wall + rectangle(60, 30, 40, 4)))) == rectangle(99, 30, 1, 4)
+  expect breaks(Rock.new(sandstone(wall + rectangle(140, 30, 40, 4)))) == rectangle(140, 30, 1, 4)
 }
 
 test "a ragged break takes the whole line, and a little more" {
@@ -40,7 +40,7 @@ test "a ragged break takes the whole line, and a little more" {
 
 test "a neck that's too thin for its load is crushed, even when it's balanced" {
   hourglass = rectangle(100, 0, 41, 5) + [cell(120, 5)] + rectangle(100, 6, 41, 20)
-  expect failures(Rock.new(sandstone(hourglass))).has(cell(120, 5))
+  expect breaks(Rock.new(sandstone(hourglass))).has(cell(120, 5))
 }
 
 // A bar that starts on the ground and wanders, so that it hangs, hooks, loops and comes down again.
@@ -130,7 +130,7 @@ test "in any shape, what snaps is the neck that's leaned on hardest by all that 
   ways = [-256, 1, -1]
   hardest = ways.map(onward => hardest_lean(rock, cells, onward)).max() else 0
 
-  snapped = snapping_foot(rock).map(at => Int(at))
+  snapped = snapping_neck(rock).map(at => Int(at))
   if snapped.is_empty() {
     expect hardest <= 1 + 1e-9
   } else {
@@ -146,5 +146,5 @@ test "a leg that hangs from two necks at once props up neither" {
   leg = rectangle(128, 6, 2, 36) + rectangle(132, 6, 2, 28) + rectangle(122, 2, 18, 4)
   var drawn = sandstone(necks + spans + leg)
   drawn.erase(rectangle(146, 10, 6, 1), 2)
-  expect snapping_foot(Rock.new(drawn)) == rectangle(146, 10, 2, 1) + rectangle(150, 10, 2, 1)
+  expect snapping_neck(Rock.new(drawn)) == rectangle(146, 10, 2, 1) + rectangle(150, 10, 2, 1)
 }

@@ -4,7 +4,7 @@ import ./landscape { Landscape }
 test "every design stands up by itself" {
   land = Landscape(each(Design.all).block(each(0, 1, 2)))
   expect land.rock.fallen.sum() * 500 <= land.original
-  expect collapse.failing_cells(land.rock, land.load) == []
+  expect collapse.crushed_or_leaning_cells(land.rock, land.load) == []
 }
 
 test "a seed always gives the same block, and another seed gives a different one" {

@@ -86,7 +86,7 @@ pub fn Landscape.update_load(edit self) {
 // the next round, so that it never goes by loads that are out of date. It also waits for loads that
 // would break rock to settle, or it could keep them from ever doing so.
 //
-// While the weather `is_paused`, rock only breaks. It isn't enough to give it no wind or rain,
+// While the viewer `is_drawing`, rock only breaks. It isn't enough to give it no wind or rain,
 // since a worn grain also comes loose when its load eases.
 //
 // Returns the cells that have each lost a grain to the weather.
@@ -94,7 +94,7 @@ pub fn Landscape.weather(
   edit self,
   wind: Wind,
   wetness: Layer<F32>,
-  is_paused: Bool = false,
+  is_drawing: Bool = false,
 ) -> ignorable List<Cell> {
   spec was = old @rock
 
@@ -139,7 +139,7 @@ pub fn Landscape.weather(
 
   // None snaps by a lesser pull, or by one that hasn't settled. Unless rock is crushed or leans
   // too far, any other cell that goes has weathered away or been cut off.
-  claim if collapse.failing_cells(was, @load).is_empty() {
+  claim if collapse.crushed_or_leaning_cells(was, @load).is_empty() {
     every cell in 0..cell_count {
       if was.standing[cell] > 0 and @rock.standing[cell] == 0 {
         (@load.is_settled and @load.pulls[cell] >= 120)
@@ -150,7 +150,9 @@ pub fn Landscape.weather(
   }
 
   // Unless the weather is waiting, a grain goes just when all that it has taken reaches its grip.
-  claim if is_paused or @load.is_too_much() or not collapse.failing_cells(was, @load).is_empty() {
+  claim if is_drawing
+      or @load.is_too_much()
+      or not collapse.crushed_or_leaning_cells(was, @load).is_empty() {
     result.is_empty() and @rock.wear == was.wear
   } else {
     every cell in 0..cell_count {
@@ -162,10 +164,10 @@ pub fn Landscape.weather(
 
   @update_load()
   var loosened = List<Cell>()
-  failing = collapse.failing_cells(@rock, @load)
-  if not failing.is_empty() or @load.is_too_much() {
-    @smash(collapse.ragged(failing) + collapse.torn_cells(@load))
-  } else if not is_paused {
+  broken = collapse.crushed_or_leaning_cells(@rock, @load)
+  if not broken.is_empty() or @load.is_too_much() {
+    @smash(collapse.ragged(broken) + collapse.torn_cells(@load))
+  } else if not is_drawing {
     doses = exposure.doses(@rock.standing, @sand.heaps, wind, wetness)
     loosened = @rock.weather(@load.squeezes, doses)
     blow_from(loosened, @rock.standing, wind, edit @sand)

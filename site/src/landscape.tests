@@ -114,7 +114,7 @@ test "a piece that hangs from one cell falls just when it pulls that at 120 or m
   kind: stone.Stone,
   reach: Reach,
   drop: Drop,
-  is_paused: Bool,
+  is_drawing: Bool,
 ) {
   set_time_limit(2m)
   piece = rectangle(128 - reach, 79 - drop, 2 * reach + 1, drop)
@@ -125,7 +125,7 @@ test "a piece that hangs from one cell falls just when it pulls that at 120 or m
 
   // A heavy piece pulls too hard on the lintel just above its neck as well.
   torn_above = rectangle(68, 80, 120, 30).count(at => land.load.pulls[at] >= 120)
-  for _ in 0..3 { land.weather(Wind(), grid.layer<F32>(0), is_paused) }
+  for _ in 0..3 { land.weather(Wind(), grid.layer<F32>(0), is_drawing) }
 
   weight = piece.size * 16 * halves_in(kind) + neck * halves_in(neck_kind)
   loose = if weight >= 240 * neck { (piece.size + torn_above) * 16 + neck } else { 0 }

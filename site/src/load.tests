@@ -157,7 +157,8 @@ test "however long the loads take to settle, rock waits for them, and then break
   for _ in 0..12 {
     if load.is_settled { break }
     expect collapse.torn_cells(load).is_empty()
-    expect collapse.failing_cells(rock, load) == collapse.failing_cells(rock, Load {})
+    expect collapse.crushed_or_leaning_cells(rock, load)
+      == collapse.crushed_or_leaning_cells(rock, Load {})
     load.update(rock)
   }
 

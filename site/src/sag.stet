@@ -1,7 +1,7 @@
 // Works out how far each cell sags under the rock's weight, by the multigrid method.
 //
 // Nudging each cell toward its neighbors soon smooths out small errors, but takes thousands of
-// sweeps to carry news from one leg of an arch to the other. So what's left is solved on a coarser
+// repeats to carry news from one leg of an arch to the other. So what's left is solved on a coarser
 // copy of the rock, and what's left of that on a coarser one still.
 
 // How stiffly each cell is joined to the one on its right, and to the one above it. Row 0 is the
@@ -27,14 +27,14 @@ pub fn improve(edit sag: [F64], weights: [F64], joints: Joints, allowed: F64) {
   var unbalanced = joints.resistance(sag)
   for cell, weight in weights { unbalanced[cell] = weight - unbalanced[cell] }
 
-  var last: Move? = none
+  var last: Correction? = none
   for _ in 0..most_passes {
-    move = next_move(unbalanced, joints, copies, last) else return
-    size = dot(unbalanced, move.shape) / move.work
-    add_scaled(edit sag, move.shape, size)
-    add_scaled(edit unbalanced, move.resistance, -size)
+    correction = next_correction(unbalanced, joints, copies, last) else return
+    size = dot(unbalanced, correction.shape) / correction.work
+    add_scaled(edit sag, correction.shape, size)
+    add_scaled(edit unbalanced, correction.resistance, -size)
     if unbalanced.sum(weight => weight.abs()) <= allowed { return }
-    last = move
+    last = correction
   }
 }
 
@@ -46,10 +46,15 @@ pub fn imbalance(sag: [F64], weights: [F64], joints: Joints) -> F64 {
 }
 
 // A change to the sag, the force with which the rock resists it, and the product of the two.
-data Move { shape: List<F64>, resistance: List<F64>, work: F64 }
+data Correction { shape: List<F64>, resistance: List<F64>, work: F64 }
 
 // It's none if nothing is out of balance.
-fn next_move(unbalanced: [F64], joints: Joints, copies: [Joints], last: Move?) -> Move? {
+fn next_correction(
+  unbalanced: [F64],
+  joints: Joints,
+  copies: [Joints],
+  last: Correction?,
+) -> Correction? {
   var shape = List.filled(unbalanced.size, 0.0)
   improve_on(edit shape, unbalanced, joints, copies)
   if last is some(before) {
@@ -58,7 +63,7 @@ fn next_move(unbalanced: [F64], joints: Joints, copies: [Joints], last: Move?) -
 
   resistance = joints.resistance(shape)
   work = dot(shape, resistance)
-  if work > 0 { Move { shape, resistance, work } } else { none }
+  if work > 0 { Correction { shape, resistance, work } } else { none }
 }
 
 fn dot(a: [F64], b: [F64]) -> F64 {
@@ -76,7 +81,7 @@ fn Joints.resistance(self, sag: [F64]) -> List<F64> {
   var held = List.filled(sag.size, 0.0)
   for cell in @width..sag.size - @width {
     stiffness = @stiffness(cell)
-    if stiffness > 0 { held[cell] = stiffness * sag[cell] - @pull(sag, cell) }
+    if stiffness > 0 { held[cell] = stiffness * sag[cell] - @sag_around(sag, cell) }
   }
 
   held
@@ -104,7 +109,9 @@ fn improve_on(edit sag: [F64], weights: [F64], fine: Joints, copies: [Joints]) {
   var unbalanced = List.filled(coarse.right.size, 0.0)
   var extra_sag = List.filled(coarse.right.size, 0.0)
   fine.each_joined(coarse, (cell, parent) => {
-    unbalanced[parent] += weights[cell] + fine.pull(sag, cell) - fine.stiffness(cell) * sag[cell]
+    unbalanced[parent] += weights[cell]
+      + fine.sag_around(sag, cell)
+      - fine.stiffness(cell) * sag[cell]
   })
 
   for _ in 0..2 { improve_on(edit extra_sag, unbalanced, coarse, copies[1..]) }
@@ -113,13 +120,15 @@ fn improve_on(edit sag: [F64], weights: [F64], fine: Joints, copies: [Joints]) {
 }
 
 // Sets each cell to the sag at which its neighbors just hold it up. Taking the cells as the two
-// colors of a checkerboard keeps the answer from leaning the way that the sweep runs.
+// colors of a checkerboard keeps the answer from leaning the way that the loop runs.
 fn Joints.relax(self, edit sag: [F64], weights: [F64]) {
   for color in 0..2 {
     for y in 1..@height - 1 {
       for cell in y * @width + 1 + (y + color) % 2..(y + 1) * @width - 1 by 2 {
         stiffness = @stiffness(cell)
-        if stiffness > 0 { sag[cell] = (weights[cell] + @pull(sag, cell)) / stiffness }
+        if stiffness > 0 {
+          sag[cell] = (weights[cell] + @sag_around(sag, cell)) / stiffness
+        }
       }
     }
   }
@@ -129,7 +138,8 @@ inline fn Joints.stiffness(self, cell: Int) -> F64 {
   @above[cell - @width] + @right[cell - 1] + @right[cell] + @above[cell]
 }
 
-inline fn Joints.pull(self, sag: [F64], cell: Int) -> F64 {
+// The sag of each of the cell's neighbors, times the stiffness of its joint, all added up.
+inline fn Joints.sag_around(self, sag: [F64], cell: Int) -> F64 {
   @above[cell - @width] * sag[cell - @width]
     + @right[cell - 1] * sag[cell - 1]
     + @right[cell] * sag[cell + 1]

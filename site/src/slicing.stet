@@ -1,10 +1,10 @@
-// Sweeps a slice through the rock, and finds the pieces that would be behind it at each step.
+// Moves a slice through the rock, and finds the pieces that would be behind it at each step.
 import ./grid { Cell, width }
 import ./rock { Rock }
 
-pub type Sweep = downward | upward | rightward | leftward
+pub type Direction = downward | upward | rightward | leftward
 
-pub fn Sweep.reversed(self) -> Sweep {
+pub fn Direction.reversed(self) -> Direction {
   match self {
     :downward => :upward
     :upward => :downward
@@ -14,7 +14,7 @@ pub fn Sweep.reversed(self) -> Sweep {
 }
 
 // The cell that's `along` the slice, when that has made so many steps.
-pub fn Sweep.cell(self, step: Int, along: Int) -> Cell {
+pub fn Direction.cell(self, step: Int, along: Int) -> Cell {
   match self {
     :downward => (grid.height - 1 - step) * width + along
     :upward => step * width + along
@@ -37,12 +37,12 @@ inline fn Body.add(edit self, weight: F64, moment: F64, is_grounded: Bool) {
 pub data Slice { owners: List<Int?>, bodies: List<Body> = [] }
 
 // The slice after each of its steps.
-pub fn slices(rock: Rock, sweep: Sweep) -> List<Slice> {
-  is_level = sweep is :downward | :upward
+pub fn slices(rock: Rock, direction: Direction) -> List<Slice> {
+  is_level = direction is :downward | :upward
   (steps, length) = if is_level { (grid.height, width) } else { (width, grid.height) }
   var slice = Slice { owners: List.filled(length, none) }, all = List<Slice>()
   for step in 0..steps {
-    slice.advance(sweep, step, rock)
+    slice.advance(direction, step, rock)
     slice.drop_ended_bodies()
     all.push(slice)
   }
@@ -52,8 +52,8 @@ pub fn slices(rock: Rock, sweep: Sweep) -> List<Slice> {
 
 // Takes in the next line of cells. Each run of rock in it makes a new body, with any that it
 // touches. Rock keeps off the border, so a run ends before the line does.
-fn Slice.advance(edit self, sweep: Sweep, step: Int, rock: Rock) {
-  (first, stride) = (sweep.cell(step, 0), sweep.cell(step, 1) - sweep.cell(step, 0))
+fn Slice.advance(edit self, direction: Direction, step: Int, rock: Rock) {
+  (first, stride) = (direction.cell(step, 0), direction.cell(step, 1) - direction.cell(step, 0))
   var run = Body {}
   for along in 1..@owners.size {
     cell = first + along * stride

@@ -307,7 +307,7 @@ pub fn World.step(edit self, mood: Mood) {
   if @steps % steps_per_round == load_step { @land.update_load() }
   if @steps % steps_per_round == 0 {
     wetness = if mood == :breezy { @rain.wetness } else { @rain.viewer_wetness }
-    @land.weather(@wind, wetness, is_paused: mood == :drawing)
+    @land.weather(@wind, wetness, is_drawing: mood == :drawing)
     @rain.dry(round_seconds)
     @revision += 1
   }
