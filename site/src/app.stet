@@ -72,7 +72,7 @@ fn take_moves(edit time: Timeline) {
   var is_block_missing = false
   for entry in inbox.take_all() {
     // A tab can miss the news of another's drawing, so it always looks before it draws.
-    if entry.move.draws() or keeping.may_have_changed { restock(edit time) }
+    if entry.move is :draw(_) or keeping.may_have_changed { restock(edit time) }
 
     // The list that's shown is a frame old. What's meant for a drawing that has left it since then
     // mustn't land on the block that's still here.
@@ -80,12 +80,14 @@ fn take_moves(edit time: Timeline) {
       :start(:bring_back(number)) =>
         is_block_missing = not time.now.world.shelf.numbers().has(number)
       :start(:show(_)) => is_block_missing = false
-      :start(:start_again) | :strokes(_) | :sweep | :seek(_) => if is_block_missing { continue }
+      :start(:start_again) | :use(_) | :draw(_) | :sweep | :seek(_) => if is_block_missing {
+        continue
+      }
       :switch_breeze => {}
     }
 
     time.respond(entry.move, is_paused: entry.is_paused)
-    if entry.move.draws() { keeping.save(time.now.world.shelf) }
+    if entry.move is :draw(_) { keeping.save(time.now.world.shelf) }
   }
 }
 

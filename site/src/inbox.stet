@@ -12,15 +12,15 @@ pub fn add(take move: Move) {
   @entries.push(Entry { move, is_paused: time_controls.is_paused })
 }
 
-// A run of strokes with one tool is one move, so that a drawing is only changed once for them all.
+// A run of strokes that draw with one tool is one move, so that a drawing is only changed once.
 pub fn add_stroke(stroke: Stroke) {
   if edit @entries.last() is some(last)
       and last.is_paused == time_controls.is_paused
-      and edit last.move is :strokes(run)
+      and edit last.move is :draw(run)
       and run[0].tool == stroke.tool {
     run.push(stroke)
   } else {
-    add(:strokes([stroke]))
+    add(Move.of(stroke))
   }
 }
 
@@ -33,8 +33,10 @@ pub fn add_seek(seek: Seek) {
   }
 }
 
-pub fn has_strokes() -> Bool { @entries.any(entry => entry.move is :strokes(_)) }
+pub fn has_strokes() -> Bool { @entries.any(entry => entry.move is :use(_) | :draw(_)) }
 
-pub fn drop_strokes() { @entries.retain(entry => entry.move is not :strokes(_)) }
+pub fn drop_strokes() {
+  @entries.retain(entry => entry.move is not :use(_) | :draw(_))
+}
 
 pub fn take_all() -> List<Entry> { replace(edit @entries, []) }

@@ -13,33 +13,35 @@ type Line { event: Event, before: ProofOnly<State>, after: ProofOnly<State>, mar
   claim @before.leads_to(@event, @after)
   claim if @mark is some(kept) { identical(kept.source, @after) and @event is :step(_) }
 
-// The `script` leads from `start` to the furthest moment, and `played` of its lines lead to `now`.
-// While the viewer is in the past, `end` keeps the furthest moment as they left it.
-pub type Timeline {
-  pub readonly now: State,
+// The `script` leads from `start` to the furthest moment, and `played` of its lines lead to the
+// present one. While the viewer is in the past, `end` keeps the furthest moment as they left it.
+data Past {
   start: Mark? = none,
   script: List<Line> = [],
   played: Int = 0,
   end: Mark? = none,
   has_gone_back: Bool = false,
 }
-  claim 0 <= @played <= @script.size and (@end is not none or @played == @script.size)
-  claim @start is not none or (@script.is_empty() and @end is none)
+
+pub type Timeline { pub readonly now: State, past: Past = Past {} }
+  claim 0 <= @past.played <= @past.script.size
+    and (@past.end is not none or @past.played == @past.script.size)
+  claim @past.start is not none or (@past.script.is_empty() and @past.end is none)
   // However the viewer has come to this point of the script, it's just as it was the first time.
-  claim if @start is some(first) { @now.is_same_as(state_at(first, @script, @played)) }
-  claim if @start is some(first) and @end is some(last) {
-    last.source.is_same_as(state_at(first, @script, @script.size))
+  claim if @past.start is some(first) {
+    @now.is_same_as(state_at(first, @past.script, @past.played))
   }
-  claim if @start is some(first) {
-    every at, line in @script { line.before.is_same_as(state_at(first, @script, at)) }
+  claim if @past.start is some(first) and @past.end is some(last) {
+    last.source.is_same_as(state_at(first, @past.script, @past.script.size))
+  }
+  claim if @past.start is some(first) {
+    every at, line in @past.script { line.before.is_same_as(state_at(first, @past.script, at)) }
   }
   // All of it is about the block that's there now.
-  claim if @start is some(first) { @now.world.has_block_of(first.source.world) }
-  claim every line in @script { @now.world.has_block_of(line.after.world) }
+  claim if @past.start is some(first) { @now.world.has_block_of(first.source.world) }
+  claim every line in @past.script { @now.world.has_block_of(line.after.world) }
   // Going back and replaying never change a drawing, or the list of them.
-  claim every method except [restock, respond, change_block] {
-    @now.world.shelf == old @now.world.shelf
-  }
+  claim every method except [restock, respond, draw] { @now.world.shelf == old @now.world.shelf }
 
 // What the first so many lines led to, when they really happened.
 spec fn state_at(start: Mark, script: [Line], lines: Int) -> State {
@@ -50,9 +52,18 @@ spec fn state_at(start: Mark, script: [Line], lines: Int) -> State {
 
 pub fn Timeline.new(take world: World) -> Timeline { Timeline { now: State { world } } }
 
-pub fn Timeline.is_in_past(self) -> Bool { @end is not none }
+// Empties a timeline, and makes this moment its 0:00. In a pause a sandstorm couldn't blow over,
+// and would hide the block.
+fn start_afresh(edit now: State, edit past: Past, is_paused: Bool = false) {
+  (now.age, past) = (0, Past {})
+  if is_paused { now.world.clear_storm() }
+}
 
-spec fn Timeline.is_empty(self) -> Bool { @script.is_empty() and @now.age == 0 and @end is none }
+pub fn Timeline.is_in_past(self) -> Bool { @past.end is not none }
+
+spec fn Timeline.is_empty(self) -> Bool {
+  @past.script.is_empty() and @now.age == 0 and @past.end is none
+}
 
 // The timeline as the viewer sees it. It has a notch for each whole second from `first` to
 // `furthest`. Its `last` is the furthest moment, which takes one more unless it's just that second.
@@ -77,12 +88,12 @@ pub fn Dial.follow(edit self, seek: Seek) {
 }
 
 pub fn Timeline.dial(self) -> Dial {
-  furthest_age = @end?.age else @now.age
+  furthest_age = @past.end?.age else @now.age
   furthest = furthest_age / steps_per_second
-  has_acted = @script.last() is some(line) and line.event is not :step(_)
+  has_acted = @past.script.last() is some(line) and line.event is not :step(_)
   last = furthest + Int(furthest_age % steps_per_second > 0 or has_acted)
   Dial {
-    first: (@start?.age else 0).ceil_div(steps_per_second),
+    first: (@past.start?.age else 0).ceil_div(steps_per_second),
     furthest,
     last,
     notch: if @is_in_past() { @now.age / steps_per_second } else { last },
@@ -92,66 +103,76 @@ pub fn Timeline.dial(self) -> Dial {
 // How thick a sandstorm to show. The one that brings a block takes a second to clear, and would
 // hide 0:00 from a viewer who goes back to it.
 pub fn Timeline.storm(self) -> F32 {
-  if @has_gone_back and @now.age < steps_per_second { 0 } else { @now.world.storm }
+  if @past.has_gone_back and @now.age < steps_per_second { 0 } else { @now.world.storm }
 }
 
 pub fn Timeline.restock(edit self, take shelf: Shelf) { @now.world.restock(shelf) }
 
-// `start` is Again or New block.
-pub type Move = strokes(List<Stroke>) | start(Request) | switch_breeze | sweep | seek(List<Seek>)
+// `use` is wind, rain or the chisel, and `start` is Again or New block.
+pub type Move =
+  | use(Stroke)
+  | draw(List<Stroke>)
+  | start(Request)
+  | switch_breeze
+  | sweep
+  | seek(List<Seek>)
 
-pub fn Move.draws(self) -> Bool {
-  self is :strokes(strokes) and strokes.any(stroke => stroke.tool.draws)
+pub fn Move.of(stroke: Stroke) -> Move {
+  claim (result is :draw(_)) == stroke.tool.draws
+
+  if stroke.tool.draws { :draw([stroke]) } else { :use(stroke) }
 }
 
 // `is_paused` is whether it was paused when the viewer made this move.
 pub fn Timeline.respond(edit self, move: Move, is_paused: Bool = false) {
   // Only drawing changes a drawing, and only the one that's there and fresh.
-  claim move.draws() or @now.world.shelf == old @now.world.shelf
+  claim @now.world.shelf == old @now.world.shelf
+    or (move is :draw(strokes) and strokes.any(stroke => stroke.tool.draws))
+
   claim @now.world.shelf.only_differs_in(old @now.world.fresh_drawing(), old @now.world.shelf)
 
   claim if move is :start(request) { @now.world.answers(request, old @now.world) }
   claim if move is :start(:start_again | :show(_)) { @is_empty() }
 
   match move {
-    :strokes(strokes) => {
-      for stroke in strokes {
-        invariant @now.world.fresh_drawing() is none
-          or @now.world.fresh_drawing() == old @now.world.fresh_drawing()
-
-        @use(stroke)
-      }
-
-      @change_block(move, is_paused)
-    }
-    :start(_) => @change_block(move, is_paused)
+    :use(stroke) => @use(stroke)
+    :draw(strokes) => @draw(strokes, is_paused)
+    :start(request) => @start_block(request, is_paused)
     :switch_breeze => @record(:switch_breeze)
     :sweep => @sweep()
-    :seek(seeks) => {
-      var dial = @dial()
-      for seek in seeks { dial.follow(seek) }
-      @go_to(dial.notch)
-    }
+    :seek(seeks) => @seek(seeks)
   }
 }
 
-fn Timeline.change_block(edit self, move: Move, is_paused: Bool) {
-  // Whatever starts a block starts an empty timeline, and anything else throws nothing away.
-  claim identical(self, old self) or (@is_empty() and @now.world.has_just_started())
-  claim if move is :start(:start_again | :show(_)) { @is_empty() }
-  claim if move is :start(request) { @now.world.answers(request, old @now.world) }
-  claim identical(self, old self) or not is_paused or @now.world.storm == 0
+fn Timeline.draw(edit self, strokes: [Stroke], is_paused: Bool) {
+  claim identical(self, old self) or @has_new_block(is_paused)
+  claim identical(self, old self) or strokes.any(stroke => stroke.tool.draws)
   claim @now.world.shelf.only_differs_in(old @now.world.fresh_drawing(), old @now.world.shelf)
 
   started = @now.world.blocks_started
-  if move is :strokes(strokes) {
-    @now.world.apply(strokes.filter(stroke => stroke.tool.draws))
-  }
+  @now.world.draw(strokes)
+  if @now.world.blocks_started != started { start_afresh(edit @now, edit @past, is_paused) }
+}
 
-  if move is :start(request) { @now.world.respond(request) }
-  if @now.world.blocks_started == started { return }
-  if is_paused { @now.world.clear_storm() }
-  (@start, @script, @played, @end, @has_gone_back, @now.age) = (none, [], 0, none, false, 0)
+fn Timeline.start_block(edit self, request: Request, is_paused: Bool) {
+  claim identical(self, old self) or @has_new_block(is_paused)
+  claim @now.world.answers(request, old @now.world)
+  claim request is :bring_back(_) or @is_empty()
+
+  started = @now.world.blocks_started
+  @now.world.respond(request)
+  if @now.world.blocks_started != started { start_afresh(edit @now, edit @past, is_paused) }
+}
+
+// Whatever starts a block starts an empty timeline, and in a pause it has no sandstorm.
+spec fn Timeline.has_new_block(self, is_paused: Bool) -> Bool {
+  @is_empty() and @now.world.has_just_started() and (not is_paused or @now.world.storm == 0)
+}
+
+fn Timeline.seek(edit self, seeks: [Seek]) {
+  var dial = @dial()
+  for seek in seeks { dial.follow(seek) }
+  @go_to(dial.notch)
 }
 
 fn Timeline.use(edit self, stroke: Stroke) {
@@ -168,7 +189,9 @@ fn Timeline.sweep(edit self) {
   claim if old @now.world.land.sand.heaps.columns.sum() == 0 {
     identical(self, old self)
   } else {
-    not @is_in_past() and @script.size == old @played + 1 and @script[old @played].event is :sweep
+    not @is_in_past()
+      and @past.script.size == old @past.played + 1
+      and @past.script[old @past.played].event is :sweep
   }
 
   if @now.world.has_heaps() { @record(:sweep) }
@@ -178,8 +201,8 @@ fn Timeline.sweep(edit self) {
 // is used at every moment, so it doesn't matter how many steps there are to a frame.
 pub fn Timeline.step(edit self, is_drawing: Bool, held: Stroke? = none) {
   // Unless wind or rain is held, a replay throws nothing away, and moves on by one step.
-  claim if old @end is some(end) and not (held is some(stroke) and stroke.tool.needs_time()) {
-    identical(@script, old @script)
+  claim if old @past.end is some(end) and not (held is some(stroke) and stroke.tool.needs_time()) {
+    identical(@past.script, old @past.script)
       and (old @now.age >= end.age or @now.age == old @now.age + 1)
       and @is_in_past() == (@now.age != end.age)
   }
@@ -188,7 +211,7 @@ pub fn Timeline.step(edit self, is_drawing: Bool, held: Stroke? = none) {
     @use(stroke)
   }
 
-  if @end?.age is some(furthest_age) {
+  if @past.end?.age is some(furthest_age) {
     @replay_to(min(@now.age + 1, furthest_age))
     if @now.age == furthest_age { @go_to_end() }
   } else {
@@ -198,45 +221,45 @@ pub fn Timeline.step(edit self, is_drawing: Bool, held: Stroke? = none) {
 }
 
 fn Timeline.has_just_used(self, tool: Tool) -> Bool {
-  not @is_in_past() and @script.last()?.event is some(:stroke(stroke)) and stroke.tool == tool
+  not @is_in_past() and @past.script.last()?.event is some(:stroke(stroke)) and stroke.tool == tool
 }
 
 // Makes something new happen here, in place of all that came later.
 fn Timeline.record(edit self, event: Event) {
-  claim @end is none
+  claim @past.end is none
   claim @is_empty()
     == (event is :step(is_drawing)
       and ((is_drawing and old @now.world.is_fresh)
         or @now.world.blocks_started != old @now.world.blocks_started))
 
   claim @is_empty()
-    or (@script.size == old @played + 1
-      and identical(@script[..old @played], (old @script)[..old @played])
-      and identical(@script[old @played].event, event)
-      and identical(@script[old @played].before, old @now)
-      and identical(@script[old @played].after, @now))
+    or (@past.script.size == old @past.played + 1
+      and identical(@past.script[..old @past.played], (old @past.script)[..old @past.played])
+      and identical(@past.script[old @past.played].event, event)
+      and identical(@past.script[old @past.played].before, old @now)
+      and identical(@past.script[old @past.played].after, @now))
 
   // The sky moves on over a fresh block that's being drawn, but the block hasn't begun to age.
   is_waiting = event is :step(true) and @now.world.is_fresh
-  if @start is none and not is_waiting { @start = @now.mark(none) }
+  if @past.start is none and not is_waiting { @past.start = @now.mark(none) }
 
   before: ProofOnly<State> = proof_only(@now)
   started = @now.world.blocks_started
   @now.undergo(event)
   if is_waiting or @now.world.blocks_started != started {
-    (@start, @script, @played, @end, @has_gone_back, @now.age) = (none, [], 0, none, false, 0)
+    start_afresh(edit @now, edit @past)
     return
   }
 
-  @script.truncate(@played)
+  @past.script.truncate(@past.played)
   mark = if event is :step(_) and is_worth_marking(@now) {
-    some(Box.of(@now.mark(last_mark(@script, @start))))
+    some(Box.of(@now.mark(last_mark(@past.script, @past.start))))
   } else {
     none
   }
 
-  @script.push(Line { event, before, after: proof_only(@now), mark })
-  (@played, @end) = (@played + 1, none)
+  @past.script.push(Line { event, before, after: proof_only(@now), mark })
+  (@past.played, @past.end) = (@past.played + 1, none)
 }
 
 // One step in each round packs small, and the last of those is never far from the whole second.
@@ -254,15 +277,15 @@ fn last_mark(script: [Line], start: read Mark?) -> read Mark? {
 
 // Lets go of the first second, once it's out of reach.
 fn Timeline.trim(edit self) {
-  proved require @end is none
+  proved require @past.end is none
   claim identical(@now, old @now)
 
   earliest = (@now.age / steps_per_second - reach_seconds) * steps_per_second
-  at = @script.find_where(line => line.mark is not none) else return
-  if @script[at].mark is some(next) and next.age <= earliest {
-    @start = next.value
-    @script.remove_range(0, at + 1)
-    @played = @script.size
+  at = @past.script.find_where(line => line.mark is not none) else return
+  if @past.script[at].mark is some(next) and next.age <= earliest {
+    @past.start = next.value
+    @past.script.remove_range(0, at + 1)
+    @past.played = @past.script.size
   }
 }
 
@@ -270,39 +293,40 @@ fn Timeline.trim(edit self) {
 fn Timeline.go_to(edit self, notch: Int) {
   spec second = max(notch, (old self).dial().first)
 
-  claim identical(@script, old @script) and identical(@start, old @start)
+  claim identical(@past.script, old @past.script) and identical(@past.start, old @past.start)
 
   // It's that very second, before anything that was done there, or else the furthest moment.
-  claim if second < (old self).dial().last and @start is not none {
-    @now.age == second * 60 and (@played == 0 or @script[@played - 1].event is :step(_))
+  claim if second < (old self).dial().last and @past.start is not none {
+    @now.age == second * 60
+      and (@past.played == 0 or @past.script[@past.played - 1].event is :step(_))
   } else {
-    @played == @script.size
+    @past.played == @past.script.size
   }
 
   Dial { first, last, .. } = @dial()
   if max(notch, first) >= last { return @go_to_end() }
-  start = @start else return
-  if @end is none { @end = @now.mark(last_mark(@script, @start)) }
-  @has_gone_back = true
+  start = @past.start else return
+  if @past.end is none { @past.end = @now.mark(last_mark(@past.script, @past.start)) }
+  @past.has_gone_back = true
 
   age = max(notch, first) * steps_per_second
-  found = @script.find_last_where(line => line.mark is some(kept) and kept.age <= age)
-  if found is some(at) and @script[at].mark is some(kept) {
+  found = @past.script.find_last_where(line => line.mark is some(kept) and kept.age <= age)
+  if found is some(at) and @past.script[at].mark is some(kept) {
     @now.restore(kept)
-    @played = at + 1
+    @past.played = at + 1
   } else {
     @now.restore(start)
-    @played = 0
+    @past.played = 0
   }
 
   @replay_to(age)
 }
 
 fn Timeline.replay_to(edit self, age: Int) {
-  proved require @end is not none
-  claim identical(self, Timeline { ..old self, now: @now, played: @played })
+  proved require @past.end is not none
+  claim identical(@past, Past { ..old @past, played: @past.played })
   claim if old @now.age < age {
-    @now.age == age and @played > 0 and @script[@played - 1].event is :step(_)
+    @now.age == age and @past.played > 0 and @past.script[@past.played - 1].event is :step(_)
   } else {
     identical(self, old self)
   }
@@ -310,19 +334,22 @@ fn Timeline.replay_to(edit self, age: Int) {
   while @now.age < age {
     invariant identical(self, old self)
       or (old @now.age < age
-        and @played > 0
-        and (@now.age < age or (@now.age == age and @script[@played - 1].event is :step(_))))
+        and @past.played > 0
+        and (@now.age < age
+          or (@now.age == age and @past.script[@past.played - 1].event is :step(_))))
 
-    line = @script[@played]
+    line = @past.script[@past.played]
     @now.replay(line.event, line.before, line.after)
-    @played += 1
+    @past.played += 1
   }
 }
 
 fn Timeline.go_to_end(edit self) {
-  claim @end is none and identical(@script, old @script) and identical(@start, old @start)
+  claim @past.end is none
+    and identical(@past.script, old @past.script)
+    and identical(@past.start, old @past.start)
 
-  end = @end.take() else return
+  end = @past.end.take() else return
   @now.restore(end)
-  @played = @script.size
+  @past.played = @past.script.size
 }

@@ -10,7 +10,7 @@ fn play(edit time: Timeline, seconds: Int, is_drawing: Bool = false) {
 }
 
 fn drag(edit time: Timeline, tool: Tool, from: Vec2, to: Vec2) {
-  time.respond(:strokes([Stroke { tool, from, to }]))
+  time.respond(Move.of(Stroke { tool, from, to }))
 }
 
 fn dab(edit time: Timeline, tool: Tool, at: Vec2) { drag(edit time, tool, at, at) }
@@ -184,7 +184,7 @@ test "the timeline reaches back ten minutes, and holds no more than that" {
   for second in 121..=720 {
     play(edit time, 1)
     expect time.dial().first == max(second - 600, 0)
-    expect time.script.size < 600 * 60 + steps_per_round
+    expect time.past.script.size < 600 * 60 + steps_per_round
   }
 
   for _ in 0..37 { time.step(false) }
@@ -196,7 +196,7 @@ test "the timeline reaches back ten minutes, and holds no more than that" {
   expect are_same_moment(time.now.world, as_left) and not time.is_in_past()
 
   // No second is more than a few steps from a snapshot.
-  ages = [time.start?.age else 0] + time.script.filter_map(line => line.mark?.age)
+  ages = [time.past.start?.age else 0] + time.past.script.filter_map(line => line.mark?.age)
   expect ages.size == 601
   for at, age in ages { expect 0 <= (120 + at) * 60 - age < 5 }
 }
@@ -212,7 +212,7 @@ test "a sweep at 1:00 can be taken back or replayed, and new heaps gather after 
   swept = copy time.now
   expect ledger(time) == [127_998, 3_750, 85_006] and time.dial().second() == 60
   sweep(edit time)
-  expect time.now == swept and time.script.count(line => line.event is :sweep) == 1
+  expect time.now == swept and time.past.script.count(line => line.event is :sweep) == 1
 
   go(edit time, 60)
   expect are_same_moment(time.now.world, heaped)
@@ -281,7 +281,7 @@ fn steps_in(script: [Deed]) -> Int { script.count(deed => deed is :watch(_, _)) 
 
 fn Plain.play_line(edit self) {
   match @script[@shown] {
-    :touch(tool, x, y) => @now.0.apply([stroke_at(tool, x, y)])
+    :touch(tool, x, y) => @now.0.use(stroke_at(tool, x, y))
     :switch_breeze => @now.1 = not @now.1
     :sweep => @now.0.sweep()
     :watch(_, true) => @now.0.step(:drawing)
@@ -320,7 +320,8 @@ fn Plain.follow(edit self, deed: Deed) {
   match deed {
     :touch(tool, x, y) => {
       var after = copy @now.0
-      after.apply([stroke_at(tool, x, y)])
+      stroke = stroke_at(tool, x, y)
+      if tool.draws { after.draw([stroke]) } else { after.use(stroke) }
       if after == @now.0 and tool != :rain { return }
       if tool.draws {
         self = Plain { start: (after, @now.1), now: (after, @now.1) }
@@ -355,7 +356,7 @@ test "the timeline agrees with a plain one that always plays from the start" (
   for deed in nick + [Deed.watch(65, false)] + deeds.first_items(10) {
     plain.follow(deed)
     match deed {
-      :touch(tool, x, y) => time.respond(:strokes([stroke_at(tool, x, y)]))
+      :touch(tool, x, y) => time.respond(Move.of(stroke_at(tool, x, y)))
       :switch_breeze => time.respond(:switch_breeze)
       :sweep => sweep(edit time)
       :go_to(notch) => go(edit time, notch)

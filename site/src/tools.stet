@@ -34,6 +34,7 @@ pub fn Stroke.cells(self) -> List<Cell> {
 }
 
 pub fn Stroke.draw_on(self, edit block: Block) {
+  claim @tool.draws or block == old block
   claim every cell in 0..grid.cell_count { @cells().has(cell) or block.matches_at(old block, cell) }
 
   for cell in @cells() {

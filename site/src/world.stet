@@ -52,7 +52,7 @@ pub type World {
   // A drawing is on the shelf just as it was drawn, and is never swapped for the next block.
   claim if @drawing is some(number) { @shelf.holds(number, @block) and @successor is none }
   // Only the viewer changes what's on the shelf, here or in another tab.
-  claim every pub method except [apply, restock] { @shelf == old @shelf }
+  claim every pub method except [draw, restock] { @shelf == old @shelf }
   // The count goes up whenever another block starts.
   claim every pub method {
     @has_block_of(old self) or @blocks_started > old @blocks_started
@@ -108,29 +108,6 @@ pub spec fn World.answers(self, request: Request, before: World) -> Bool {
   }
 }
 
-pub fn World.apply(edit self, strokes: [Stroke]) {
-  // Only drawing changes the block, and that starts one of the viewer's own.
-  claim @keeps_block_of(old self)
-    or (strokes.any(stroke => stroke.tool.draws) and @was_just_drawn())
-
-  // Strokes that draw either start a block or do nothing at all.
-  claim if every stroke in strokes { stroke.tool.draws } {
-    identical(self, old self) or (@blocks_started > old @blocks_started and @has_just_started())
-  }
-
-  // Only drawing changes a drawing, and only the one that's there and fresh.
-  claim strokes.any(stroke => stroke.tool.draws) or @shelf == old @shelf
-  claim @shelf.only_differs_in(old @fresh_drawing(), old @shelf)
-
-  for stroke in strokes {
-    invariant @fresh_drawing() is none or @fresh_drawing() == old @fresh_drawing()
-
-    @use(stroke)
-  }
-
-  if strokes.any(stroke => stroke.tool.draws) { @draw(strokes) }
-}
-
 // Whether this is wind, rain or a cut that takes rock.
 pub fn World.is_touched_by(self, stroke: Stroke) -> Bool {
   if stroke.tool != :chisel { return not stroke.tool.draws }
@@ -140,6 +117,7 @@ pub fn World.is_touched_by(self, stroke: Stroke) -> Bool {
 // Blows, rains or cuts.
 pub fn World.use(edit self, stroke: Stroke) {
   claim old @is_touched_by(stroke) or identical(self, old self)
+  claim @keeps_block_of(old self)
 
   // After a cut that takes no rock, even working the loads out again would change how it wears.
   if not @is_touched_by(stroke) { return }
@@ -235,8 +213,10 @@ pub fn World.fresh_drawing(self) -> Int? {
   if @is_fresh { @drawing } else { none }
 }
 
-fn World.draw(edit self, strokes: [Stroke]) {
+pub fn World.draw(edit self, strokes: [Stroke]) {
   spec was = old @land.rock
+
+  claim identical(self, old self) or strokes.any(stroke => stroke.tool.draws)
 
   // Only a stroke that changes the rock costs the viewer the block that they had.
   claim identical(self, old self)
@@ -322,7 +302,6 @@ fn World.move_storm(edit self, mood: Mood) {
   }
 }
 
-// A sandstorm that can't blow over would hide the block.
 pub fn World.clear_storm(edit self) { @storm = 0 }
 
 // Now and then a shower crosses from left to right by itself.

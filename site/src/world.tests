@@ -9,7 +9,14 @@ fn run(edit world: World, seconds: Int, mood: Mood) {
   for _ in 0..seconds * 60 { world.step(mood) }
 }
 
-fn dab(edit world: World, tool: Tool, at: Vec2) { world.apply([Stroke { tool, from: at, to: at }]) }
+fn drag(edit world: World, tool: Tool, from: Vec2, to: Vec2) {
+  stroke = Stroke { tool, from, to }
+  if tool.draws { world.draw([stroke]) } else { world.use(stroke) }
+}
+
+fn dab(edit world: World, tool: Tool, at: Vec2) { drag(edit world, tool, at, at) }
+
+fn chisel(edit world: World, from: Vec2, to: Vec2) { drag(edit world, :chisel, from, to) }
 
 test "stone that's drawn in midair waits there, and falls when the weather starts" {
   var world = World(Block {})
@@ -159,7 +166,7 @@ test "wet rock keeps its shape while a drawing tool is picked, as it dries and i
 
 test "rock that can't bear its load still breaks and falls while a drawing tool is picked" {
   var world = World(gateway())
-  world.apply([Stroke { tool: :chisel, from: vec2(98, 10), to: vec2(110, 10) }])
+  chisel(edit world, vec2(98, 10), vec2(110, 10))
   expect world.land.rock.standing[cell(130, 35)] == 16
 
   run(edit world, 4, :drawing)
@@ -170,7 +177,7 @@ test "rock that can't bear its load still breaks and falls while a drawing tool 
 test "a whole block that's cut off at its foot comes down, and is sand within a minute" {
   set_time_limit(3m)
   var world = World(Design.plain.block(1))
-  world.apply([Stroke { tool: :chisel, from: vec2(0, 2), to: vec2(255, 2) }])
+  chisel(edit world, vec2(0, 2), vec2(255, 2))
   expect world.land.tally().standing == 0
 
   run(edit world, 20, :calm)
@@ -206,7 +213,7 @@ test "whatever the viewer does, every grain is somewhere" (
 test "a stroke just before Again or New block lands on the old block" {
   (tool, request) = (each(Tool.all), each(Request.start_again, :show(:plain)))
   var world = World(gateway())
-  world.apply([Stroke { tool, from: vec2(110, 35), to: vec2(150, 35) }])
+  drag(edit world, tool, vec2(110, 35), vec2(150, 35))
   world.respond(request)
   for _ in 0..4 * steps_per_round { world.step(:calm) }
   expect world.rain.clouds.is_empty() and world.land.rock.wear.sum() == 0
@@ -386,7 +393,7 @@ test "the loads keep up with the rock, through weather, a cut, Again and a new b
   run(edit world, 10, :breezy)
   expect load_error(edit world) <= 2
 
-  world.apply([Stroke { tool: :chisel, from: vec2(10, 30), to: vec2(70, 30) }])
+  chisel(edit world, vec2(10, 30), vec2(70, 30))
   expect load_error(edit world) <= 2
 
   world.start_again()
@@ -398,14 +405,10 @@ test "the loads keep up with the rock, through weather, a cut, Again and a new b
 
 test "a crack that's drawn near the edge of a sound block crushes nothing" {
   var world = World.of(:arcade)
-  world.apply([Stroke { tool: :erase, from: vec2(109, 107), to: vec2(134, 63) }])
-  world.apply([Stroke { tool: :crack, from: vec2(24, 73), to: vec2(79, 117) }])
+  drag(edit world, :erase, vec2(109, 107), vec2(134, 63))
+  drag(edit world, :crack, vec2(24, 73), vec2(79, 117))
   run(edit world, 1, :calm)
   expect is_whole(world)
-}
-
-fn chisel(edit world: World, from: Vec2, to: Vec2) {
-  world.apply([Stroke { tool: :chisel, from, to }])
 }
 
 test "a piece that's chiseled out, but for a thin neck at its top, is loose within two seconds" {
@@ -479,7 +482,7 @@ test "a fresh Arch still stands with one leg cut through" {
 // Stone that's dragged along each of these lines on bare ground.
 fn drawn_along(lines: [(Vec2, Vec2)]) -> World {
   var world = World(Block {})
-  world.apply(lines.map(((from, to)) => Stroke { tool: :stone, from, to }))
+  world.draw(lines.map(((from, to)) => Stroke { tool: :stone, from, to }))
   world
 }
 
@@ -584,7 +587,7 @@ test "a stroke just before picking a drawing is kept, and doesn't land on anothe
   dab(edit world, :stone, vec2(100, 5))
 
   picked = each(1, 2)
-  world.apply([Stroke { tool: :cap, from: vec2(200, 5), to: vec2(200, 5) }])
+  dab(edit world, :cap, vec2(200, 5))
   world.respond(:bring_back(picked))
   expect world.shelf.block_of(1) == first and world.block == world.shelf.block_of(picked)
   expect world.shelf.block_of(2)?.grains[cell(200, 5)] == 16
@@ -661,7 +664,7 @@ test "a snapshot brings back the rock, the weather and the sky, and all goes on 
   var world = World(gateway())
   first = world.snapshot(none)
   dab(edit world, :rain, vec2(130, 35))
-  world.apply([Stroke { tool: :wind, from: vec2(100, 20), to: vec2(100, 35) }])
+  drag(edit world, :wind, vec2(100, 20), vec2(100, 35))
   chisel(edit world, vec2(98, 10), vec2(110, 10))
   for _ in 0..each(30, 32) { world.step(:breezy) }
 
