@@ -8,6 +8,7 @@ import ./framing
 import ./inbox
 import ./keeping
 import ./landscape { Tally }
+import ./moves { Target }
 import ./pointer
 import ./scene { Cursor, Upload }
 import ./time_controls
@@ -69,22 +70,12 @@ fn restock(edit time: Timeline) {
 
 // Takes each of the viewer's moves just as if it had had a frame to itself.
 fn take_moves(edit time: Timeline) {
-  var is_block_missing = false
+  var target = Target.open_block
   for entry in inbox.take_all() {
     // A tab can miss the news of another's drawing, so it always looks before it draws.
     if entry.move is :draw(_) or keeping.may_have_changed { restock(edit time) }
-
-    // The list that's shown is a frame old. What's meant for a drawing that has left it since then
-    // mustn't land on the block that's still here.
-    match entry.move {
-      :start(:bring_back(number)) =>
-        is_block_missing = not time.now.world.shelf.numbers().has(number)
-      :start(:show(_)) => is_block_missing = false
-      :start(:start_again) | :use(_) | :draw(_) | :sweep | :seek(_) => if is_block_missing {
-        continue
-      }
-      :switch_breeze => {}
-    }
+    target = target.after(entry.move, time.now.world.shelf)
+    if not target.allows(entry.move) { continue }
 
     time.respond(entry.move, is_paused: entry.is_paused)
     if entry.move is :draw(_) { keeping.save(time.now.world.shelf) }

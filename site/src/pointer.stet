@@ -5,6 +5,7 @@ import ./controls
 import ./framing
 import ./grid
 import ./inbox
+import ./moves { Move }
 import ./time_controls
 import ./tools { Stroke }
 
@@ -35,7 +36,7 @@ pub fn move(event: PointerEvent) {
 
 fn move_to(to: Vec2) {
   if @pressed_by is not none and not (time_controls.is_paused and controls.tool.needs_time()) {
-    inbox.add_stroke(Stroke { tool: controls.tool, from: @at else to, to })
+    inbox.add(Move.of(Stroke { tool: controls.tool, from: @at else to, to }))
   }
 
   @at = to
@@ -79,7 +80,7 @@ pub fn lift_space() {
 // or rain, one for each step of the world.
 pub fn repeat_stroke() {
   if held_stroke() is some(stroke) and not stroke.tool.needs_time() and not inbox.has_strokes() {
-    inbox.add_stroke(stroke)
+    inbox.add(Move.of(stroke))
   }
 }
 

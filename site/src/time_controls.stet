@@ -1,7 +1,8 @@
 // The buttons that stop time and set its pace, and the timeline's slider.
 import icons { Icon }
 import ./inbox
-import ./timeline { Dial, Seek, Timeline }
+import ./moves { Seek }
+import ./timeline { Dial, Timeline }
 
 pub table Speed | label: Str | factor: F64 {
   slow          | "¼×"       | 0.25
@@ -25,7 +26,7 @@ pub fn show(time: Timeline) { (@dial, @is_in_past) = (time.dial(), time.is_in_pa
 fn go(seek: Seek) {
   @is_paused = true
   @dial.follow(seek)
-  inbox.add_seek(seek)
+  inbox.add(:seek([seek]))
 }
 
 // The slider's own keys would take two presses to leave the furthest second, and wouldn't pause at

@@ -1,5 +1,6 @@
 // The world and its past. The same events always lead from a state to the same next one, so the
 // past is kept as a script of them, with a mark for each second to start from.
+import ./moves { Move, Seek }
 import ./shelf { Shelf }
 import ./state { Event, Mark, State }
 import ./tools { Stroke, Tool }
@@ -72,9 +73,6 @@ pub data Dial { first: Int = 0, furthest: Int = 0, last: Int = 0, notch: Int = 0
 // The block's age, in whole seconds.
 pub fn Dial.second(self) -> Int { min(@notch, @furthest) }
 
-// A way to move along the timeline.
-pub type Seek = to(notch: Int) | back | forward | first | last
-
 pub fn Dial.follow(edit self, seek: Seek) {
   wanted = match seek {
     :to(notch) => notch
@@ -107,21 +105,6 @@ pub fn Timeline.storm(self) -> F32 {
 }
 
 pub fn Timeline.restock(edit self, take shelf: Shelf) { @now.world.restock(shelf) }
-
-// `use` is wind, rain or the chisel, and `start` is Again or New block.
-pub type Move =
-  | use(Stroke)
-  | draw(List<Stroke>)
-  | start(Request)
-  | switch_breeze
-  | sweep
-  | seek(List<Seek>)
-
-pub fn Move.of(stroke: Stroke) -> Move {
-  claim (result is :draw(_)) == stroke.tool.draws
-
-  if stroke.tool.draws { :draw([stroke]) } else { :use(stroke) }
-}
 
 // `is_paused` is whether it was paused when the viewer made this move.
 pub fn Timeline.respond(edit self, move: Move, is_paused: Bool = false) {
