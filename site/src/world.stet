@@ -1,4 +1,5 @@
-// The landscape and its weather, moving through time.
+// The landscape and its weather, moving through time. This file has the order of a step, and its
+// parts have the rest.
 import shading { Vec2, modulo, vec2 }
 import ./block { Block }
 import ./daylight { Daylight }
@@ -11,6 +12,7 @@ import ./tools { Stroke }
 import ./wear
 import ./wind { PackedWind, Wind }
 
+part world_starting, world_drawing, world_tools, world_showers, world_sandstorm, world_snapshot
 part world_proofs
 
 pub const steps_per_second = 60
@@ -22,27 +24,32 @@ const load_step = 2
 const round_seconds = step_seconds * steps_per_round
 
 const breeze: F32 = 13
-const gust_speed: F32 = 95
 
-// `block` is the landscape's block as it was drawn, and `is_fresh` is true until the weather starts
-// on it. `revision` changes whenever the rock may have, so that the page knows when to copy it to
-// the GPU. When a ready-made block has worn away, a sandstorm thickens until `storm` is 1, and its
-// `successor` is there when that clears. If the block is on the viewer's shelf, `drawing` is its
-// number.
 pub type World {
   pub readonly land: Landscape,
   pub readonly wind: Wind = Wind(),
   pub readonly rain: Rain = Rain(),
+  // This changes whenever the rock may have, so that the page knows when to copy it to the GPU.
   pub readonly revision: Int = 0,
+  // How thick the sandstorm is. At 1 it hides everything.
   pub readonly storm: F32 = 0,
+  // The viewer's drawings.
   pub readonly shelf: Shelf = Shelf(),
+  // This counts every start of a block, including Again and a stroke that draws.
   pub readonly blocks_started: Int = 0,
+  // A block is fresh until the weather starts on it, or a cut takes some of its rock.
   pub readonly is_fresh: Bool = true,
+  // The landscape's block, as it was drawn.
   block: Block,
+  // The design that a sandstorm will bring, once this block has worn away.
   successor: Design? = none,
+  // The block's number, if it's on the shelf.
   drawing: Int? = none,
+  // This counts the ready-made blocks after the first, and is the seed of the latest.
   blocks_shown: u16 = 0,
+  // The clock of the sky and the showers, which runs on from one block to the next.
   steps: Int = 0,
+  // Which way the viewer's wind blows.
   aim: Vec2 = vec2(1, 0),
 }
   // The grains that the landscape accounts for are those of this block.
@@ -73,192 +80,6 @@ pub fn World.of(design: Design) -> World {
 fn World.time(self) -> F32 { F32(@steps) * step_seconds }
 
 pub fn World.light(self) -> Daylight { Daylight.at(@time()) }
-
-// Takes the shelf as the browser has it. If another tab has changed the drawing that's here, a
-// stroke on this copy begins a new one, so that neither tab's strokes are lost.
-pub fn World.restock(edit self, take shelf: Shelf) {
-  claim @shelf == shelf and @block == old @block and identical(@land, old @land)
-
-  if @drawing is some(number) and shelf.block_of(number) != @block { @drawing = none }
-  @shelf = shelf
-}
-
-pub type Request = show(Design) | bring_back(number: Int) | start_again
-
-pub fn World.respond(edit self, request: Request) {
-  claim @answers(request, old self)
-
-  match request {
-    :show(design) => @show(design)
-    :bring_back(number) => @bring_back(number)
-    :start_again => @start_again()
-  }
-}
-
-// The block that was asked for has just started, unless it's a drawing that has left the shelf.
-pub spec fn World.answers(self, request: Request, before: World) -> Bool {
-  if request is :bring_back(number) and not before.shelf.has(number) {
-    return identical(self, before)
-  }
-
-  @has_just_started() and @blocks_started > before.blocks_started and match request {
-    :show(design) => @block == design.block(@blocks_shown)
-    :bring_back(number) => @was_just_drawn() and @drawing == number
-    :start_again => @keeps_block_of(before)
-  }
-}
-
-// Whether this is wind, rain or a cut that takes rock.
-pub fn World.is_touched_by(self, stroke: Stroke) -> Bool {
-  if stroke.tool != :chisel { return not stroke.tool.draws }
-  stroke.cells().any(cell => @land.rock.standing[cell] > 0)
-}
-
-// Blows, rains or cuts.
-pub fn World.use(edit self, stroke: Stroke) {
-  claim old @is_touched_by(stroke) or identical(self, old self)
-  claim @keeps_block_of(old self)
-
-  // After a cut that takes no rock, even working the loads out again would change how it wears.
-  if not @is_touched_by(stroke) { return }
-  match stroke.tool {
-    :wind => @blow(stroke)
-    :rain => @rain.pour(stroke.to)
-    :chisel => @chisel(stroke)
-    :stone | :cap | :seam | :crack | :erase => {}
-  }
-}
-
-pub fn World.has_heaps(self) -> Bool { @land.sand.heaps.total() > 0 }
-
-pub fn World.sweep(edit self) {
-  claim @is_swept_from(old self)
-
-  @land.sweep()
-  @revision += 1
-}
-
-// The heaps have gone, and it's the same block, as wet as it was and under the same sky.
-pub spec fn World.is_swept_from(self, before: World) -> Bool {
-  @land.is_swept_from(before.land)
-    and identical(self, World { ..before, land: @land, revision: @revision })
-}
-
-// Swaps the landscape for a ready-made block, which is a little different each time.
-fn World.show(edit self, design: Design) {
-  claim @has_just_started() and @block == design.block(@blocks_shown)
-  claim @blocks_started > old @blocks_started
-
-  @blocks_shown = @blocks_shown +% 1
-  @start(design.block(@blocks_shown))
-  (@successor, @storm) = (next_after(design), 1)
-}
-
-// The drawing may have left the shelf since the list was shown, and then nothing happens.
-fn World.bring_back(edit self, number: Int) {
-  block = @shelf.block_of(number) else return
-  (@successor, @storm) = (none, 1)
-  @start(block, drawing: number)
-}
-
-// Puts the block back as it was drawn.
-fn World.start_again(edit self) {
-  claim @has_just_started() and @keeps_block_of(old self)
-
-  @start(@block, drawing: @drawing)
-}
-
-// Every block starts here, dry and clear of earlier weather.
-fn World.start(edit self, take block: Block, drawing: Int? = none) {
-  proved require if drawing is some(number) { @shelf.holds(number, block) and @successor is none }
-  claim @has_just_started() and @block == block and @drawing == drawing
-  claim @blocks_started == old @blocks_started + 1
-
-  (@land, @is_fresh) = (Landscape(block, similar: @land.load), true)
-  (@block, @drawing) = (block, drawing)
-  @rain = Rain()
-  @wind.drop_gusts()
-  @blocks_started += 1
-  @revision += 1
-}
-
-pub spec fn World.has_just_started(self) -> Bool {
-  @is_fresh
-    and @wind.gusts.is_empty()
-    and @rain.clouds.is_empty()
-    and @rain.drops.is_empty()
-    and every cell in 0..cell_count { @rain.wetness[cell] == 0 and @rain.viewer_wetness[cell] == 0 }
-}
-
-// Whatever the viewer draws is on the shelf, unless there's nothing left of it.
-spec fn World.was_just_drawn(self) -> Bool {
-  @has_just_started() and @successor is none and (@drawing is none) == @block.is_empty()
-}
-
-spec fn World.keeps_block_of(self, before: World) -> Bool {
-  @block == before.block and @successor == before.successor and @drawing == before.drawing
-}
-
-// Drawing on weathered rock starts a new block from what's still standing.
-fn World.block_to_draw_on(self) -> Block {
-  if @is_fresh {
-    @block
-  } else {
-    Block { grains: @land.rock.standing, stones: @land.rock.stones }
-  }
-}
-
-// The drawing that a stroke would change. If there's none, it begins a new one.
-pub fn World.fresh_drawing(self) -> Int? {
-  if @is_fresh { @drawing } else { none }
-}
-
-pub fn World.draw(edit self, strokes: [Stroke]) {
-  spec was = old @land.rock
-
-  claim identical(self, old self) or strokes.any(stroke => stroke.tool.draws)
-
-  // Only a stroke that changes the rock costs the viewer the block that they had.
-  claim identical(self, old self)
-    or (@was_just_drawn() and not @block.has_same_rock(old @block_to_draw_on()))
-
-  claim identical(self, old self) or @blocks_started > old @blocks_started
-
-  // It changes a fresh drawing, or else begins one with the next number.
-  claim identical(self, old self)
-    or @block.is_empty()
-    or @drawing == (old @fresh_drawing() else old @shelf.last_number + 1)
-
-  claim @shelf.only_differs_in(old @fresh_drawing(), old @shelf)
-
-  // Away from the strokes, no standing grain is lost and no weathered one comes back.
-  claim identical(self, old self) or every cell in 0..cell_count {
-    strokes.any(stroke => stroke.cells().has(cell))
-      or (@block.stones[cell] == was.stones[cell]
-        and @block.grains[cell]
-          == was.standing[cell] + (if old @is_fresh { was.fallen[cell] } else { 0 }))
-  }
-
-  var drawn = @block_to_draw_on()
-  for stroke in strokes { stroke.draw_on(edit drawn) }
-  if drawn.has_same_rock(@block_to_draw_on()) { return }
-  changed = @fresh_drawing()
-  (@successor, @drawing) = (none, none)
-  number = @shelf.keep(changed, drawn)
-  @start(drawn, drawing: number)
-}
-
-fn World.chisel(edit self, stroke: Stroke) {
-  @land.smash(stroke.cells())
-  @is_fresh = false
-  @revision += 1
-}
-
-// The wind turns to follow the pointer, and keeps its aim while that's held still.
-fn World.blow(edit self, stroke: Stroke) {
-  @aim = (@aim * 3 + stroke.to - stroke.from).normalize() else @aim
-  @wind.blow(stroke.to, @aim * gust_speed)
-}
 
 // Unless it's breezy, the only weather is the viewer's. While they draw, the weather waits, and a
 // fresh block doesn't move at all, so they can leave a piece in midair until they've joined it up.
@@ -291,79 +112,4 @@ pub fn World.step(edit self, mood: Mood) {
     @rain.dry(round_seconds)
     @revision += 1
   }
-}
-
-fn World.move_storm(edit self, mood: Mood) {
-  if mood == :breezy and @successor is some(design) and @land.is_leveled() {
-    @storm += round_seconds / 5
-    if @storm >= 1 { @show(design) }
-  } else {
-    @storm = max(@storm - round_seconds, 0)
-  }
-}
-
-pub fn World.clear_storm(edit self) { @storm = 0 }
-
-// Now and then a shower crosses from left to right by itself.
-fn World.send_shower(edit self) {
-  x = (modulo(@time(), 130) - 85) * 24
-  if -60 < x < 320 { @rain.pour(vec2(x, 95), is_natural: true) }
-}
-
-// All that time and the weather change, as it was at one moment.
-pub type Snapshot {
-  pub readonly source: ProofOnly<World>,
-  land: PackedLandscape,
-  wind: PackedWind,
-  rain: PackedRain,
-  storm: F32,
-  is_fresh: Bool,
-  steps: Int,
-  aim: Vec2,
-}
-  claim identical(@land.source, @source.land)
-  claim identical(@wind.source, @source.wind) and identical(@rain.source, @source.rain)
-  claim identical(@storm, @source.storm) and identical(@aim, @source.aim)
-  claim @is_fresh == @source.is_fresh and @steps == @source.steps
-
-// Whether the last step worked the loads out, so that a snapshot needn't hold them.
-pub fn World.packs_small(self) -> Bool { @steps % steps_per_round == load_step }
-
-// It shares what it can with the `earlier` one.
-pub fn World.snapshot(self, earlier: read Snapshot?) -> Snapshot {
-  claim identical(result.source, self)
-
-  Snapshot {
-    source: proof_only(self),
-    land: @land.packed(earlier?.land),
-    wind: @wind.packed(),
-    rain: @rain.packed(earlier?.rain),
-    storm: @storm,
-    is_fresh: @is_fresh,
-    steps: @steps,
-    aim: @aim,
-  }
-}
-
-// Goes to another moment of this block. The drawings stay as they are.
-pub fn World.restore(edit self, snapshot: Snapshot) {
-  proved require @has_block_of(snapshot.source)
-  claim @is_same_moment_as(snapshot.source) and @drawing == old @drawing
-
-  (@land, @is_fresh) = (snapshot.land.unpacked(), snapshot.is_fresh)
-  (@wind, @rain) = (snapshot.wind.unpacked(), snapshot.rain.unpacked())
-  (@storm, @steps, @aim) = (snapshot.storm, snapshot.steps, snapshot.aim)
-  @revision += 1
-}
-
-pub spec fn World.has_block_of(self, other: World) -> Bool {
-  @block == other.block
-    and @successor == other.successor
-    and @blocks_shown == other.blocks_shown
-    and @blocks_started == other.blocks_started
-}
-
-// Whether these two differ only in the drawings that are kept, and in what the page has drawn.
-pub spec fn World.is_same_moment_as(self, other: World) -> Bool {
-  identical(self, World { ..other, shelf: @shelf, drawing: @drawing, revision: @revision })
 }
