@@ -61,10 +61,16 @@ fn snapping_neck(rock: Rock) -> List<Cell> {
   var worst_neck = List<Cell>(), worst_strain = 1.0
   slices = Direction.all.map(direction => slicing.slices(rock, direction))
   for direction in [Direction.downward, :rightward, :leftward] {
-    (ours, theirs) = (slices[Int(direction)], slices[Int(direction.reversed())])
-    for step in 1..ours.size - 1 {
-      if ours[step].bodies.all(body => body.is_grounded) { continue }
-      cut = Cut(ours[step], theirs[ours.size - 2 - step], along => direction.cell(step, along))
+    (near, far) = (slices[Int(direction)], slices[Int(direction.reversed())])
+
+    // The first and last lines are the grid's border, which has no rock.
+    last_line = near.size - 1
+    for line in 1..last_line {
+      if near[line].bodies.all(body => body.is_grounded) { continue }
+
+      // The cut is between this line and the next. The far slices count from the other end.
+      next_line = line + 1
+      cut = Cut(near[line], far[last_line - next_line], along => direction.cell(line, along))
       for burden in cut.burdens() {
         strain = burden.strain(rock)
         if strain > worst_strain { (worst_neck, worst_strain) = (burden.neck, strain) }

@@ -46,6 +46,12 @@ pub fn Daylight.on(self, normal: Vec3, sunlit: F32 = 1, open: F32 = 1) -> Rgb {
   @direct * (max(normal.dot(@toward), 0) * sunlit) + (from_sky + from_sand) * open
 }
 
+// Dust, grains and wisps have no one face, so they're lit as if they faced the viewer and leaned
+// back a little toward the sky.
+const airborne_normal = vec3(0, 0.45, 0.89)
+
+pub fn Daylight.in_air(self) -> Rgb { @on(airborne_normal) }
+
 // Rolls bright colors off gently, as film does.
 pub fn develop(light: Rgb) -> Rgb {
   light.map(amount => (1 - (max(amount, 0) * -1.45).exp()).pow(1.15))

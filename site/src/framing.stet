@@ -28,11 +28,22 @@ const leeway: F32 = 1
 // Once it's moved, this many pixels are left between them, so that a finger can reach the ground.
 const gap: F32 = 6
 
+// The usual picture has at least this many cells of desert floor below the grid, for the heaps to
+// spread over and the controls to lie on.
+const least_floor: F32 = 34
+const least_height: F32 = grid.height + least_floor
+
+// In a narrow window, this many cells keep the grid off each side.
+const side_margin: F32 = 4
+
+// A tall window has height to spare. The floor gets this share, and the sky a little more.
+const floor_share: F32 = 0.4
+
 // It always has the whole grid. Its height is negative because the world's y runs up.
 pub fn Layout.camera(self) -> Camera2d {
   aspect = @width / @height
-  height = max(162, (grid.width + 8) / aspect)
-  below_ground = 34 + (height - 162) * 0.4
+  height = max(least_height, (grid.width + 2 * side_margin) / aspect)
+  below_ground = least_floor + (height - least_height) * floor_share
   usual = Camera2d {
     top_left: vec2((grid.width - height * aspect) / 2, height - below_ground),
     size: vec2(height * aspect, -height),

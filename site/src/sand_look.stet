@@ -49,7 +49,7 @@ fn height_at(heights: gpu.Buffer<F32>, x: F32) -> F32 {
 
 pub fn draw_grains(edit pass: RenderPass, flying: [Grain], light: Daylight, pixel_size: F32) {
   grains = gpu.Buffer.of(flying)
-  lit = light.on(vec3(0, 0.45, 0.89))
+  lit = light.in_air()
 
   // The finest grains each stand for a puff of dust, which spreads as it ages.
   pass.draw_quads(

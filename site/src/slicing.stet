@@ -1,4 +1,4 @@
-// Moves a slice through the rock, and finds the pieces that would be behind it at each step.
+// Moves a slice through the rock, and finds the pieces that would be behind it at each line.
 import ./grid { Cell, width }
 import ./rock { Rock }
 
@@ -13,13 +13,13 @@ pub fn Direction.reversed(self) -> Direction {
   }
 }
 
-// The cell that's `along` the slice, when that has made so many steps.
-pub fn Direction.cell(self, step: Int, along: Int) -> Cell {
+// The cell that's `along` the slice, when that's on this line, counted from where it began.
+pub fn Direction.cell(self, line: Int, along: Int) -> Cell {
   match self {
-    :downward => (grid.height - 1 - step) * width + along
-    :upward => step * width + along
-    :rightward => along * width + step
-    :leftward => along * width + width - 1 - step
+    :downward => (grid.height - 1 - line) * width + along
+    :upward => line * width + along
+    :rightward => along * width + line
+    :leftward => along * width + width - 1 - line
   }
 }
 
@@ -36,13 +36,13 @@ inline fn Body.add(edit self, weight: F64, moment: F64, is_grounded: Bool) {
 // `owners` says which body has each of the cells that the slice has just passed.
 pub data Slice { owners: List<Int?>, bodies: List<Body> = [] }
 
-// The slice after each of its steps.
+// The slice after each line that it passes.
 pub fn slices(rock: Rock, direction: Direction) -> List<Slice> {
   is_level = direction is :downward | :upward
-  (steps, length) = if is_level { (grid.height, width) } else { (width, grid.height) }
+  (lines, length) = if is_level { (grid.height, width) } else { (width, grid.height) }
   var slice = Slice { owners: List.filled(length, none) }, all = List<Slice>()
-  for step in 0..steps {
-    slice.advance(direction, step, rock)
+  for line in 0..lines {
+    slice.advance(direction, line, rock)
     slice.drop_ended_bodies()
     all.push(slice)
   }
@@ -52,8 +52,8 @@ pub fn slices(rock: Rock, direction: Direction) -> List<Slice> {
 
 // Takes in the next line of cells. Each run of rock in it makes a new body, with any that it
 // touches. Rock keeps off the border, so a run ends before the line does.
-fn Slice.advance(edit self, direction: Direction, step: Int, rock: Rock) {
-  (first, stride) = (direction.cell(step, 0), direction.cell(step, 1) - direction.cell(step, 0))
+fn Slice.advance(edit self, direction: Direction, line: Int, rock: Rock) {
+  (first, stride) = (direction.cell(line, 0), direction.cell(line, 1) - direction.cell(line, 0))
   var run = Body {}
   for along in 1..@owners.size {
     cell = first + along * stride

@@ -1,7 +1,7 @@
 // Draws the gusts and the rain.
 import gpu
 import graphics { RenderPass }
-import shading { Quad, Rgb, Rgba, Vec2, noise, random, rgb, saturate, sin, smoothstep, vec2, vec3 }
+import shading { Quad, Rgb, Rgba, Vec2, noise, random, rgb, saturate, sin, smoothstep, vec2 }
 import ./daylight { Daylight }
 import ./desert { rough_noise }
 import ./rain { Cloud, Rain }
@@ -9,7 +9,7 @@ import ./wind { Gust }
 
 // Each gust is shown by one curling wisp, somewhere within it.
 pub fn draw_gusts(edit pass: RenderPass, gusts: [Gust], light: Daylight) {
-  color = rgb(0.9, 0.8, 0.68) * light.on(vec3(0, 0.45, 0.89)) + rgb(0.12, 0.14, 0.18)
+  color = rgb(0.9, 0.8, 0.68) * light.in_air() + rgb(0.12, 0.14, 0.18)
   pass.draw_quads(
     gpu.Buffer.of(gusts),
     :alpha,
@@ -86,7 +86,7 @@ fn cloud_at(cloud: Cloud, at: Vec2, light: Daylight) -> Rgba {
 
 // A sandstorm comes in streaks, and hides everything once `storm` is 1.
 pub fn draw_storm(edit pass: RenderPass, storm: F32, light: Daylight) {
-  color = desert.sand_color * light.on(vec3(0, 0.45, 0.89)) * 0.7 + light.horizon * 0.15
+  color = desert.sand_color * light.in_air() * 0.7 + light.horizon * 0.15
   pass.fill_with_alpha(:alpha, pixel => {
     streaks = rough_noise(pixel.position_2d() * vec2(0.012, 0.06) - vec2(light.time * 2.5, 0))
     (color * (0.8 + streaks * 0.4)).with_alpha(saturate(storm * 2 - streaks) * saturate(storm * 3))

@@ -20,9 +20,13 @@ pub const step_seconds: F32 = 1.0 / steps_per_second
 
 // Loose things move at every step, but the rock changes slowly enough to be weathered less often.
 pub const steps_per_round = 5
-const load_step = 2
 const round_seconds = step_seconds * steps_per_round
 
+// Weathering and working out the loads are both slow, so they don't share a step. The weather has
+// step 0 of each round, and the loads have this one, about halfway to the next.
+const load_step = 2
+
+// Its usual speed, in cells a second.
 const breeze: F32 = 13
 
 pub type World {

@@ -28,6 +28,7 @@ fn World.chisel(edit self, stroke: Stroke) {
   @revision += 1
 }
 
+// In cells a second, which is about seven times the breeze.
 const gust_speed: F32 = 95
 
 // The wind turns to follow the pointer, and keeps its aim while that's held still.
