@@ -4,30 +4,18 @@ import gpu
 import graphics
 import widgets/tooltips
 import ./controls
+import ./frames { BrowserFrames, Frames, next_frame }
 import ./framing
 import ./inbox
 import ./keeping
 import ./landscape { Tally }
 import ./moves { Target }
+import ./pacer { Pacer }
 import ./pointer
 import ./scene { Cursor, Upload }
 import ./time_controls
 import ./timeline { Timeline }
 import ./world { World }
-
-const step_seconds = F64(world.step_seconds)
-
-// Gives the time of the next frame, in milliseconds. It's a port so that a test can do several
-// things between two frames, as a person can on a slow device.
-port Frames {
-  next() within forever -> F64
-}
-
-type BrowserFrames {}
-
-BrowserFrames is Frames {
-  fn next(self) -> Frames.next { :ok(await Window.next_frame()) }
-}
 
 with Frames = BrowserFrames {}
 
@@ -50,20 +38,6 @@ task find_gpu {
   }
 }
 
-// It's none if the page is hidden or closed first, since there may then be no next frame.
-fn next_frame() -> F64? {
-  await race(
-    () => {
-      :ok(now) = await Frames.next() else panic("the frames have stopped")
-      some(now)
-    },
-    () => {
-      await Window.wait_for(["pagehide", "visibilitychange"])
-      none
-    },
-  )
-}
-
 fn restock(edit time: Timeline) {
   if keeping.load() is some(shelf) { time.restock(shelf) }
 }
@@ -82,12 +56,30 @@ fn take_moves(edit time: Timeline) {
   }
 }
 
+// Shows the world as it is now, in the controls and on the canvas.
+fn show(time: Timeline, canvas: HTMLCanvasElement, edit upload: Upload?) {
+  shown = time.now.world
+  is_paused = time_controls.is_paused
+  @is_breezy = time.now.is_breezy
+  time_controls.show(time)
+  if upload?.revision != shown.revision or upload?.is_paused != is_paused {
+    upload = Upload.of(shown, is_paused)
+    @tally = shown.land.tally()
+  }
+
+  graphics.resize_to_display(canvas, most_pixels: 2_500_000)
+  cursor = pointer.at.map(at => Cursor { at, radius: controls.tool.radius })
+  if upload is some(held) {
+    scene.draw(canvas, framing.camera(), shown, time.storm(), held, cursor, controls.shows_load)
+  }
+}
+
 // The world doesn't live on the GPU, so it waits unharmed while there is none.
 task play {
   run while @screen is some(canvas)
 
   var time = Timeline(World.of(:arch)), upload: Upload? = none
-  var last_frame = await Window.next_frame(), unspent = step_seconds / 4
+  var pacer = Pacer(await Window.next_frame())
   loop {
     frame = await next_frame()
     if @has_gpu != true {
@@ -102,40 +94,11 @@ task play {
     @drawings = time.now.world.shelf.numbers()
 
     now = frame else continue
-    seconds = (now - replace(edit last_frame, now)) / 1000
-
-    // Steps are all the same length, at any speed. A hidden tab gets no frames, and a slow device
-    // gets few, so the gap is limited.
-    (is_paused, pace) = (time_controls.is_paused, time_controls.speed.factor)
-    if not is_paused {
-      unspent = min(unspent + seconds * pace, 4.25 * max(pace, 1) * step_seconds)
-    }
-
-    while unspent >= step_seconds {
+    for _ in 0..pacer.steps_for(now, time_controls.speed.factor, time_controls.is_paused) {
       time.step(controls.tool.draws, held: pointer.held_stroke())
-      unspent -= step_seconds
     }
 
-    @is_breezy = time.now.is_breezy
-    time_controls.show(time)
-    if upload?.revision != time.now.world.revision or upload?.is_paused != is_paused {
-      upload = Upload.of(time.now.world, is_paused)
-      @tally = time.now.world.land.tally()
-    }
-
-    graphics.resize_to_display(canvas, most_pixels: 2_500_000)
-    cursor = pointer.at.map(at => Cursor { at, radius: controls.tool.radius })
-    if upload is some(held) {
-      scene.draw(
-        canvas,
-        framing.camera(),
-        time.now.world,
-        time.storm(),
-        held,
-        cursor,
-        controls.shows_load,
-      )
-    }
+    show(time, canvas, edit upload)
   }
 }
 
