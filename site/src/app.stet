@@ -7,12 +7,12 @@ import ./controls
 import ./frames { BrowserFrames, Frames, next_frame }
 import ./framing
 import ./inbox
-import ./keeping
 import ./landscape { Tally }
 import ./moves { Target }
 import ./pacer { Pacer }
 import ./pointer
 import ./scene { Cursor, Upload }
+import ./tab_sync
 import ./time_controls
 import ./timeline { Timeline }
 import ./world { World }
@@ -39,7 +39,7 @@ task find_gpu {
 }
 
 fn restock(edit time: Timeline) {
-  if keeping.load() is some(shelf) { time.restock(shelf) }
+  if tab_sync.load() is some(shelf) { time.restock(shelf) }
 }
 
 // Takes each of the viewer's moves just as if it had had a frame to itself.
@@ -47,12 +47,12 @@ fn take_moves(edit time: Timeline) {
   var target = Target.open_block
   for entry in inbox.take_all() {
     // A tab can miss the news of another's drawing, so it always looks before it draws.
-    if entry.move is :draw(_) or keeping.may_have_changed { restock(edit time) }
+    if entry.move is :draw(_) or tab_sync.should_load { restock(edit time) }
     target = target.after(entry.move, time.now.world.shelf)
     if not target.allows(entry.move) { continue }
 
     time.respond(entry.move, is_paused: entry.is_paused)
-    if entry.move is :draw(_) { keeping.save(time.now.world.shelf) }
+    if entry.move is :draw(_) { tab_sync.save(time.now.world.shelf) }
   }
 }
 
@@ -90,7 +90,7 @@ task play {
 
     pointer.repeat_stroke()
     take_moves(edit time)
-    if keeping.may_have_changed { restock(edit time) }
+    if tab_sync.should_load { restock(edit time) }
     @drawings = time.now.world.shelf.numbers()
 
     now = frame else continue

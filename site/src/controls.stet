@@ -4,9 +4,9 @@ import widgets/menus
 import widgets/shortcuts { Command }
 import ./designs { Design }
 import ./inbox
-import ./keeping
 import ./landscape { Tally }
 import ./ledger
+import ./tab_sync
 import ./time_controls
 import ./tools { Tool }
 
@@ -114,7 +114,7 @@ view Switch(label: Str, tip: Str, icon: icons.Drawing, is_on: Bool, on.flip) {
 
 pub view Toolbar() {
   <footer>
-    if keeping.is_refused {
+    if tab_sync.is_refused {
       <p class="unkept" role="alert">"Not saved: drawings won't outlast this page."</p>
     }
     <p class="hint" role="status">

@@ -16,33 +16,33 @@ data Write { over: Text?, text: Text }
 // What one tab knows of the drawings, by their numbers. `stored` has the browser's texts as this
 // tab last read or wrote them. `saved` says when each drawing among those had been changed, and
 // `listed` says the same of those on the shelf. The two differ while the browser refuses a write.
-pub type Keeper {
+pub type ShelfStore {
   stored: Map<Int, Text> = Map(),
   unwritten: Map<Int, Write> = Map(),
   saved: Map<Int, Int> = Map(),
   listed: Map<Int, Int> = Map(),
 }
 
-pub fn Keeper.new() -> Keeper { Keeper {} }
+pub fn ShelfStore.new() -> ShelfStore { ShelfStore {} }
 
 // A blank that replaces nothing only marks a number as used, so no drawing is at stake.
-pub fn Keeper.is_refused(self) -> Bool {
+pub fn ShelfStore.is_refused(self) -> Bool {
   @unwritten.any((_, write) => write.text != "" or write.over is not none)
 }
 
 // The saved drawings that have been pushed off the shelf, with the oldest first.
-fn Keeper.pushed_out(self) -> List<Int> {
+fn ShelfStore.pushed_out(self) -> List<Int> {
   @saved.keys()
     .filter(number => not @listed.has(number) and not @unwritten.has(number))
     .sorted_by(number => @saved[number])
 }
 
-pub fn Keeper.can_list_more(self) -> Bool {
+pub fn ShelfStore.can_list_more(self) -> Bool {
   @listed.size < most_drawings and not @pushed_out().is_empty()
 }
 
 // Returns the shelf, unless it's as this tab left it.
-pub fn Keeper.load(edit self) -> Shelf? {
+pub fn ShelfStore.load(edit self) -> Shelf? {
   var texts = Map<Int, Text>()
   for key in Storage.keys(area) {
     number = number_in(key) else continue
@@ -78,7 +78,7 @@ fn number_in(key: Str) -> Int? {
 }
 
 // Writes whatever has changed, and tries again with whatever has been refused.
-pub fn Keeper.save(edit self, shelf: Shelf) {
+pub fn ShelfStore.save(edit self, shelf: Shelf) {
   for drawing in shelf.drawings {
     if @listed.get(drawing.number) != drawing.changed {
       @plan(drawing.number, drawing_text.write(drawing))
@@ -106,18 +106,18 @@ pub fn Keeper.save(edit self, shelf: Shelf) {
   }
 }
 
-fn Keeper.plan(edit self, number: Int, take text: Text) {
+fn ShelfStore.plan(edit self, number: Int, take text: Text) {
   over = if @unwritten.get(number) is some(earlier) { earlier.over } else { @stored.get(number) }
   @unwritten[number] = Write { over, text }
 }
 
 // What another tab has stored under a number isn't the drawing that was erased here.
-fn Keeper.drop_overtaken_blanks(edit self) {
+fn ShelfStore.drop_overtaken_blanks(edit self) {
   @unwritten.retain((number, write) => write.text != "" or write.over == @stored.get(number))
 }
 
 // While a write waited, another tab may have taken its number. Then it's never made.
-fn Keeper.try_write(edit self, number: Int) -> Bool {
+fn ShelfStore.try_write(edit self, number: Int) -> Bool {
   Write { over, text } = @unwritten[number]
   if not @replace(number, over, text) { return false }
   @unwritten.swap_remove(number)
@@ -126,7 +126,7 @@ fn Keeper.try_write(edit self, number: Int) -> Bool {
 
 // A drawing with a higher number makes a blank needless, so it may have that room too. The blank is
 // first written again, to be sure that it can be put back.
-fn Keeper.try_in_place_of_blank(edit self, number: Int) -> Bool {
+fn ShelfStore.try_in_place_of_blank(edit self, number: Int) -> Bool {
   blank =
     @stored.keys().first_where(other => other < number and @stored[other] == "") else return false
   if not (@replace(blank, "", "") and @remove(blank)) { return false }
@@ -135,7 +135,7 @@ fn Keeper.try_in_place_of_blank(edit self, number: Int) -> Bool {
   false
 }
 
-fn Keeper.replace(edit self, number: Int, over: Text?, text: Str) -> Bool {
+fn ShelfStore.replace(edit self, number: Int, over: Text?, text: Str) -> Bool {
   if not Storage.set_if_unchanged(area, key_of(number), over, text) { return false }
   @stored[number] = text
   if text == "" { @saved.swap_remove(number) } else { @saved[number] = @listed[number] }
@@ -143,12 +143,12 @@ fn Keeper.replace(edit self, number: Int, over: Text?, text: Str) -> Bool {
 }
 
 // A browser that won't even take a blank may still let the key go.
-fn Keeper.try_erase(edit self, number: Int) {
+fn ShelfStore.try_erase(edit self, number: Int) {
   if @try_write(number) or Storage.get(area, key_of(number)) != @unwritten[number].over { return }
   if @remove(number) { @unwritten[number].over = none }
 }
 
-fn Keeper.remove(edit self, number: Int) -> Bool {
+fn ShelfStore.remove(edit self, number: Int) -> Bool {
   if not Storage.set(area, key_of(number), none) { return false }
   @stored.swap_remove(number)
   @saved.swap_remove(number)
@@ -156,7 +156,7 @@ fn Keeper.remove(edit self, number: Int) -> Bool {
 }
 
 // A drawing that has been pushed out only goes once ten others are really saved.
-fn Keeper.clear_out(edit self) {
+fn ShelfStore.clear_out(edit self) {
   pushed_out = @pushed_out()
   count = pushed_out.size + @listed.count((number, _) => @saved.has(number))
   for number in pushed_out[..max(count - most_drawings, 0)] {

@@ -45,10 +45,10 @@ const drawing_size = 43_800
 data Version { number: Int, block: Block, text: Text }
 
 // `seen` has every version that the tab has listed.
-data Tab { keeper: Keeper = Keeper(), shelf: Shelf = Shelf(), seen: Set<Int> = Set() }
+data Tab { store: ShelfStore = ShelfStore(), shelf: Shelf = Shelf(), seen: Set<Int> = Set() }
 
 fn Tab.look(edit self) {
-  if @keeper.load() is some(shelf) { @shelf = shelf }
+  if @store.load() is some(shelf) { @shelf = shelf }
   for version in @listed() { @seen.add(version) }
 }
 
@@ -62,7 +62,7 @@ fn Tab.draw(edit self, number: Int?, edit versions: List<Version>) {
   block = sandstone([cell(1 + versions.size, 0)])
   kept = @shelf.keep(number, block) else panic("it isn't kept")
   versions.push(Version { number: kept, block, text: drawing_text.write(@shelf.drawings[0]) })
-  @keeper.save(@shelf)
+  @store.save(@shelf)
 }
 
 fn saved(versions: [Version]) -> List<Int> {
@@ -99,7 +99,7 @@ test "a saved drawing goes only if it's erased or ten newer are saved, and then 
         }
 
         _ = tab.shelf.keep(number, Block {})
-        tab.keeper.save(tab.shelf)
+        tab.store.save(tab.shelf)
       }
       :leave_room(drawings) => Storage.limit = size_of(Storage.texts) + drawings * drawing_size
       :reload => tab = Tab {}
@@ -119,7 +119,7 @@ test "a saved drawing goes only if it's erased or ten newer are saved, and then 
       or now.all(version => tab.shelf.numbers().has(versions[version].number))
 
     unsaved = listed.filter(version => not now.has(version))
-    expect tab.keeper.is_refused() == not unsaved.is_empty()
+    expect tab.store.is_refused() == not unsaved.is_empty()
     if deed is :begin | :change(_) | :erase(_) and not has_two_tabs {
       expect unsaved.is_empty() or Storage.limit - size_of(Storage.texts) < drawing_size
     }
@@ -135,7 +135,7 @@ test "a refused drawing that another tab's have pushed out is given up, and cost
 
   one.look()
   one.draw(2, edit versions)
-  expect not one.keeper.is_refused() and one.shelf.numbers() == [2, 11, 10, 9, 8, 7, 6, 5, 4, 3]
+  expect not one.store.is_refused() and one.shelf.numbers() == [2, 11, 10, 9, 8, 7, 6, 5, 4, 3]
   expect saved(versions).sorted() == one.listed().sorted()
 }
 
@@ -148,8 +148,8 @@ test "an erased drawing frees all of its room, and its number stays used if that
   fits = each(true, false)
   Storage.limit = key_of(2).size + versions[1].text.size - Int(not fits)
   _ = tab.shelf.keep(1, Block {})
-  tab.keeper.save(tab.shelf)
-  expect tab.keeper.is_refused() == not fits
+  tab.store.save(tab.shelf)
+  expect tab.store.is_refused() == not fits
 
   var reloaded = Tab {}
   reloaded.look()
