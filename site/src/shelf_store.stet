@@ -10,66 +10,6 @@ import ./shelf { Drawing, Shelf, most_drawings }
 const area = StorageArea.unsent
 pub const prefix = "drawing/"
 
-// A text that the browser hasn't taken yet, and the one that it's to replace.
-data Write { over: Text?, text: Text }
-
-// What one tab knows of the drawings, by their numbers. `stored` has the browser's texts as this
-// tab last read or wrote them. `saved` says when each drawing among those had been changed, and
-// `listed` says the same of those on the shelf. The two differ while the browser refuses a write.
-pub type ShelfStore {
-  stored: Map<Int, Text> = Map(),
-  unwritten: Map<Int, Write> = Map(),
-  saved: Map<Int, Int> = Map(),
-  listed: Map<Int, Int> = Map(),
-}
-
-pub fn ShelfStore.new() -> ShelfStore { ShelfStore {} }
-
-// A blank that replaces nothing only marks a number as used, so no drawing is at stake.
-pub fn ShelfStore.is_refused(self) -> Bool {
-  @unwritten.any((_, write) => write.text != "" or write.over is not none)
-}
-
-// The saved drawings that have been pushed off the shelf, with the oldest first.
-fn ShelfStore.pushed_out(self) -> List<Int> {
-  @saved.keys()
-    .filter(number => not @listed.has(number) and not @unwritten.has(number))
-    .sorted_by(number => @saved[number])
-}
-
-pub fn ShelfStore.can_list_more(self) -> Bool {
-  @listed.size < most_drawings and not @pushed_out().is_empty()
-}
-
-// Returns the shelf, unless it's as this tab left it.
-pub fn ShelfStore.load(edit self) -> Shelf? {
-  var texts = Map<Int, Text>()
-  for key in Storage.keys(area) {
-    number = number_in(key) else continue
-    texts[number] = Storage.get(area, key) else continue
-  }
-
-  if texts == @stored and not @can_list_more() { return none }
-  @stored = texts
-  @drop_overtaken_blanks()
-
-  var drawings = texts.keys().filter_map(number => drawing_text.read(number, texts[number]))
-  drawings.retain(drawing => not drawing.block.is_empty())
-  @saved = changes_of(drawings)
-  drawings.retain(drawing => not @unwritten.has(drawing.number))
-  for number, write in @unwritten {
-    if drawing_text.read(number, write.text) is some(drawing) { drawings.push(drawing) }
-  }
-
-  shelf = Shelf.of(drawings, last_number: (texts.keys() + @unwritten.keys()).max() else 0)
-  @listed = changes_of(shelf.drawings)
-  shelf
-}
-
-fn changes_of(drawings: [Drawing]) -> Map<Int, Int> {
-  Map.of(drawings, drawing => (drawing.number, drawing.changed))
-}
-
 fn key_of(number: Int) -> Text { "{prefix}{number}" }
 
 fn number_in(key: Str) -> Int? {
@@ -77,93 +17,242 @@ fn number_in(key: Str) -> Int? {
   if key == key_of(number) { Int(number) } else { none }
 }
 
-// Writes whatever has changed, and tries again with whatever has been refused.
-pub fn ShelfStore.save(edit self, shelf: Shelf) {
-  for drawing in shelf.drawings {
-    if @listed.get(drawing.number) != drawing.changed {
-      @plan(drawing.number, drawing_text.write(drawing))
+// What's under one drawing's key. `changed` is that of the drawing in the text.
+type Content = nothing | blank | drawing(text: Text, changed: Int) | damaged(text: Text)
+
+const blank_text = ""
+
+fn Content.text(self) -> Str? {
+  match self {
+    :nothing => none
+    :blank => blank_text
+    :drawing(text, _) | :damaged(text) => text
+  }
+}
+
+// What a stored text is, along with the drawing in it, if it has one.
+fn Content.read(number: Int, text: Str) -> (Content, Drawing?) {
+  if text == blank_text { return (:blank, none) }
+  if drawing_text.read(number, text) is some(drawing) and not drawing.block.is_empty() {
+    return (:drawing(text, drawing.changed), drawing)
+  }
+
+  (:damaged(text), none)
+}
+
+// A drawing or a blank that the browser hasn't taken yet, and what it's to replace. One that began
+// to wait later has a greater `turn`.
+data Write { content: Content, over: Content, turn: Int }
+
+// All that a tab knows of the drawing with one number.
+data Slot {
+  // What the browser had when this tab last read or wrote it.
+  stored: Content = :nothing,
+  waiting: Write? = none,
+  // If it's on the shelf, this is when it had been changed there.
+  listed: Int? = none,
+}
+
+// When the drawing that's really saved had been changed, if there is one.
+fn Slot.saved(self) -> Int? {
+  if @stored is :drawing(_, changed) { changed } else { none }
+}
+
+fn Slot.is_being_erased(self) -> Bool { @waiting?.content is some(:blank) }
+
+// It's still saved, but newer drawings have taken its place on the shelf.
+fn Slot.is_pushed_out(self) -> Bool {
+  @saved() is not none and @listed is none and @waiting is none
+}
+
+// A blank that replaces nothing only marks a number as used, so no drawing is at stake.
+fn Slot.is_refused(self) -> Bool {
+  @waiting is some(write) and (write.content != :blank or write.over != :nothing)
+}
+
+fn Slot.plan(edit self, take content: Content, turn: Int) {
+  @waiting = Write { content, over: @waiting?.over else @stored, turn: @waiting?.turn else turn }
+}
+
+// What another tab has stored under a number isn't the drawing that was erased here.
+fn Slot.drop_overtaken_erasure(edit self) {
+  if @is_being_erased() and @waiting?.over != @stored { @waiting = none }
+}
+
+// What one tab knows of the drawings, by their numbers. Each save is a turn.
+pub type ShelfStore { slots: Map<Int, Slot> = Map(), turn: Int = 0 }
+
+pub fn ShelfStore.new() -> ShelfStore { ShelfStore {} }
+
+pub fn ShelfStore.is_refused(self) -> Bool { @slots.any((_, slot) => slot.is_refused()) }
+
+// Whether a place on the shelf has come free for a drawing that was pushed out.
+pub fn ShelfStore.can_list_more(self) -> Bool {
+  @slots.count((_, slot) => slot.listed is not none) < most_drawings
+    and @slots.any((_, slot) => slot.is_pushed_out())
+}
+
+fn ShelfStore.numbers_where(self, is_wanted: fn(Slot) -> Bool) -> List<Int> {
+  @slots.keys().filter(number => is_wanted(@slots[number]))
+}
+
+// Returns the shelf, unless it's as this tab left it.
+pub fn ShelfStore.load(edit self) -> Shelf? {
+  texts = stored_texts()
+  if @knows(texts) and not @can_list_more() { return none }
+
+  // A write that's waiting here stands in for whatever the browser has.
+  var drawings = @take_in(texts)
+  drawings.retain(drawing => @slots[drawing.number].waiting is none)
+  for number, slot in @slots {
+    if slot.waiting?.content is some(:drawing(text, _)) {
+      drawings.push(drawing_text.read(number, text) else panic("a drawing doesn't read back"))
     }
   }
 
-  for number in @listed.keys() {
-    if shelf.erased.has(number) { @plan(number, "") }
+  used = @numbers_where(slot => slot.stored != :nothing or slot.waiting is not none)
+  shelf = Shelf.of(drawings, last_number: used.max() else 0)
+  for drawing in shelf.drawings { @slots[drawing.number].listed = drawing.changed }
+  shelf
+}
+
+fn stored_texts() -> Map<Int, Text> {
+  var texts = Map<Int, Text>()
+  for key in Storage.keys(area) {
+    number = number_in(key) else continue
+    texts[number] = Storage.get(area, key) else continue
   }
 
-  // What was pushed out before it could be written never will be.
-  @listed = changes_of(shelf.drawings)
-  @unwritten.retain((number, write) => write.text == "" or shelf.numbers().has(number))
-  @drop_overtaken_blanks()
+  texts
+}
+
+fn ShelfStore.knows(self, texts: Map<Int, Text>) -> Bool {
+  texts.all((number, _) => @slots.has(number))
+    and @slots.all((number, slot) => slot.stored.text() == texts.get(number))
+}
+
+// Starts over from these texts and the writes that are waiting. Returns the drawings in the texts.
+fn ShelfStore.take_in(edit self, texts: Map<Int, Text>) -> List<Drawing> {
+  before = replace(edit @slots, Map())
+  var drawings = List<Drawing>()
+  for number, text in texts {
+    (stored, found) = Content.read(number, text)
+    @slots[number] = Slot { stored }
+    if found is some(drawing) { drawings.push(drawing) }
+  }
+
+  for number, earlier in before {
+    write = earlier.waiting else continue
+    edit slot = @slots.get_or_insert(number, Slot {})
+    slot.waiting = write
+    slot.drop_overtaken_erasure()
+  }
+
+  drawings
+}
+
+// Writes whatever has changed, and tries again with whatever has been refused.
+pub fn ShelfStore.save(edit self, shelf: Shelf) {
+  @turn += 1
+  @plan_drawings(shelf)
+  @plan_departures(shelf)
 
   // Whatever frees room comes before whatever needs it.
-  for number in @unwritten.keys() {
-    if @unwritten[number].text == "" { @try_erase(number) }
-  }
-
+  @write_erasures()
   @clear_out()
+  @write_drawings(shelf)
+}
+
+fn ShelfStore.plan_drawings(edit self, shelf: Shelf) {
+  for drawing in shelf.drawings {
+    edit slot = @slots.get_or_insert(drawing.number, Slot {})
+    if slot.listed == drawing.changed { continue }
+    slot.plan(:drawing(drawing_text.write(drawing), drawing.changed), @turn)
+    slot.listed = drawing.changed
+  }
+}
+
+// A drawing that was erased is to be blanked. One that was pushed out before it could be written
+// never will be.
+fn ShelfStore.plan_departures(edit self, shelf: Shelf) {
+  on_shelf = shelf.numbers()
+  for number, edit slot in @slots {
+    if on_shelf.has(number) { continue }
+    if slot.listed.take() is not none and shelf.erased.has(number) { slot.plan(:blank, @turn) }
+    if slot.is_being_erased() { slot.drop_overtaken_erasure() } else { slot.waiting = none }
+  }
+}
+
+fn ShelfStore.write_of(self, number: Int) -> Write {
+  @slots[number].waiting else panic("no write is waiting")
+}
+
+fn ShelfStore.write_erasures(edit self) {
+  erased = @numbers_where(slot => slot.is_being_erased())
+  for number in erased.sorted_by(number => @write_of(number).turn) {
+    if @try_write(number) { continue }
+
+    // A browser that won't even take a blank may still let the key go.
+    write = @write_of(number)
+    if Storage.get(area, key_of(number)) == write.over.text() and @remove(number) {
+      @slots[number].waiting = Write { ..write, over: :nothing }
+    }
+  }
+}
+
+fn ShelfStore.write_drawings(edit self, shelf: Shelf) {
   for number in shelf.numbers() {
-    if not @unwritten.has(number) { continue }
+    if @slots[number].waiting is none { continue }
     if @try_write(number) or @try_in_place_of_blank(number) { @clear_out() }
   }
 }
 
-fn ShelfStore.plan(edit self, number: Int, take text: Text) {
-  over = if @unwritten.get(number) is some(earlier) { earlier.over } else { @stored.get(number) }
-  @unwritten[number] = Write { over, text }
-}
-
-// What another tab has stored under a number isn't the drawing that was erased here.
-fn ShelfStore.drop_overtaken_blanks(edit self) {
-  @unwritten.retain((number, write) => write.text != "" or write.over == @stored.get(number))
-}
-
 // While a write waited, another tab may have taken its number. Then it's never made.
 fn ShelfStore.try_write(edit self, number: Int) -> Bool {
-  Write { over, text } = @unwritten[number]
-  if not @replace(number, over, text) { return false }
-  @unwritten.swap_remove(number)
+  Write { content, over, .. } = @write_of(number)
+  if not @replace(number, over, content) { return false }
+  @slots[number].waiting = none
   true
 }
 
 // A drawing with a higher number makes a blank needless, so it may have that room too. The blank is
 // first written again, to be sure that it can be put back.
 fn ShelfStore.try_in_place_of_blank(edit self, number: Int) -> Bool {
-  blank =
-    @stored.keys().first_where(other => other < number and @stored[other] == "") else return false
-  if not (@replace(blank, "", "") and @remove(blank)) { return false }
+  blank = @blanks_below(number).first() else return false
+  if not (@replace(blank, :blank, :blank) and @remove(blank)) { return false }
   if @try_write(number) { return true }
-  _ = @replace(blank, none, "")
+  _ = @replace(blank, :nothing, :blank)
   false
 }
 
-fn ShelfStore.replace(edit self, number: Int, over: Text?, text: Str) -> Bool {
-  if not Storage.set_if_unchanged(area, key_of(number), over, text) { return false }
-  @stored[number] = text
-  if text == "" { @saved.swap_remove(number) } else { @saved[number] = @listed[number] }
-  true
+fn ShelfStore.blanks_below(self, number: Int) -> List<Int> {
+  @numbers_where(slot => slot.stored == :blank).filter(other => other < number)
 }
 
-// A browser that won't even take a blank may still let the key go.
-fn ShelfStore.try_erase(edit self, number: Int) {
-  if @try_write(number) or Storage.get(area, key_of(number)) != @unwritten[number].over { return }
-  if @remove(number) { @unwritten[number].over = none }
+// A drawing that has been pushed out only goes once ten others are really saved, with the oldest
+// first. Then every blank goes that a higher key makes needless.
+fn ShelfStore.clear_out(edit self) {
+  pushed_out = @numbers_where(slot => slot.is_pushed_out())
+    .sorted_by(number => @slots[number].saved() else panic("it isn't saved"))
+  saved_and_listed = @slots.count((_, slot) => slot.saved() is not none and slot.listed is not none)
+  for number in pushed_out[..max(pushed_out.size + saved_and_listed - most_drawings, 0)] {
+    _ = @replace(number, @slots[number].stored, :blank)
+  }
+
+  highest = @numbers_where(slot => slot.stored != :nothing).max() else return
+  for number in @blanks_below(highest) { _ = @remove(number) }
+}
+
+// These two are all that change the browser's storage. Each returns false if that's refused.
+fn ShelfStore.replace(edit self, number: Int, over: Content, content: Content) -> Bool {
+  text = content.text() else panic("there's nothing to write")
+  if not Storage.set_if_unchanged(area, key_of(number), over.text(), text) { return false }
+  @slots[number].stored = content
+  true
 }
 
 fn ShelfStore.remove(edit self, number: Int) -> Bool {
   if not Storage.set(area, key_of(number), none) { return false }
-  @stored.swap_remove(number)
-  @saved.swap_remove(number)
+  @slots[number].stored = :nothing
   true
-}
-
-// A drawing that has been pushed out only goes once ten others are really saved.
-fn ShelfStore.clear_out(edit self) {
-  pushed_out = @pushed_out()
-  count = pushed_out.size + @listed.count((number, _) => @saved.has(number))
-  for number in pushed_out[..max(count - most_drawings, 0)] {
-    _ = @replace(number, @stored[number], "")
-  }
-
-  for number, text in copy @stored {
-    if text == "" and @stored.any((other, _) => other > number) { _ = @remove(number) }
-  }
 }

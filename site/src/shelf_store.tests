@@ -2,8 +2,13 @@ import page { Storage }
 import ./block { Block }
 import ./sketch { cell, sandstone }
 
-// Storage with a quota, as a browser has. A write that needs no more room always succeeds.
-shared type Quota { texts: Map<Text, Text> = Map(), limit: Int = 1_000_000 }
+// Storage with a quota, as a browser has. A write that needs no more room always succeeds,
+// unless it `is_blocked`.
+shared type Quota {
+  texts: Map<Text, Text> = Map(),
+  limit: Int = 1_000_000,
+  is_blocked: Bool = false,
+}
 
 fn size_of(texts: Map<Text, Text>) -> Int { texts.map((key, text) => key.size + text.size).sum() }
 
@@ -18,13 +23,14 @@ Quota is Storage {
   fn get(self, _area: StorageArea, key: Str) -> Text? { @texts.get(key) }
 
   fn set(edit self, _area: StorageArea, key: Str, value: Str?) -> Bool {
+    if @is_blocked { return false }
     if value is some(text) { return put(edit @texts, @limit, key, text) }
     @texts.swap_remove(key)
     true
   }
 
   fn set_if_unchanged(edit self, _area: StorageArea, key: Str, was: Str?, value: Str) -> Bool {
-    @texts.get(key) == was and put(edit @texts, @limit, key, value)
+    not @is_blocked and @texts.get(key) == was and put(edit @texts, @limit, key, value)
   }
 
   fn keys(self, _area: StorageArea) -> List<Text> { @texts.keys().sorted() }
@@ -65,6 +71,11 @@ fn Tab.draw(edit self, number: Int?, edit versions: List<Version>) {
   @store.save(@shelf)
 }
 
+fn Tab.erase(edit self, number: Int) {
+  _ = @shelf.keep(number, Block {})
+  @store.save(@shelf)
+}
+
 fn saved(versions: [Version]) -> List<Int> {
   Storage.texts.values().filter_map(text => versions.find_where(version => version.text == text))
 }
@@ -98,8 +109,7 @@ test "a saved drawing goes only if it's erased or ten newer are saved, and then 
           if versions[version].number == number { erased.add(version) }
         }
 
-        _ = tab.shelf.keep(number, Block {})
-        tab.store.save(tab.shelf)
+        tab.erase(number)
       }
       :leave_room(drawings) => Storage.limit = size_of(Storage.texts) + drawings * drawing_size
       :reload => tab = Tab {}
@@ -147,11 +157,24 @@ test "an erased drawing frees all of its room, and its number stays used if that
 
   fits = each(true, false)
   Storage.limit = key_of(2).size + versions[1].text.size - Int(not fits)
-  _ = tab.shelf.keep(1, Block {})
-  tab.store.save(tab.shelf)
+  tab.erase(1)
   expect tab.store.is_refused() == not fits
 
   var reloaded = Tab {}
   reloaded.look()
   expect (reloaded.shelf.numbers().size, reloaded.shelf.last_number) == (Int(fits), 1 + Int(fits))
+}
+
+test "an erasure that had to wait comes before a later one, which may need its room" {
+  var tab = Tab {}, versions = List<Version>()
+  tab.draw(none, edit versions)
+  (Storage.limit, Storage.is_blocked) = (size_of(Storage.texts), true)
+  tab.erase(1)
+  tab.draw(none, edit versions)
+  Storage.is_blocked = false
+  tab.erase(2)
+
+  var reloaded = Tab {}
+  reloaded.look()
+  expect reloaded.shelf.numbers() == [] and reloaded.shelf.last_number == 2
 }
