@@ -2,7 +2,7 @@
 import test_tabs { css, wait }
 import ../designs { Design }
 import ./colors { color_at, is_red_rock, is_sky, look, redness_around }
-import ./viewer { hold, ledger, let_pass, open_plain_block, open_world, point_at }
+import ./viewer { hold, ledger, let_pass, open_plain_block, open_world, pick, point_at }
 
 with test_tabs
 
@@ -38,8 +38,7 @@ test "nothing wears away while the breeze is off" {
 test "a new block arrives in a sandstorm, and Again restores it" {
   set_time_limit(20m)
   tab = open_world()
-  tab.click("New block")
-  tab.click("Plain block")
+  pick(tab, "Plain block")
   look(tab)
   expect not is_sky(color_at(tab, 10, 70))
 
@@ -77,8 +76,7 @@ test "a new block that's chosen straight after rain or wind stays whole" {
   tab = open_plain_block()
   hold(tab, each("Rain", "Wind"))
   tab.pointer_up()
-  tab.click("New block")
-  tab.click("Arch")
+  pick(tab, "Arch")
   let_pass(tab, 10s)
   all = Design.arch.block(2).grains.sum()
   expect ledger(tab) == [all, 0, 0, all]

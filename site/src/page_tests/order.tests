@@ -29,6 +29,14 @@ SlowFrames is Frames {
 
 with Frames = SlowFrames {}
 
+// Does these deeds with no frame among them, and then lets the frames come for a while.
+fn between_frames(then_wait: Duration = 200ms, deeds: fn()) {
+  Frames.is_held = true
+  deeds()
+  Frames.is_held = false
+  wait(then_wait)
+}
+
 // Strokes
 
 test "a stroke keeps its tool, though another is picked before the next frame" {
@@ -38,11 +46,11 @@ test "a stroke keeps its tool, though another is picked before the next frame" {
   tab.click(tool)
   wait(300ms)
 
-  Frames.is_held = true
-  drag(tab, (10, 50), (200, 50))
-  tab.click(next)
-  Frames.is_held = false
-  wait(300ms)
+  between_frames(then_wait: 300ms, () => {
+    drag(tab, (10, 50), (200, 50))
+    tab.click(next)
+  })
+
   expect listed(tab).size == begun
 }
 
@@ -52,16 +60,17 @@ test "a stroke is kept if the page is closed, reloaded or hidden before its next
   pick(tab, "Bare ground")
   wait(300ms)
 
-  Frames.is_held = true
-  point_at(tab, 60, 5)
-  tab.pointer_down()
-  point_at(tab, 200, 5)
-  if each(true, false) { tab.pointer_up() }
-  expect tab.stored(:unsent, "drawing/1") is none
-  each(tab.close(), tab.reload(), tab.hide())
+  between_frames(() => {
+    point_at(tab, 60, 5)
+    tab.pointer_down()
+    point_at(tab, 200, 5)
+    if each(true, false) { tab.pointer_up() }
+    expect tab.stored(:unsent, "drawing/1") is none
+    each(tab.close(), tab.reload(), tab.hide())
 
-  kept = stored_block(open_tab("/"), 1)
-  expect rectangle(60, 5, 140, 1).all(at => kept.grains[at] == 16)
+    kept = stored_block(open_tab("/"), 1)
+    expect rectangle(60, 5, 140, 1).all(at => kept.grains[at] == 16)
+  })
 }
 
 test "a stroke in the same frame as Again or New block doesn't land on the block that they start" {
@@ -71,15 +80,13 @@ test "a stroke in the same frame as Again or New block doesn't land on the block
   for label in ["Breeze", tool] { tab.click(label) }
   wait(300ms)
 
-  Frames.is_held = true
   before = ledger(tab)
-  drag(tab, (10, 50), (200, 50))
-  tab.click(if is_again { "Again" } else { "New block" })
-  if not is_again { tab.click("Arch") }
-  expect ledger(tab) == before
+  between_frames(then_wait: 3s, () => {
+    drag(tab, (10, 50), (200, 50))
+    if is_again { tab.click("Again") } else { pick(tab, "Arch") }
+    expect ledger(tab) == before
+  })
 
-  Frames.is_held = false
-  wait(3s)
   all = Design.arch.block(if is_again { 0 } else { 1 }).grains.sum()
   expect ledger(tab) == [all, 0, 0, all]
 }
@@ -90,11 +97,11 @@ test "a dab just after Again lands on the whole block" {
   play_until(tab, 3)
   for label in ["Pause", "Stone"] { tab.click(label) }
 
-  Frames.is_held = true
-  tab.click("Again")
-  dab(tab, 10, 40)
-  Frames.is_held = false
-  wait(200ms)
+  between_frames(() => {
+    tab.click("Again")
+    dab(tab, 10, 40)
+  })
+
   expect ledger(tab) == [216_754, 3_872, 0, 220_626] and listed(tab) == [1]
 }
 
@@ -103,18 +110,18 @@ test "Again or a dab just after New block goes to the block that was picked" {
   tab = open_world()
   tab.click("Pause")
 
-  Frames.is_held = true
-  pick(tab, "Hoodoos")
-  tab.click("Again")
-  Frames.is_held = false
-  wait(200ms)
+  between_frames(() => {
+    pick(tab, "Hoodoos")
+    tab.click("Again")
+  })
+
   expect ledger(tab) == [257_079, 0, 0, 257_079]
 
-  Frames.is_held = true
-  pick(tab, "Bare ground")
-  dab(tab, 128, 5)
-  Frames.is_held = false
-  wait(200ms)
+  between_frames(() => {
+    pick(tab, "Bare ground")
+    dab(tab, 128, 5)
+  })
+
   expect ledger(tab) == [3_270, 0, 0, 3_270] and stored_block(tab, 1).grains.sum() == 3_270
 }
 
@@ -131,11 +138,11 @@ test "a stroke just after picking a drawing lands on that one, and spares the on
   tab.click("Erase")
   expect [1, 2].map(number => stored_block(tab, number).grains.sum()) == [3_928, 18_644]
 
-  Frames.is_held = true
-  pick(tab, "Drawing 1")
-  dab(tab, 128, 20)
-  Frames.is_held = false
-  wait(200ms)
+  between_frames(() => {
+    pick(tab, "Drawing 1")
+    dab(tab, 128, 20)
+  })
+
   expect ledger(tab)[3] == 2_060
   reload(tab)
   expect [1, 2].map(number => stored_block(tab, number).grains.sum()) == [2_060, 18_644]
@@ -147,16 +154,16 @@ test "a stroke that's meant for a drawing which has just left the list lands on 
   for height in 0..10 { draw_mound(tab, height) }
   wait(200ms)
 
-  Frames.is_held = true
-  pick(tab, "Bare ground")
-  dab(tab, 128, 5)
-  pick(tab, "Drawing 1")
-  tab.click("Erase")
-  dab(tab, 128, 5)
-  pick(tab, "Drawing 2")
-  dab(tab, 128, 5)
-  Frames.is_held = false
-  wait(200ms)
+  between_frames(() => {
+    pick(tab, "Bare ground")
+    dab(tab, 128, 5)
+    pick(tab, "Drawing 1")
+    tab.click("Erase")
+    dab(tab, 128, 5)
+    pick(tab, "Drawing 2")
+    dab(tab, 128, 5)
+  })
+
   expect listed(tab) == [2, 11, 10, 9, 8, 7, 6, 5, 4, 3]
   expect stored_block(tab, 11).grains.sum() == 3_270
 }
@@ -169,12 +176,12 @@ test "wind or rain that's used while it's paused does nothing, though Play comes
   for label in ["Breeze", "Again", each("Wind", "Rain")] { tab.click(label) }
   wait(300ms)
 
-  Frames.is_held = true
-  tab.click("Pause")
-  drag(tab, (100, 50), (150, 50))
-  tab.click("Play")
-  Frames.is_held = false
-  wait(2s)
+  between_frames(then_wait: 2s, () => {
+    tab.click("Pause")
+    drag(tab, (100, 50), (150, 50))
+    tab.click("Play")
+  })
+
   expect ledger(tab) == [216_754, 0, 0, 216_754]
 }
 
@@ -183,13 +190,13 @@ test "a block that's picked in a pause has no sandstorm, though Play comes befor
   tab = open_world()
   wait(200ms)
 
-  Frames.is_held = true
-  tab.click("Pause")
-  pick(tab, "Hoodoos")
-  tab.click("Play")
-  Frames.is_held = false
-  tab.set_gpu_drawing(true)
-  wait(120ms)
+  between_frames(then_wait: 120ms, () => {
+    tab.click("Pause")
+    pick(tab, "Hoodoos")
+    tab.click("Play")
+    tab.set_gpu_drawing(true)
+  })
+
   expect is_sky(color_at(tab, 10, 70))
 }
 
@@ -199,13 +206,13 @@ test "moves between two frames are taken in order, and each arrow goes on from t
   for label in ["Breeze", "Again", "Chisel"] { tab.click(label) }
   play_until(tab, 5)
 
-  Frames.is_held = true
-  drag(tab, (128, 110), (128, 95))
-  for _ in 0..3 { tab.press_in("Timeline", "left") }
   is_cut_after = each(true, false)
-  if is_cut_after { drag(tab, (0, 20), (128, 20)) }
-  Frames.is_held = false
-  wait(200ms)
+  between_frames(() => {
+    drag(tab, (128, 110), (128, 95))
+    for _ in 0..3 { tab.press_in("Timeline", "left") }
+    if is_cut_after { drag(tab, (0, 20), (128, 20)) }
+  })
+
   expect ages(tab) == (if is_cut_after { "0:02 / 0:02" } else { "0:02 / 0:05" })
   expect (ledger(tab)[0] < 216_754) == is_cut_after
 }
@@ -215,13 +222,13 @@ test "a sweep and a move of the timeline between two frames are taken in order" 
   tab = open_world()
   play_until(tab, 6)
 
-  Frames.is_held = true
   is_swept_after = each(true, false)
-  if not is_swept_after { tab.click("Sweep") }
-  go_to(tab, 4)
-  if is_swept_after { tab.click("Sweep") }
-  Frames.is_held = false
-  wait(200ms)
+  between_frames(() => {
+    if not is_swept_after { tab.click("Sweep") }
+    go_to(tab, 4)
+    if is_swept_after { tab.click("Sweep") }
+  })
+
   expect ages(tab) == (if is_swept_after { "0:04 / 0:04" } else { "0:04 / 0:06" })
   expect (ledger(tab)[2] > 1000) == is_swept_after
 }
@@ -234,12 +241,12 @@ test "the timeline's keys go by the moves that are still waiting for a frame" {
 
   // The slider still shows the last block's three seconds, and then no notch for the cut.
   for (key, is_cut) in [("left", false), ("end", true), ("right", true)] {
-    Frames.is_held = true
-    tab.click("Again")
-    dab(tab, 80, 20)
-    tab.press_in("Timeline", key)
-    Frames.is_held = false
-    wait(200ms)
+    between_frames(() => {
+      tab.click("Again")
+      dab(tab, 80, 20)
+      tab.press_in("Timeline", key)
+    })
+
     expect (ledger(tab)[0] < 216_754) == is_cut
     tab.click("Again")
     wait(200ms)
@@ -325,10 +332,10 @@ test "whatever is done between two frames comes out as it does with a frame afte
   quick.close()
   slow = open_with_drawings("slow")
   for at, burst in bursts {
-    Frames.is_held = true
-    for deed in burst { carry_out(slow, deed) }
-    Frames.is_held = false
-    wait(100ms)
+    between_frames(then_wait: 100ms, () => {
+      for deed in burst { carry_out(slow, deed) }
+    })
+
     expect (burst, outcome(slow)) == (burst, outcomes[at])
   }
 }

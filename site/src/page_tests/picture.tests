@@ -1,7 +1,7 @@
 // What the picture shows, and what the page does without a GPU.
 import test_tabs { BrowserTab, TestColor, css, open_tab, wait }
 import ./colors { color_at, is_open, is_red_rock, is_sky, look, redness_around }
-import ./viewer { drag, ledger, let_pass, open_world, point_at }
+import ./viewer { drag, ledger, let_pass, open_world, pick, point_at }
 
 with test_tabs
 
@@ -20,8 +20,7 @@ test "the page opens on a red cliff with a window in it, between the sky and the
 test "the sky turns from blue to a warm dusk, and then to a dark night" {
   set_time_limit(80m)
   tab = open_world()
-  tab.click("New block")
-  tab.click("Bare ground")
+  pick(tab, "Bare ground")
   let_pass(tab, 158s)
   look(tab)
   dusk = color_at(tab, 250, 45)

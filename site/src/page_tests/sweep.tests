@@ -3,8 +3,8 @@ import test_tabs { BrowserTab, css, role }
 import ../sketch { cell }
 import ./colors { color_at, look, picture }
 import ./viewer {
-  age, ages, at_one_minute, dab, drag, go_to, ledger, let_pass, listed, open_world, play_until,
-  stored_block,
+  age, ages, at_one_minute, dab, drag, go_to, ledger, let_pass, listed, open_world, pick,
+  play_until, stored_block,
 }
 
 with test_tabs
@@ -67,7 +67,8 @@ test "S sweeps while it plays, and leaves the tool, the breeze and the drawings 
 test "a sweep with no sand to take leaves a drawing fresh, and its piece in midair" {
   set_time_limit(20m)
   tab = open_world()
-  for label in ["Pause", "New block", "Bare ground"] { tab.click(label) }
+  tab.click("Pause")
+  pick(tab, "Bare ground")
   drag(tab, (70, 5), (70, 40))
   dab(tab, 185, 50)
   (before, drawn) = (ledger(tab), picture(tab))

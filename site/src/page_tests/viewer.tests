@@ -40,7 +40,8 @@ pub fn open_phone(across: Int, down: Int) -> BrowserTab {
 // Turns the breeze off, and waits for the Plain block's sandstorm to clear.
 pub fn open_plain_block() -> BrowserTab {
   tab = open_world()
-  for label in ["Breeze", "New block", "Plain block"] { tab.click(label) }
+  tab.click("Breeze")
+  pick(tab, "Plain block")
   let_pass(tab, 1500ms)
   tab
 }
