@@ -48,20 +48,22 @@ fn skyline() -> List<Int> {
   })
 }
 
+// All six panels are whole and keep off each other, and so does each control.
 fn expect_controls_to_fit(tab: BrowserTab, across: Int, down: Int) {
-  controls = tab.bounding_boxes(css("button, input, .age, .title, .hint"))
-  for number, box in controls {
-    expect box.x >= 0 and box.x + box.width <= F64(across) and box.y + box.height <= F64(down)
-    expect not controls[..number].any(other => other.overlaps(box))
+  panels = tab.bounding_boxes(css(".glass, .title, .hint"))
+  expect panels.size == 6
+  for boxes in [panels, tab.bounding_boxes(css("button, input, .age, .title, .hint"))] {
+    for number, box in boxes {
+      expect box.x >= 0 and box.x + box.width <= F64(across)
+      expect box.y >= 0 and box.y + box.height <= F64(down)
+      expect not boxes[..number].any(other => other.overlaps(box))
+    }
   }
 }
 
-// No control is off the screen, or on another, or over more than two cells of the Arch or its
-// ground.
-fn expect_clear_view(tab: BrowserTab, across: Int, down: Int, heights: [Int]) {
-  expect_controls_to_fit(tab, across, down)
+// The Arch and its ground are in the window, and no panel is over more than two cells of them.
+fn expect_rock_in_sight(tab: BrowserTab, across: Int, down: Int, heights: [Int]) {
   (panels, place) = (tab.bounding_boxes(css(".glass, .title")), placing(tab, heights))
-  expect panels.all(box => box.x >= 0 and box.x + box.width <= F64(across) and box.y >= 0)
   for column, height in heights {
     (x, y) = place.of(F64(column), F64(max(height - 2, 3)))
     rock = BoundingBox { x, y, width: place.scale, height: place.y - 2 * place.scale - y }
@@ -75,27 +77,13 @@ fn touch(tab: BrowserTab, at: (F64, F64)) {
   tab.finger_up()
 }
 
-test "the controls fit on a phone either way up, and don't overlap" {
-  set_time_limit(2m)
+test "the controls fit on a large and a small phone either way up, and don't overlap" {
+  set_time_limit(5m)
   tab = open_world()
-  (across, down) = each((390, 800), (700, 340))
-  tab.resize(across, down)
-  panels = tab.bounding_boxes(css(".glass, .title, .hint"))
-  expect panels.size == 6
-  for number, panel in panels {
-    expect panel.x >= 0 and panel.x + panel.width <= F64(across)
-    expect not panels[..number].any(other => other.overlaps(panel))
+  for (across, down) in [(390, 800), (700, 340), (320, 568), (568, 320)] {
+    tab.resize(across, down)
+    expect_controls_to_fit(tab, across, down)
   }
-}
-
-test "the buttons beside Sweep still fit on the smallest phone" {
-  set_time_limit(2m)
-  tab = open_world()
-  (across, down) = each((320, 568), (568, 320))
-  tab.resize(across, down)
-  panel = tab.bounding_box(css("header .glass"))
-  expect panel.x + panel.width <= F64(across)
-    and not panel.overlaps(tab.bounding_box(css(".title")))
 }
 
 test "from the smallest phone up, the controls are whole and leave the ground and the Arch in sight" {
@@ -115,7 +103,8 @@ test "from the smallest phone up, the controls are whole and leave the ground an
   for (across, down) in sizes {
     if across < 480 and down < 550 { continue }
     tab.resize(across, down)
-    expect_clear_view(tab, across, down, heights)
+    expect_controls_to_fit(tab, across, down)
+    expect_rock_in_sight(tab, across, down, heights)
   }
 }
 
@@ -127,7 +116,8 @@ test "on a small phone, the Arch's top and feet and the heaps are in sight" {
   go_to(tab, 35)
   for (across, down) in small_phones {
     tab.resize(across, down)
-    expect_clear_view(tab, across, down, heights)
+    expect_controls_to_fit(tab, across, down)
+    expect_rock_in_sight(tab, across, down, heights)
 
     // The sky is just above the top, and a pale heap is at the foot of a red leg.
     look(tab)
@@ -162,7 +152,7 @@ test "on a small phone, a touch with the Chisel low on either leg cuts just wher
   }
 }
 
-test "the same can be done by touch on a phone, where a drag on the timeline spares the rock" {
+test "Pause, the speeds and the timeline work by touch, and a drag on the timeline spares the rock" {
   set_time_limit(20m)
   (across, down, tool) = each((390, 800, "Chisel"), (700, 340, "Wind"))
   tab = open_phone(across, down)
