@@ -4,7 +4,7 @@ import shading { noise }
 import ./grid { Cell }
 import ./load { Load }
 import ./rock { Rock }
-import ./slicing { Body, Slice, Direction }
+import ./slicing { Body, Direction, Slice }
 import ./stone { crushing_squeeze, snapping_pull }
 
 // The cells that can't bear what's standing on them, or reaching out from them. Those that break by
@@ -56,7 +56,7 @@ fn Burden.strain(self, rock: Rock) -> F64 {
 }
 
 // Tries every level and upright cut, and returns the neck that's most overstrained, if any is.
-// Rock that only hangs from a level cut has no neck there, and goes by its pull.
+// Rock that only hangs from a neck above it isn't tried, since it goes by its pull.
 fn snapping_neck(rock: Rock) -> List<Cell> {
   var worst_neck = List<Cell>(), worst_strain = 1.0
   slices = Direction.all.map(direction => slicing.slices(rock, direction))
